@@ -1,0 +1,43 @@
+# Notes
+
+## Open questions
+
+- **May a player open an old review during a new match?** The brief only hides a match's own analysis. But an old review of the same game gives the new one away, so we hide all analysis from anyone who is playing.
+- **May a leader see the analysis of a match that's still on?** We say no, since a leader's screen is often on a projector.
+- **Who may join?** Students are often children, so anyone who signs up waits until a leader lets them in. One server is one circle.
+
+## Rules that always hold
+
+Who may do what:
+
+- Someone who is waiting to be let in sees nothing of the circle, and can't play.
+- A student sees the games, the names of the circle's members and which of them are playing, and their own challenges, matches and reviews. They never see anyone else's.
+- A leader can also define games, pair people off, watch any match, call one off, read any review, and let people in. A leader may play too.
+- An admin is a leader who can also give out roles.
+
+Playing:
+
+- Only a leader can add, change or remove a game.
+- A match is between two different people, and nobody is in two at once.
+- A match starts only when a leader pairs its players, or when one accepts the other's challenge.
+- Nobody can send a challenge in someone else's name.
+- A match keeps the heaps and the rule that it began with, whatever happens to its game.
+- Players take turns. A move takes an allowed number of counters from one heap that has that many.
+- A move that's sent from an outdated board is refused.
+- Whoever can't move loses. Nobody loses in any other way, unless they resign.
+- No move is ever taken back, and a match that has ended never changes.
+
+Analysis:
+
+- A move is marked as a mistake if, and only if, it turned a winning position into a losing one. A move from a position that was already lost is never a mistake.
+- Each mistake is shown beside a legal move that would have won.
+- Nobody sees the analysis of a match before it ends.
+- Nobody sees any analysis while they're playing: no review, no count of mistakes and no game's values.
+
+## Other rules
+
+- A game has 1 to 5 heaps of 1 to 20 counters each, and has to allow a first move.
+- Each person has at most one challenge out. A new one replaces it, and it's withdrawn when they start a match.
+- A challenge lapses after an hour. Until then it's for the game as it was when it was sent.
+- A match that's called off has no winner. Its moves can still be reviewed, and count toward progress.
+- When a leader pairs people off, those who have met least are put together, and whoever has moved first less often moves first. If the number is odd, whoever has played most sits out.
