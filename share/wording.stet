@@ -1,0 +1,24 @@
+// Words that both the page and the server's refusals use.
+import ./game { Take, max_counters }
+
+// Joins items as a sentence would, with `conjunction` before the last.
+pub fn series(items: [Text], conjunction: Str) -> Text {
+  if items.size < 2 { return items.join("") }
+  "{items[..items.size - 1].join(", ")} {conjunction} {items[items.size - 1]}"
+}
+
+// Says how many counters a move may take, whatever order `takes` is in.
+pub fn amounts(takes: [Take]) -> Text {
+  allowed = List.filled_by(max_counters, index => index + 1).filter(count => takes.has(count))
+  if allowed.size == max_counters { return "any number" }
+  if allowed.size > 3 and allowed[allowed.size - 1] - allowed[0] == allowed.size - 1 {
+    return "{allowed[0]} to {allowed[allowed.size - 1]}"
+  }
+
+  series(allowed.map(count => "{count}"), "or")
+}
+
+expect amounts([2]) == "2"
+expect amounts([4, 1, 3, 1]) == "1, 3 or 4"
+expect amounts([2, 3, 4, 5]) == "2 to 5"
+expect amounts([1, 2, 3, 5]) == "1, 2, 3 or 5"

@@ -1,0 +1,46 @@
+// The first screen, which has the circle's games.
+import ../../share/wording
+import ../../src/account
+import ../../src/games { ListedGame }
+import ./board { Thumbnail }
+import ./shell { Shell }
+
+view HomeScreen() at "/" in Shell {
+  live is_staff = await Server.account.is_staff()
+  live all_games = await Server.games.list()
+
+  <header>
+    <hgroup>
+      <h1>"Games"</h1>
+      <p>"Take turns taking counters from one heap. Whoever can't move loses."</p>
+    </hgroup>
+  </header>
+  if @all_games.is_empty() { <NoGames is_leader={@is_staff}/> }
+  <ul class="cards">
+    for listed in @all_games { <GameCard listed={listed}/> }
+  </ul>
+}
+
+view NoGames(is_leader: Bool) {
+  <div class="empty">
+    if is_leader {
+      <p>"There are no games yet. Define your own, or start with six well-known ones."</p>
+      <button on.click={await Server.games.add_classics()}>"Add the classics"</button>
+    } else {
+      <p>"Your leader hasn't set up any games yet."</p>
+    }
+  </div>
+}
+
+view GameCard(listed: ListedGame) {
+  live game = listed.game
+
+  <li class="card game">
+    <Thumbnail heaps={@game.heaps}/>
+    <div>
+      <h2>{@game.name}</h2>
+      <p class="rule">"Take {wording.amounts(@game.takes)}"</p>
+      <p class="muted">{@game.note}</p>
+    </div>
+  </li>
+}
