@@ -2,12 +2,12 @@
 import server/backend { Staff, Tx, User }
 import ../share/game { Game }
 import ./classics { classics }
-import ./state { State }
+import ./state { State, Viewer }
 
 pub data ListedGame { key id: Text, game: Game }
 
-export query list(_user: User, db: State) -> List<ListedGame> {
-  db.games.all().map(row => ListedGame { id: row.key(), game: row.value() })
+export query list(user: User, db: State) -> List<ListedGame> {
+  db.games_for(Viewer(user)).map(((id, game)) => ListedGame { id, game })
 }
 
 // Leaves out any whose name is taken, so two leaders who both ask get one set.

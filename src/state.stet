@@ -1,5 +1,9 @@
 // What the server saves, and the rules that it follows. Rows are held in memory, and each change is
 // synced to a log on disk before the reply is sent.
+part access
+
+import calls
+import server/backend { User }
 import server/members
 import server/saved_state
 import server/store
@@ -34,7 +38,7 @@ pub const store_options: saved_state.Options = saved_state.Options {
 pub State is saved_state.Stored {
   keeps_members = true
   keeps_jobs = true
-  staff_role = Role.staff.rank()  // The lowest rank for an export that takes `Staff`.
+  staff_role = Role.leader.rank()  // The lowest rank for an export that takes `Staff`.
 
   // This runs after every change, whichever mutation, job or sign-up made it. If a rule is broken,
   // nothing is saved. To add a rule, copy one of these, and test it in state.tests.
@@ -44,14 +48,14 @@ pub State is saved_state.Stored {
 
     only_own_name = names.all_changes(before.names, (member_id, _, _) => member_id == tx.user_id)
     tx.guard_rule(
-      "only staff can set someone else's name",
-      only_own_name or tx.role >= Role.staff.rank(),
+      "only a leader can set someone else's name",
+      only_own_name or tx.role >= Role.leader.rank(),
     )
 
     games_are_untouched = games.all_changes(before.games, (_, _, _) => false)
     kept_games = tx.keeps_rule(
       "only a leader can add, change or remove a game",
-      games_are_untouched or tx.role >= Role.staff.rank(),
+      games_are_untouched or tx.role >= Role.leader.rank(),
     )
     proved require kept_games
   }

@@ -13,10 +13,10 @@ fn is_allowed(user_id: Str, role: Int = 0, make_edit: fn(edit State)) -> Bool {
   tx.broken_rule is none  // It's an Error, whose text() is the rule's message, or else its name.
 }
 
-test "only staff can set someone else's name" {
+test "only a leader can set someone else's name" {
   expect is_allowed("ann", current => current.names.put("ann", "Ann"))
   expect not is_allowed("bo", current => current.names.put("ann", "Ann"))
-  expect is_allowed("bo", Role.staff.rank(), current => current.names.put("ann", "Ann"))
+  expect is_allowed("bo", Role.leader.rank(), current => current.names.put("ann", "Ann"))
 }
 
 test "only a leader can add, change or remove a game" {
@@ -26,7 +26,7 @@ test "only a leader can add, change or remove a game" {
     "ann",
     role.rank(),
     current => current.games.put(each("towers", "new"), changed),
-  ) == (role is not :member)
+  ) == (role is :leader | :admin)
   expect is_allowed("ann", role.rank(), current => current.games.remove("towers"))
-    == (role is not :member)
+    == (role is :leader | :admin)
 }

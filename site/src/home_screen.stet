@@ -6,7 +6,7 @@ import ./board { Thumbnail }
 import ./shell { Shell }
 
 view HomeScreen() at "/" in Shell {
-  live is_staff = await Server.account.is_staff()
+  live me = await Server.account.me()
   live all_games = await Server.games.list()
 
   <header>
@@ -15,7 +15,7 @@ view HomeScreen() at "/" in Shell {
       <p>"Take turns taking counters from one heap. Whoever can't move loses."</p>
     </hgroup>
   </header>
-  if @all_games.is_empty() { <NoGames is_leader={@is_staff}/> }
+  if @all_games.is_empty() { <NoGames is_leader={@me.is_leader}/> }
   <ul class="cards">
     for listed in @all_games { <GameCard listed={listed}/> }
   </ul>

@@ -1,25 +1,125 @@
-// The staff's list of accounts. For anyone else the query is refused, and they get the error page.
+// The leaders' list of accounts. For anyone else the query is refused, and they get the error page.
+import avatar { Avatar }
+import icons { Icon }
+import extra/data_table
+import widgets/menus
+import widgets/toasts
 import ../../src/account
 import ../../src/people { Person }
 import ../../src/roles { Role }
 import ./layout { Field }
 import ./shell { Shell }
 
+const roles_to_give: List<Role> = [:student, :leader, :admin]
+
 view PeopleScreen() at "/people" in Shell {
   live everyone = await Server.people.list()
-  live is_admin = await Server.account.is_admin()
+  live me = await Server.account.me()
+  live newcomers = @everyone.filter(person => person.role is :waiting and not person.is_disabled)
 
   <title>"People"</title>
-  <h1>"People"</h1>
-  <ul class="list">
-    for person in @everyone { <PersonRow person={person} is_admin={@is_admin}/> }
-  </ul>
-  <h2>"Invite someone"</h2>
+  <hgroup>
+    <h1>"People"</h1>
+    <p>"Give your students this site's address, and let them in here once they've signed up."</p>
+  </hgroup>
+  if not @newcomers.is_empty() {
+    <div class="card stack">
+      <h2>"Waiting to be let in"</h2>
+      <ul class="list" tabindex="-1">
+        for person in @newcomers { <NewcomerRow person={person}/> }
+      </ul>
+    </div>
+  }
+  <PeopleTable
+    everyone={@everyone.filter(person => not @newcomers.has(person))}
+    is_admin={@me.is_admin}
+  />
+  <section>
+    <h2>"Invite someone by email"</h2>
+    <InviteForm is_admin={@me.is_admin}/>
+  </section>
+}
+
+view NewcomerRow(person: Person) {
+  <li>
+    <Avatar name={person.name}/>
+    <div>{person.name}<small>{person.email}</small></div>
+    <button
+      class="ghost"
+      aria-label="Turn {person.email} away"
+      on.click={await Server.people.set_disabled(person.id, true)}
+    >
+      "Turn away"
+    </button>
+    <button
+      class="primary"
+      aria-label="Let {person.email} in"
+      on.click={await Server.people.let_in(person.id)}
+    >
+      "Let in"
+    </button>
+  </li>
+}
+
+view PeopleTable(everyone: List<Person>, is_admin: Bool) {
+  live columns = [
+    data_table.column("name", "Name"),
+    data_table.column("email", "Email"),
+    data_table.column("role", "Role"),
+    data_table.actions_column("Changes"),
+  ]
+  live table = data_table.table(everyone, person => person.id, @columns, default_sort: "name")
+
+  <data_table.Table table={@table} label="People">
+    view cell(person, field) {
+      match field {
+        "role" => <RoleBadge person={person}/>
+        "actions" => if person.may_change { <PersonMenu person={person} is_admin={is_admin}/> }
+        else => "{@table.cell_text(person, field)}"
+      }
+    }
+  </data_table.Table>
+  if @table.page_count > 1 { <data_table.Footer table={@table}/> }
+}
+
+view RoleBadge(person: Person) {
+  <span
+    class="badge"
+    class.primary={person.role is :leader | :admin}
+    class.danger={person.is_disabled}
+  >
+    {person.role.name}
+    if person.is_invited { ", invited" }
+    if person.is_disabled { ", disabled" }
+  </span>
+}
+
+view PersonMenu(person: Person, is_admin: Bool) {
+  <menus.Menu class="ghost icon small" aria-label="Change {person.email}">
+    view label() { <Icon name={icons.ellipsis}/> }
+    for role in roles_to_give.filter(it => is_admin and it != person.role) key role {
+      <menus.MenuItem on.click={await Server.people.set_role(person.id, role)}>
+        "Make {role.name}"
+      </menus.MenuItem>
+    }
+    <menus.MenuItem on.click={await Server.people.set_disabled(person.id, not person.is_disabled)}>
+      if person.is_disabled { "Enable" } else { "Disable" }
+    </menus.MenuItem>
+    if person.is_invited {
+      <menus.MenuItem on.click={await Server.people.withdraw(person.id)}>
+        "Withdraw the invitation"
+      </menus.MenuItem>
+    }
+  </menus.Menu>
+}
+
+view InviteForm(is_admin: Bool) {
   <form
-    class="card"
+    class="card short-form"
     on.submit={
       await Server.people.invite(form)
       form.reset()
+      toasts.show("The invitation is on its way.", kind: :success)
     }
   >
     <Field label="Their name" name="name" required autocomplete="off"/>
@@ -27,51 +127,14 @@ view PeopleScreen() at "/people" in Shell {
     <label>
       "Their role"
       <select name="role">
-        for role in Role.all.filter(it => @is_admin or it is :member) key role {
+        for role in roles_to_give.filter(it => is_admin or it is :student) key role {
           <option value={role}>{role.name}</option>
         }
       </select>
     </label>
-    if @is_admin {
+    if is_admin {
       <p class="muted">"An admin can demote or disable any other admin, including you."</p>
     }
-    <button class="primary">"Invite"</button>
+    <button>"Invite"</button>
   </form>
-}
-
-view PersonRow(person: Person, is_admin: Bool) {
-  <li tabindex="-1">
-    <div>
-      "{person.name} ({person.email})"
-      <small>
-        {person.role.name}
-        if person.is_invited { ", invited" }
-      </small>
-    </div>
-    if person.may_change {
-      for role in Role.all.filter(it => is_admin and it != person.role) key role {
-        <button
-          aria-label="Make {person.email} {role.name}"
-          on.click={await Server.people.set_role(person.id, role)}
-        >
-          "Make {role.name}"
-        </button>
-      }
-      verb = if person.is_disabled { "Enable" } else { "Disable" }
-      <button
-        aria-label="{verb} {person.email}"
-        on.click={await Server.people.set_disabled(person.id, not person.is_disabled)}
-      >
-        {verb}
-      </button>
-      if person.is_invited {
-        <button
-          aria-label="Delete {person.email}"
-          on.click={await Server.people.withdraw(person.id)}
-        >
-          "Delete"
-        </button>
-      }
-    }
-  </li>
 }

@@ -2,12 +2,12 @@
 import avatar { Avatar }
 import icons { Icon }
 import router
+import widgets/toasts
 import ../../src/account
 import ./layout { Layout }
 
 pub view Shell(children: view()) in Layout {
-  live name = await Server.account.my_name()
-  live is_staff = await Server.account.is_staff()
+  live me = await Server.account.me()
 
   task live { await Server.follow_changes() }
 
@@ -16,12 +16,12 @@ pub view Shell(children: view()) in Layout {
       <a class="brand" href="/"><Icon name={icons.coins}/>"Where the Win Slipped"</a>
       <nav>
         <NavLink href="/" section=""><Icon name={icons.dices}/>"Games"</NavLink>
-        if @is_staff {
+        if @me.is_leader {
           <NavLink href="/people" section="people"><Icon name={icons.users}/>"People"</NavLink>
         }
       </nav>
       <div class="row">
-        <a href="/account" aria-label="Your account" title={@name}><Avatar name={@name}/></a>
+        <a href="/account" aria-label="Your account" title={@me.name}><Avatar name={@me.name}/></a>
         <button
           class="ghost icon"
           aria-label="Sign out"
@@ -33,6 +33,7 @@ pub view Shell(children: view()) in Layout {
       </div>
     </header>
     <main class="flow">children()</main>
+    <toasts.ToastList/>
   </div>
 }
 

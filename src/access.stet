@@ -1,0 +1,23 @@
+// Who may see what. Queries and mutations get their rows from these functions, and don't test the
+// caller themselves.
+part of state
+
+// A caller who has been let in to the circle. Only this module can make one, so a query can't skip
+// the check or ask as someone else.
+pub check Viewer { pub readonly id: Text, pub readonly is_leader: Bool }
+
+pub fn Viewer.new(user: User) -> Viewer {
+  claim succeeds == (user.role >= Role.student.rank())
+  claim if succeeds {
+    result.id == user.id and result.is_leader == (user.role >= Role.leader.rank())
+  }
+
+  if user.role < Role.student.rank() {
+    fail calls.forbidden("Your circle's leader hasn't let you in yet.").with_code("waiting")
+  }
+
+  Viewer { id: user.id, is_leader: user.role >= Role.leader.rank() }
+}
+
+// Every member may see every game. They're by id, oldest first.
+pub fn State.games_for(self, _viewer: Viewer) -> List<(Text, Game)> { @games.all().to_list() }
