@@ -1,5 +1,6 @@
 // A take-away game, as a leader defines it.
 import json { Json }
+import ./position { Position }
 
 pub const max_heaps = 5
 pub const max_counters = 20
@@ -26,3 +27,5 @@ pub data Game { name: GameName, note: GameNote = "", heaps: StartingHeaps, takes
 
 // Every member may see all of a game, and a leader may set all of it.
 pub Game is Json
+
+pub fn Game.start(self) -> Position { Position { heaps: @heaps, takes: @takes } }
