@@ -11,6 +11,8 @@ pub type Heap = Int where 0 <= it <= max_counters, "A heap has 1 to 20 counters.
 // A number of counters that a move may take.
 pub type Take = Int where 1 <= it <= max_counters, "A move takes 1 to 20 counters."
 
+pub const any_number: List<Take> = List.filled_by(max_counters, index => Take(index + 1))
+
 // A form shows the message that follows each `where`.
 pub type GameName = Text
   where not it.is_blank() and it.char_count() <= 60, "Enter a name of up to 60 characters."
@@ -24,6 +26,8 @@ pub type Takes = List<Take>
   where 1 <= it.size <= max_counters, "Choose how many counters a move may take."
 
 pub data Game { name: GameName, note: GameNote = "", heaps: StartingHeaps, takes: Takes }
+  where not Position { heaps, takes }.is_stuck(),
+    "Nobody could make a first move. Make a heap bigger, or allow a smaller move."
 
 // Every member may see all of a game, and a leader may set all of it.
 pub Game is Json

@@ -1,5 +1,5 @@
 // Words that both the page and the server's refusals use.
-import ./game { Take, max_counters }
+import ./game { Take, any_number, max_counters }
 
 // Joins items as a sentence would, with `conjunction` before the last.
 pub fn series(items: [Text], conjunction: Str) -> Text {
@@ -7,9 +7,11 @@ pub fn series(items: [Text], conjunction: Str) -> Text {
   "{items[..items.size - 1].join(", ")} {conjunction} {items[items.size - 1]}"
 }
 
+pub fn heap_name(index: Int) -> Str { ["A", "B", "C", "D", "E"][index] }
+
 // Says how many counters a move may take, whatever order `takes` is in.
 pub fn amounts(takes: [Take]) -> Text {
-  allowed = List.filled_by(max_counters, index => index + 1).filter(count => takes.has(count))
+  allowed = any_number.filter(count => takes.has(count))
   if allowed.size == max_counters { return "any number" }
   if allowed.size > 3 and allowed[allowed.size - 1] - allowed[0] == allowed.size - 1 {
     return "{allowed[0]} to {allowed[allowed.size - 1]}"

@@ -12,6 +12,12 @@
 .rule { font-weight: 600; color: var(--primary-text) }
 .short-form { max-width: 30rem }
 
+/* A label that stands in for the checkbox inside it. */
+.chip-choice { position: relative; display: flex; justify-content: center; align-items: center; padding: .5rem; border: 1px solid var(--border); border-radius: var(--radius); cursor: pointer }
+.chip-choice input { position: absolute; inset: 0; width: 100%; height: 100%; margin: 0; opacity: 0; cursor: inherit }
+.chip-choice:has(:checked) { border-color: var(--primary); background: var(--primary); color: var(--primary-foreground) }
+.chip-choice:has(:focus-visible) { outline: 2px solid var(--ring); outline-offset: 2px }
+
 .sign-in { width: 100%; max-width: 24rem; margin-inline: auto }
 .signed-out { visibility: hidden }
 .sign-in-again { width: 26rem; border: 0; background: none; box-shadow: none }

@@ -19,5 +19,11 @@ pub fn Viewer.new(user: User) -> Viewer {
   Viewer { id: user.id, is_leader: user.role >= Role.leader.rank() }
 }
 
+pub fn Viewer.of_leader(leader: Staff) -> Viewer { Viewer { id: leader.id, is_leader: true } }
+
 // Every member may see every game. They're by id, oldest first.
 pub fn State.games_for(self, _viewer: Viewer) -> List<(Text, Game)> { @games.all().to_list() }
+
+pub fn State.game(self, _viewer: Viewer, id: Str) -> Game {
+  @games.get(id) else fail calls.not_found("That game has been removed.")
+}

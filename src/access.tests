@@ -49,16 +49,17 @@ fn set_up_users(name: Str) -> Customer {
   expect signed_out.post("/_calls/sign_out", "").status() == 204
   ((leader, _), (leaver, leaver_id)) =
     (invited("leader-{name}", :leader), invited("left-{name}", :leader))
+  newcomer = joined("new-{name}")
   admin.send(Server.people.invite("late-{name}", "late-{name}@example.com", :student))
   admin.send(Server.people.withdraw(id_of(admin, "late-{name}")))
   Customer {
     people: [user],
     staff: [copy admin, copy leader],  // They may see every user's data.
-    staff_only: ["/_calls/people/*", "/_calls/games/add_classics"],
+    staff_only: ["/_calls/people/*", "/_calls/games/* except /_calls/games/list"],
     refused: [
       (signed_out, "/_calls/account/me"),
       (leader, only_for_admins),
-      (joined("new-{name}"), only_for_members),
+      (newcomer, only_for_members),
     ],
     leavers: [(leaver, admin.new_call(Server.people.set_disabled(leaver_id, true)))],
   }

@@ -1,5 +1,5 @@
 // Well-known games for a new circle to start with, from the easiest to the hardest.
-import ../share/game { Game, Take, max_counters }
+import ../share/game { Game, any_number }
 
 pub const classics: List<Game> = [
   Game {
@@ -18,7 +18,7 @@ pub const classics: List<Game> = [
     name: "Nim",
     note: "The classic, which Charles Bouton solved in 1901.",
     heaps: [3, 4, 5],
-    takes: List.filled_by(max_counters, index => Take(index + 1)),
+    takes: any_number,
   },
   Game {
     name: "No Twos",

@@ -1,4 +1,5 @@
 // The circle's games, which its leaders define.
+import calls { Edit, Seen }
 import server/backend { Staff, Tx, User }
 import ../share/game { Game }
 import ./classics { classics }
@@ -8,6 +9,41 @@ pub data ListedGame { key id: Text, game: Game }
 
 export query list(user: User, db: State) -> List<ListedGame> {
   db.games_for(Viewer(user)).map(((id, game)) => ListedGame { id, game })
+}
+
+export query to_edit(leader: Staff, db: State, id: Text) -> ListedGame {
+  ListedGame { id, game: db.game(Viewer.of_leader(leader), id) }
+}
+
+// Returns the game that someone chose, unless it has changed since their screen showed it.
+pub fn as_seen(db: State, viewer: Viewer, seen: Seen<ListedGame>) -> Game {
+  id = seen.value.id
+  game = db.game(viewer, id)
+  seen.check_unchanged(
+    ListedGame { id, game },
+    "That game has just been changed. Take another look.",
+  )
+  game
+}
+
+// allow(mass-assignment): a leader sets all of a game.
+export mutation add(_: Staff, edit db: State, edit tx: Tx, game: Game) -> Text {
+  id = tx.new_id()
+  db.games.insert(id, game)
+  id
+}
+
+// allow(mass-assignment): a leader sets all of a game.
+export mutation update(leader: Staff, edit db: State, id: Text, change: Edit<Game>) -> Game {
+  game = change.over(db.game(Viewer.of_leader(leader), id))
+  db.games.put(id, game)
+  game
+}
+
+// allow(mass-assignment): the game that was seen is only compared.
+export mutation remove(leader: Staff, edit db: State, seen: Seen<ListedGame>) {
+  _ = as_seen(db, Viewer.of_leader(leader), seen)
+  db.games.remove(seen.value.id)
 }
 
 // Leaves out any whose name is taken, so two leaders who both ask get one set.

@@ -2,6 +2,7 @@ import test_tabs { css }
 import server/scenarios
 import ./account { joined, signed_in }
 import ./main { play }
+import ./people { invited }
 
 test "a leader adds the classics once, and each card shows its heaps and its rule"
     with scenarios, test_tabs {
@@ -17,5 +18,73 @@ test "a leader adds the classics once, and each card shows its heaps and its rul
     ]
     expect tab.texts(css(".game:nth-child(3) .heap-size")) == ["3", "4", "5"]
     expect tab.count(css(".game:nth-child(3) .counter")) == 12
+  })
+}
+
+test "a leader defines a game, edits it and removes it" with scenarios, test_tabs {
+  play(() => {
+    tab = signed_in("admin").open_tab("/")
+    tab.click("New game")
+    tab.type("Name", "Gaps")
+    tab.click("Add a heap")
+    tab.type("Heap C", "12")
+    tab.click("2")
+    tab.click("6")
+    tab.click("Add the game")
+    expect tab.texts(css(".heap-size")) == ["5", "7", "12"] and tab.is_visible("Take 1, 3 or 6")
+
+    tab.click("Edit Gaps")
+    tab.click("Remove a heap")
+    tab.click("Squares")
+    tab.click("Save")
+    expect tab.address() == "/"
+    expect tab.texts(css(".heap-size")) == ["5", "7"] and tab.is_visible("Take 1, 4, 9 or 16")
+
+    tab.click("Edit Gaps")
+    tab.click("Remove the game")
+    tab.click("Remove")
+    expect tab.is_visible("Add the classics")
+  })
+}
+
+test "a game with no first move is refused, and the form says why" with scenarios, test_tabs {
+  play(() => {
+    tab = signed_in("admin").open_tab("/games/new")
+    tab.type("Name", "Stuck")
+    for count in ["1", "2", "3"] { tab.click(count) }
+    tab.click("Add the game")
+    expect tab.is_visible("Choose how many counters a move may take.")
+    tab.click("8")
+    tab.click("Add the game")
+    expect tab.has_text(css("form"), "Nobody could make a first move.")
+  })
+}
+
+test "the server refuses a game that the form wouldn't send" with scenarios {
+  play(() => {
+    leader = signed_in("admin")
+    for (heaps, takes, is_valid) in [
+      ("[3]", "[1]", true), ("[]", "[1]", false), ("[0,3]", "[1]", false), ("[21]", "[1]", false),
+      ("[1,1,1,1,1,1]", "[1]", false), ("[3]", "[0]", false), ("[3]", "[4]", false),
+    ] {
+      body = "\{\"game\":\{\"name\":\"Odd\",\"heaps\":{heaps},\"takes\":{takes}}}"
+      expect (leader.post("/_calls/games/add", body).status() == 200) == is_valid
+    }
+  })
+}
+
+test "a game isn't changed by a student, or from a screen that's behind" with scenarios {
+  play(() => {
+    (leader, (student, _)) = (signed_in("admin"), invited("ann"))
+    id = leader.send(Server.games.add(classics[0]))
+    update = Server.games.update(id, Edit.of(classics[0], classics[1]))
+    removal = Server.games.remove(Seen.of(ListedGame { id, game: classics[0] }))
+    expect student.send(Server.games.add(classics[1])) fails e and e.kind is :forbidden
+    expect student.send(update) fails e and e.kind is :forbidden
+    expect student.send(removal) fails e and e.kind is :forbidden
+
+    _ = leader.send(Server.games.update(id, Edit.of(classics[0], classics[2])))
+    expect leader.send(update) fails e and e.code == "changed_elsewhere"
+    expect leader.send(removal) fails e and e.code == "changed_elsewhere"
   })
 }

@@ -1,4 +1,5 @@
 // The first screen, which has the circle's games.
+import icons { Icon }
 import ../../share/wording
 import ../../src/account
 import ../../src/games { ListedGame }
@@ -14,10 +15,13 @@ view HomeScreen() at "/" in Shell {
       <h1>"Games"</h1>
       <p>"Take turns taking counters from one heap. Whoever can't move loses."</p>
     </hgroup>
+    if @me.is_leader {
+      <a class="button" href="/games/new"><Icon name={icons.plus}/>"New game"</a>
+    }
   </header>
   if @all_games.is_empty() { <NoGames is_leader={@me.is_leader}/> }
   <ul class="cards">
-    for listed in @all_games { <GameCard listed={listed}/> }
+    for listed in @all_games { <GameCard listed={listed} is_leader={@me.is_leader}/> }
   </ul>
 }
 
@@ -32,7 +36,7 @@ view NoGames(is_leader: Bool) {
   </div>
 }
 
-view GameCard(listed: ListedGame) {
+view GameCard(listed: ListedGame, is_leader: Bool) {
   live game = listed.game
 
   <li class="card game">
@@ -41,6 +45,13 @@ view GameCard(listed: ListedGame) {
       <h2>{@game.name}</h2>
       <p class="rule">"Take {wording.amounts(@game.takes)}"</p>
       <p class="muted">{@game.note}</p>
+    </div>
+    <div class="row">
+      if is_leader {
+        <a class="button ghost end" href="/games/{listed.id}/edit" aria-label="Edit {@game.name}">
+          "Edit"
+        </a>
+      }
     </div>
   </li>
 }
