@@ -6,11 +6,13 @@ pub type Seat = first | second
 pub Seat is Json
 
 pub table Seat.other(self) -> Seat {
-  :first => :second
+  :first  => :second
   :second => :first
 }
 
-pub fn turn_after(move_count: Int) -> Seat { if move_count % 2 == 0 { :first } else { :second } }
+pub fn turn_after(move_count: Int) -> Seat {
+  if move_count % 2 == 0 { :first } else { :second }
+}
 
 pub proof fn turns_alternate(move_count: u32) {
   claim turn_after(0) == :first

@@ -49,7 +49,7 @@ export mutation remove(leader: Staff, edit db: State, seen: Seen<ListedGame>) {
 // Leaves out any whose name is taken, so two leaders who both ask get one set.
 export mutation add_classics(_: Staff, edit db: State, edit tx: Tx) {
   taken = db.games.all().map(row => row.value().name)
-  for game in classics {
+  for game in classics() {
     if not taken.has(game.name) { db.games.insert(tx.new_id(), game) }
   }
 }

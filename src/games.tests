@@ -76,14 +76,14 @@ test "the server refuses a game that the form wouldn't send" with scenarios {
 test "a game isn't changed by a student, or from a screen that's behind" with scenarios {
   play(() => {
     (leader, (student, _)) = (signed_in("admin"), invited("ann"))
-    id = leader.send(Server.games.add(classics[0]))
-    update = Server.games.update(id, Edit.of(classics[0], classics[1]))
-    removal = Server.games.remove(Seen.of(ListedGame { id, game: classics[0] }))
-    expect student.send(Server.games.add(classics[1])) fails e and e.kind is :forbidden
+    id = leader.send(Server.games.add(classics()[0]))
+    update = Server.games.update(id, Edit.of(classics()[0], classics()[1]))
+    removal = Server.games.remove(Seen.of(ListedGame { id, game: classics()[0] }))
+    expect student.send(Server.games.add(classics()[1])) fails e and e.kind is :forbidden
     expect student.send(update) fails e and e.kind is :forbidden
     expect student.send(removal) fails e and e.kind is :forbidden
 
-    _ = leader.send(Server.games.update(id, Edit.of(classics[0], classics[2])))
+    _ = leader.send(Server.games.update(id, Edit.of(classics()[0], classics()[2])))
     expect leader.send(update) fails e and e.code == "changed_elsewhere"
     expect leader.send(removal) fails e and e.code == "changed_elsewhere"
   })

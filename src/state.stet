@@ -8,16 +8,34 @@ import server/members
 import server/saved_state
 import server/store
 import ../share/game { Game }
+import ./match_rules
+import ./referee { Match }
 import ./roles { Role }
 
 // A form shows the message that follows each `where`.
 pub type UserName = Text
   where not it.is_blank() and it.char_count() <= 100, "Enter a name of up to 100 characters."
 
+pub data MatchIndexes { player: store.Index<Text>, playing: store.Index<Text> }
+
+pub MatchIndexes is store.Indexes<Text, Match> {
+  fn add_keys(edit self, _id: Text, saved: Match) {
+    @player.add(saved.first)
+    @player.add(saved.second)
+    if saved.outcome is not none { return }
+
+    // The store refuses any change that would put someone in two matches at once.
+    @playing.add_unique(saved.first)
+    @playing.add_unique(saved.second)
+  }
+}
+
+// A table that isn't `pub` can only be read through access.stet.
 pub type State {
   // By user id. Show these to others, and not email addresses.
   pub names: store.Table<Text, UserName> = store.Table(),
-  pub games: store.Table<Text, Game> = store.Table(),  // by id
+  pub games: store.Table<Text, Game> = store.Table(),                               // by id
+  matches: store.Table<Text, Match, store.InMemory, MatchIndexes> = store.Table(),  // by id
 }
 
 pub State is store.Tables
@@ -41,22 +59,51 @@ pub State is saved_state.Stored {
   staff_role = Role.leader.rank()  // The lowest rank for an export that takes `Staff`.
 
   // This runs after every change, whichever mutation, job or sign-up made it. If a rule is broken,
-  // nothing is saved. To add a rule, copy one of these, and test it in state.tests.
+  // nothing is saved. Those that say `keeps_rule` are also proved for every mutation.
   fn rules(before: State, after: State, edit tx: saved_state.Tx) {
-    // A new table won't compile until it's listed here. Give it a rule, or write `name: _`.
-    State { names, games } = after
+    State { names, games, matches } = after
+    is_leader = tx.role >= Role.leader.rank()
 
     only_own_name = names.all_changes(before.names, (member_id, _, _) => member_id == tx.user_id)
-    tx.guard_rule(
-      "only a leader can set someone else's name",
-      only_own_name or tx.role >= Role.leader.rank(),
-    )
+    tx.guard_rule("only a leader can set someone else's name", only_own_name or is_leader)
 
     games_are_untouched = games.all_changes(before.games, (_, _, _) => false)
     kept_games = tx.keeps_rule(
       "only a leader can add, change or remove a game",
-      games_are_untouched or tx.role >= Role.leader.rank(),
+      games_are_untouched or is_leader,
     )
     proved require kept_games
+
+    setups_stay =
+      matches.all_changes(before.matches, (_, was, now) => match_rules.keeps_its_setup(was, now))
+    kept_setups = tx.keeps_rule("a match keeps its game and its players", setups_stay)
+    proved require kept_setups
+
+    results_stay =
+      matches.all_changes(before.matches, (_, was, now) => match_rules.stays_ended(was, now))
+    kept_results = tx.keeps_rule("a match that has ended never changes", results_stay)
+    proved require kept_results
+
+    moves_are_fair = matches.all_changes(
+      before.matches,
+      (_, was, now) => match_rules.moves_fairly(was, now, tx.user_id),
+    )
+    kept_moves =
+      tx.keeps_rule("players take turns making legal moves, and take none back", moves_are_fair)
+    proved require kept_moves
+
+    // An illegal move has been refused above, and leaves no board to judge.
+    endings_are_fair = not moves_are_fair
+      or matches.all_changes(
+        before.matches,
+        (_, _, now) => match_rules.ends_fairly(now, tx.user_id, is_leader),
+      )
+    kept_endings = tx.keeps_rule(
+      "whoever can't move loses, and nobody else does unless they resign",
+      endings_are_fair,
+    )
+    proved require kept_endings
   }
 }
+
+pub fn State.put_match(edit self, id: Str, take saved: Match) { @matches.put(id, saved) }

@@ -1,5 +1,7 @@
 // These tests break each rule in `State.rules` on purpose. The mutations never do, so nothing else
 // would notice if a rule were weakened or removed.
+import ../share/position { Move }
+import ./referee { new_match, played }
 
 fn towers() -> Game { Game { name: "Towers", heaps: [2, 3], takes: [1, 2] } }
 
@@ -29,4 +31,51 @@ test "only a leader can add, change or remove a game" {
   ) == (role is :leader | :admin)
   expect is_allowed("ann", role.rank(), current => current.games.remove("towers"))
     == (role is :leader | :admin)
+}
+
+// The same for a change to one match, which is none if it's being removed.
+fn may_change(user_id: Str, was: Match, now: Match?, role: Role = :student) -> Bool {
+  var before = State {}
+  before.put_match("1", was)
+  var after = copy before, tx = saved_state.fake_tx(user_id, Moment.epoch(), role.rank())
+  if now is some(changed) { after.put_match("1", changed) } else { after.matches.remove("1") }
+  saved_state.run_rules(before, after, edit tx)
+  tx.broken_rule is none
+}
+
+test "a match keeps its game and its players" {
+  was = new_match()
+  expect not may_change("lee", was, Match { ..was, game: towers() }, :admin)
+  expect not may_change("lee", was, Match { ..was, first: "cy" }, :admin)
+  expect not may_change("lee", was, Match { ..was, second: "cy" }, :admin)
+  expect not may_change("lee", was, none, :admin)
+}
+
+test "a match that has ended never changes" {
+  ended = new_match().resigned_by("ann")
+  expect not may_change("ann", ended, new_match())
+  expect not may_change("lee", ended, new_match().called_off(), :admin)
+}
+
+test "players take turns making legal moves, and take none back" {
+  (start, moved) = (new_match(), played(new_match(), [(1, 2)]))
+  expect may_change("ann", start, moved)
+  expect not may_change(each("bo", "lee"), start, moved, :admin)
+  expect not may_change("ann", start, Match { ..start, moves: [Move { heap: 0, count: 1 }] })
+  expect not may_change("ann", start, played(moved, [(1, 2)]))
+  expect not may_change("ann", moved, start)
+  expect not may_change("bo", moved, played(start, [(0, 2), (1, 2)]))
+}
+
+test "whoever can't move loses, and nobody else does unless they resign" {
+  was = played(new_match(), [(0, 2)])
+  ended = played(was, [(1, 3)])
+  expect may_change("bo", was, ended)
+  expect not may_change("bo", was, Match { ..ended, outcome: none })
+  expect not may_change("bo", was, Match { ..ended, outcome: :stuck(:second) })
+  expect not may_change("ann", was, Match { ..was, outcome: :stuck(:second) })
+  expect may_change("bo", was, was.resigned_by("bo"))
+  expect not may_change("ann", was, was.resigned_by("bo"), :admin)
+  expect may_change("lee", was, was.called_off(), :leader)
+  expect not may_change("ann", was, was.called_off())
 }

@@ -1,0 +1,36 @@
+// What State.rules asks of each match that's saved. These only judge a change, and are kept apart
+// from the referee, which makes it.
+import ./referee { Match }
+
+pub fn keeps_its_setup(was: Match?, now: Match?) -> Bool {
+  before = was else return true
+  after = now else return false
+  after.game == before.game and after.first == before.first and after.second == before.second
+}
+
+pub fn stays_ended(was: Match?, now: Match?) -> Bool {
+  before = was else return true
+  before.outcome is none or now == was
+}
+
+// A match starts with no moves, and only gains one at a time.
+pub fn moves_fairly(was: Match?, now: Match?, caller: Str) -> Bool {
+  after = now else return true
+  before = was else return after.moves.is_empty()
+  if after.moves == before.moves { return true }
+  made = before.moves.size
+  after.moves.size == made + 1
+    and after.moves[..made] == before.moves[..]
+    and caller == before.player(before.turn())
+    and before.position().allows(after.moves[made])
+}
+
+pub fn ends_fairly(now: Match?, caller: Str, is_leader: Bool) -> Bool {
+  after = now else return true
+  match after.outcome {
+    none => not after.position().is_stuck()
+    some(:stuck(loser)) => after.position().is_stuck() and loser == after.turn()
+    some(:resigned(loser)) => after.player(loser) == caller
+    some(:called_off) => is_leader
+  }
+}
