@@ -26,7 +26,7 @@ pub type Takes = List<Take>
   where 1 <= it.size <= max_counters, "Choose how many counters a move may take."
 
 pub data Game { name: GameName, note: GameNote = "", heaps: StartingHeaps, takes: Takes }
-  where not Position { heaps, takes }.is_stuck(),
+  where heaps.any(size => takes.any(count => count <= size)),
     "Nobody could make a first move. Make a heap bigger, or allow a smaller move."
 
 // Every member may see all of a game, and a leader may set all of it.

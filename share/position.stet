@@ -34,6 +34,11 @@ pub fn Position.after(self, move: Move) -> Position {
 // The player who faces such a position has lost, even if some counters are left.
 pub fn Position.is_stuck(self) -> Bool {
   claim result == every move: Move { not @allows(move) }
+  claim result == not @heaps.any(size => @takes.any(count => count <= size))
+
+  prove every heap, size in @heaps {
+    every count in @takes { @allows(Move { heap, count }) == (count <= size) }
+  }
 
   @legal_moves().is_empty()
 }

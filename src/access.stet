@@ -27,3 +27,26 @@ pub fn State.games_for(self, _viewer: Viewer) -> List<(Text, Game)> { @games.all
 pub fn State.game(self, _viewer: Viewer, id: Str) -> Game {
   @games.get(id) else fail calls.not_found("That game has been removed.")
 }
+
+// ## Matches
+// A match is seen by its two players, and by leaders.
+
+pub fn State.match_for(self, viewer: Viewer, id: Str) -> Match {
+  claim succeeds
+    == (@matches.row(id) is some(row)
+      and (viewer.is_leader or viewer.id == row.first or viewer.id == row.second))
+  claim if succeeds { @matches.row(id) is some(row) and identical(result, row) }
+
+  refusal = calls.not_found("There's no such match, or it isn't one of yours.")
+  saved = @matches.get(id) else fail refusal
+  if not viewer.is_leader and saved.seat_of(viewer.id) is none { fail refusal }
+  saved
+}
+
+pub fn State.current_match(self, viewer: Viewer) -> (Text, Match)? {
+  @matches.find(it => it.playing, viewer.id)
+}
+
+pub fn State.is_playing(self, person: Str) -> Bool {
+  @matches.count_by(it => it.playing, person) > 0
+}

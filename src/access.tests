@@ -1,9 +1,11 @@
 import server/access_test { Customer }
-import server/scenarios { anonymous }
+import server/scenarios { TestClient, anonymous }
 import server/two_worlds
 import ./account { joined, signed_in }
+import ./circle { Circle, add_towers, student }
 import ./main { play }
 import ./people { id_of, invited }
+import ./matches
 
 // This fails if a user can see or change what's another's, or use what's only for staff. It finds
 // each export by itself. What the circle is meant to share is listed here.
@@ -42,20 +44,27 @@ const only_for_members = """
   /_calls/* except /_calls/account/* /_calls/reset/* /_calls/session /_calls/sign_out
   """
 
-// This is called for each of two users, on one server. If the test can't make an export work, it
-// prints a line to add here, and a release waits for that.
+const only_for_leaders: List<Text> = [
+  "/_calls/games/* except /_calls/games/list",
+  "/_calls/matches/call_off",
+  "/_calls/people/*",
+  "/_calls/rounds/*",
+]
+
+// This is called for each of two groups of students, on one server. If the test can't make an
+// export work, it prints a line to add here.
 fn set_up_users(name: Str) -> Customer {
-  (user, signed_out, admin) = (invited(name).0, joined("old-{name}"), signed_in("admin"))
+  (admin, signed_out, newcomer) = (signed_in("admin"), joined("old-{name}"), joined("new-{name}"))
   expect signed_out.post("/_calls/sign_out", "").status() == 204
-  ((leader, _), (leaver, leaver_id)) =
-    (invited("leader-{name}", :leader), invited("left-{name}", :leader))
-  newcomer = joined("new-{name}")
+  (leader, _) = invited("leader-{name}", :leader)
+  (leaver, leaver_id) = invited("left-{name}", :leader)
+  students = students_with_matches(admin, name)
   admin.send(Server.people.invite("late-{name}", "late-{name}@example.com", :student))
   admin.send(Server.people.withdraw(id_of(admin, "late-{name}")))
   Customer {
-    people: [user],
+    people: students,
     staff: [copy admin, copy leader],  // They may see every user's data.
-    staff_only: ["/_calls/people/*", "/_calls/games/* except /_calls/games/list"],
+    staff_only: only_for_leaders,
     refused: [
       (signed_out, "/_calls/account/me"),
       (leader, only_for_admins),
@@ -63,4 +72,20 @@ fn set_up_users(name: Str) -> Customer {
     ],
     leavers: [(leaver, admin.new_call(Server.people.set_disabled(leaver_id, true)))],
   }
+}
+
+// The first has finished two matches, and the other two are playing each other.
+fn students_with_matches(admin: TestClient, name: Str) -> List<TestClient> {
+  club = Circle {
+    leader: admin,
+    ann: student(name),
+    bo: student("rival-{name}"),
+    listed: add_towers(admin),
+  }
+
+  third = student("third-{name}")
+  club.ann.client.send(Server.matches.resign(club.match_after([(0, 1), (0, 1)])))
+  admin.send(Server.matches.call_off(club.match_after([])))
+  _ = club.pair(club.bo, third)
+  [club.ann.client, club.bo.client, third.client]
 }

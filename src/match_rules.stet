@@ -28,7 +28,8 @@ pub fn moves_fairly(was: Match?, now: Match?, caller: Str) -> Bool {
 pub fn ends_fairly(now: Match?, caller: Str, is_leader: Bool) -> Bool {
   after = now else return true
   match after.outcome {
-    none => not after.position().is_stuck()
+    // Every game has a first move.
+    none => after.moves.is_empty() or not after.position().is_stuck()
     some(:stuck(loser)) => after.position().is_stuck() and loser == after.turn()
     some(:resigned(loser)) => after.player(loser) == caller
     some(:called_off) => is_leader

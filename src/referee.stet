@@ -16,6 +16,13 @@ pub data Match {
   outcome: Outcome? = none,
 } where first != second
 
+pub fn Match.new(game: Game, first: Str, second: Str, now: Moment) -> Match {
+  claim if succeeds and result.position() returns start { not start.is_stuck() }
+
+  if first == second { fail calls.invalid("A match needs two different people.") }
+  Match { game, first, second, started_at: now }
+}
+
 pub fn Match.player(self, seat: Seat) -> Text {
   if seat is :first { @first } else { @second }
 }
@@ -30,6 +37,8 @@ pub fn Match.turn(self) -> Seat { turn_after(@moves.size) }
 pub fn Match.position(self) -> Position { replay(@game.start(), @moves) }
 
 fn replay(start: Position, moves: [Move]) -> Position {
+  claim if moves.is_empty() { identical(result, start) }
+
   var current = copy start
   for move in moves { current = current.after(move) }
   current

@@ -1,6 +1,7 @@
 // Each account has one role, which is saved as its rank (`user.role`). An export that takes `Staff`
 // in place of `User` refuses anyone whose rank is below a leader's.
 import calls
+import server/members { Member }
 
 // Whoever signs up is `waiting` until a leader lets them in.
 pub type Role = waiting | student | leader | admin
@@ -19,4 +20,8 @@ pub fn with_rank(rank: Int) -> Role {
 
 pub fn check_at_least(rank: Int, least: Role) {
   if rank < least.rank() { fail calls.forbidden("You aren't allowed to do that.") }
+}
+
+pub fn may_play(member: Member) -> Bool {
+  member.role >= Role.student.rank() and not member.disabled and not member.invited
 }

@@ -107,3 +107,4 @@ pub State is saved_state.Stored {
 }
 
 pub fn State.put_match(edit self, id: Str, take saved: Match) { @matches.put(id, saved) }
+pub fn State.add_match(edit self, id: Str, take saved: Match) { @matches.insert(id, saved) }

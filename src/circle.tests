@@ -1,0 +1,51 @@
+// A small circle for scenes to play in.
+import calls { Seen }
+import server/scenarios { TestClient }
+import ../share/game { Game }
+import ./account { signed_in }
+import ./games { ListedGame }
+import ./matches
+import ./people { invited }
+import ./rounds { Pair }
+
+pub data Student { client: TestClient, id: Text }
+
+pub fn student(name: Str) -> Student {
+  (client, id) = invited(name)
+  Student { client, id }
+}
+
+pub data Circle { leader: TestClient, ann: Student, bo: Student, listed: ListedGame }
+
+pub fn Circle.new() -> Circle {
+  leader = signed_in("admin")
+  Circle { leader, ann: student("ann"), bo: student("bo"), listed: add_towers(leader) }
+}
+
+// In this game a move takes 1 or 2, so a heap's value is its size modulo 3.
+pub fn add_towers(leader: TestClient) -> ListedGame {
+  game = Game { name: "Towers", heaps: [4, 5], takes: [1, 2] }
+  ListedGame { id: leader.send(Server.games.add(game)), game }
+}
+
+// Has the leader start a match, and returns its id.
+pub fn Circle.pair(self, first: Student, second: Student) -> Text {
+  @leader.send(Server.rounds.start(Seen.of(@listed), [Pair { first: first.id, second: second.id }]))
+  first.client.send(Server.matches.current())?.id else panic("the match has just started")
+}
+
+// Starts a match in which Ann moves first, and makes these moves. Each is a heap's index and a
+// count.
+pub fn Circle.match_after(self, moves: [(Int, Int)]) -> Text {
+  id = @pair(@ann, @bo)
+  for made, (heap, count) in moves {
+    mover = if made % 2 == 0 { @ann } else { @bo }
+    mover.client.send(Server.matches.move(id, made, heap, count))
+  }
+
+  id
+}
+
+pub fn Circle.heaps(self, id: Str) -> List<Int> {
+  @leader.send(Server.matches.get(id)).heaps.map(size => Int(size))
+}

@@ -1,0 +1,78 @@
+// Starting a match, following it and playing in it.
+import calls
+import server/backend { Staff, Tx, User }
+import ../share/game { Game }
+import ../share/position { Move }
+import ../share/shown_match { Player, ShownMatch }
+import ./account
+import ./referee { Match }
+import ./roles
+import ./state { State, Viewer }
+
+pub fn player(db: State, id: Str) -> Player { Player { id, name: account.name_of(db, id) } }
+
+pub fn shown(db: State, viewer: Viewer, id: Str, saved: Match) -> ShownMatch {
+  ShownMatch {
+    id,
+    game: saved.game,
+    first: player(db, saved.first),
+    second: player(db, saved.second),
+    started_at: saved.started_at,
+    moves: saved.moves,
+    heaps: saved.position().heaps,
+    outcome: saved.outcome,
+    my_seat: saved.seat_of(viewer.id),
+  }
+}
+
+export query get(user: User, db: State, id: Text) -> ShownMatch {
+  viewer = Viewer(user)
+  shown(db, viewer, id, db.match_for(viewer, id))
+}
+
+// The match that the caller is playing now.
+export query current(user: User, db: State) -> ShownMatch? {
+  viewer = Viewer(user)
+  (id, saved) = try db.current_match(viewer)
+  shown(db, viewer, id, saved)
+}
+
+export mutation move(
+  user: User,
+  edit db: State,
+  edit tx: Tx,
+  id: Text,
+  moves_seen: Int,
+  heap: Int,
+  count: Int,
+) {
+  saved = db.match_for(Viewer(user), id)
+  db.put_match(id, saved.with_move(tx.user_id, moves_seen, Move { heap, count }))
+}
+
+export mutation resign(user: User, edit db: State, edit tx: Tx, id: Text) {
+  db.put_match(id, db.match_for(Viewer(user), id).resigned_by(tx.user_id))
+}
+
+export mutation call_off(leader: Staff, edit db: State, id: Text) {
+  db.put_match(id, db.match_for(Viewer.of_leader(leader), id).called_off())
+}
+
+// Returns the new match's id.
+pub fn start(edit db: State, edit tx: Tx, game: Game, first: Str, second: Str) -> Text {
+  check_is_free(db, tx, first)
+  check_is_free(db, tx, second)
+  id = tx.new_id()
+  db.add_match(id, Match(game, first, second, tx.now))
+  id
+}
+
+pub fn check_is_free(db: State, tx: Tx, id: Str) {
+  if not (tx.members.get(id) is some(member) and roles.may_play(member)) {
+    fail calls.invalid("That person isn't in the circle.")
+  }
+
+  if not db.is_playing(id) { return }
+  if id == tx.user_id { fail calls.invalid("Finish the match that you're in first.") }
+  fail calls.invalid("{account.name_of(db, id)} is already in a match.")
+}
