@@ -1,0 +1,68 @@
+// The Sprague-Grundy theorem for take-away games. None of this is compiled.
+part of grundy
+
+// No move keeps a heap's value, and some move gives it any smaller one.
+spec fn are_grundy_values(takes: [Take], by_size: [u8]) -> Bool {
+  every size in 0..by_size.size {
+    not can_reach(takes, by_size, size, by_size[size]) and every smaller: u8 {
+      if smaller < by_size[size] { can_reach(takes, by_size, size, smaller) }
+    }
+  }
+}
+
+spec fn xor_of(by_size: [u8], heaps: [Heap]) -> u8 {
+  require by_size.size > max_counters
+
+  last = heaps.last() else return 0
+  xor_of(by_size, heaps[..heaps.size - 1]) ^ by_size[last]
+}
+
+// A move swaps one heap's value in the nim-sum for another.
+proof fn xor_after_move(by_size: [u8], heaps: [Heap], heap: Int, size: Heap) {
+  require by_size.size > max_counters and 0 <= heap < heaps.size
+  claim xor_of(by_size, heaps.with_item_at(heap, size))
+    == xor_of(by_size, heaps) ^ by_size[heaps[heap]] ^ by_size[size]
+
+  if heap < heaps.size - 1 { xor_after_move(by_size, heaps[..heaps.size - 1], heap, size) }
+}
+
+// If the nim-sum has the top bit of `mask`, so does some heap's value.
+spec fn heap_with_top_bit(by_size: [u8], heaps: [Heap], mask: u8) -> Int {
+  require by_size.size > max_counters and (xor_of(by_size, heaps) ^ mask) < xor_of(by_size, heaps)
+  claim 0 <= result < heaps.size and (by_size[heaps[result]] ^ mask) < by_size[heaps[result]]
+
+  rest = heaps[..heaps.size - 1]
+  if (xor_of(by_size, rest) ^ mask) < xor_of(by_size, rest) {
+    heap_with_top_bit(by_size, rest, mask)
+  } else {
+    rest.size
+  }
+}
+
+proof fn sprague_grundy(takes: [Take], by_size: [u8], heaps: [Heap]) {
+  require by_size.size > max_counters and are_grundy_values(takes, by_size)
+  claim is_winning(takes, heaps) == (xor_of(by_size, heaps) != 0)
+  decreases heaps.sum()
+
+  sum = xor_of(by_size, heaps)
+
+  // By induction, a move wins just if it makes the nim-sum 0. If that's 0 already, the move would
+  // have to keep its heap's value, and none does.
+  prove every heap, size in heaps {
+    every count in takes {
+      if count <= size {
+        is_winning(takes, heaps.with_item_at(heap, size - count))
+          == (by_size[size - count] != (by_size[size] ^ sum))
+      }
+    }
+  } by {
+    sprague_grundy(takes, by_size, heaps.with_item_at(heap, size - count))
+    xor_after_move(by_size, heaps, heap, size - count)
+  }
+
+  // Otherwise some heap needs a smaller value, and a move can give it any of those.
+  if sum != 0 {
+    chosen = heaps[heap_with_top_bit(by_size, heaps, sum)]
+    prove can_reach(takes, by_size, chosen, by_size[chosen] ^ sum)
+  }
+}
