@@ -1,5 +1,6 @@
 // Words that both the page and the server's refusals use.
 import ./game { Take, any_number, max_counters }
+import ./position { Move }
 
 // Joins items as a sentence would, with `conjunction` before the last.
 pub fn series(items: [Text], conjunction: Str) -> Text {
@@ -8,6 +9,8 @@ pub fn series(items: [Text], conjunction: Str) -> Text {
 }
 
 pub fn heap_name(index: Int) -> Str { ["A", "B", "C", "D", "E"][index] }
+
+pub fn move(made: Move) -> Text { "{made.count} from heap {heap_name(made.heap)}" }
 
 // Says how many counters a move may take, whatever order `takes` is in.
 pub fn amounts(takes: [Take]) -> Text {

@@ -12,6 +12,24 @@
 .rule { font-weight: 600; color: var(--primary-text) }
 .short-form { max-width: 30rem }
 
+.headline { font-family: var(--font-heading); font-size: 1.6rem; line-height: 1.2; overflow-wrap: anywhere }
+
+.notice { display: flex; flex-wrap: wrap; align-items: center; gap: .5rem; padding: .6rem .75rem .6rem 1rem; border: 1px solid #f7b733; border-radius: var(--radius); background: #f7b7331f }
+.notice p { flex: 1 1 16rem; margin: 0 }
+
+/* A board, with cards down its side. On a phone, the card that says whose turn it is comes first. */
+.with-sidebar { display: grid; grid-template-columns: minmax(0, 1fr); gap: 1rem 1.25rem; align-items: start }
+.with-sidebar > * { margin: 0 }
+
+@media (max-width: 52rem) {
+  .status-card { order: -1 }
+}
+
+@media not (max-width: 52rem) {
+  .with-sidebar { grid-template: auto 1fr / minmax(0, 1fr) 19rem }
+  .with-sidebar > :first-child { grid-row: span 2 }
+}
+
 /* A label that stands in for the checkbox inside it. */
 .chip-choice { position: relative; display: flex; justify-content: center; align-items: center; padding: .5rem; border: 1px solid var(--border); border-radius: var(--radius); cursor: pointer }
 .chip-choice input { position: absolute; inset: 0; width: 100%; height: 100%; margin: 0; opacity: 0; cursor: inherit }

@@ -1,9 +1,9 @@
 // A user's own account.
 import ../../src/account
 import ./layout { Field }
-import ./shell { Shell }
+import ./shell { Frame }
 
-view AccountScreen() at "/account" in Shell {
+view AccountScreen() at "/account" in Frame {
   var is_changed = false
 
   <title>"Your account"</title>

@@ -6,6 +6,7 @@ import ./layout { Doorway }
 import ./account_screen
 import ./game_editor
 import ./home_screen
+import ./match_screen
 import ./people_screen
 import ./reset_screens
 import ./sign_in { Welcome, WaitingRoom }

@@ -38,3 +38,30 @@
   background: var(--face, #eadfc3);
   box-shadow: inset 0 calc(var(--thickness) / -7) 0 #0002;
 }
+
+.label { display: flex; justify-content: center; align-items: baseline; gap: .5em; padding-top: .3em; border-top: 2px solid #ffffff40; font-size: 1.25rem }
+.heap-name { color: #b4c9c6; font-size: .8em }
+
+[data-tone=picked] { --mark: #f7b733 }
+[data-tone=winning] { --mark: #5fd69a }
+[data-tone=mistake] { --mark: #ff7766 }
+[data-tone=neutral] { --mark: #8db7e8 }
+
+.marked { --face: var(--mark); translate: 0 -.5rem }
+.outline { height: calc(var(--thickness) - var(--seam)); border: 1px dashed #ffffff1f; border-radius: 99px }
+.just-taken { border: 2px dashed #f7b733 }
+
+button.counter { display: block; width: 100%; min-height: 0; padding: 0; color: #3a3220; font-weight: 700; line-height: 1; text-align: center; cursor: pointer }
+button.counter:focus-visible { outline: 3px solid #fff; outline-offset: 1px }
+
+/* Pointing at a counter lights it up, along with all those on top of it. */
+@media (hover: hover) {
+  .counter:not(.marked):is(button:hover, :has(~ button:hover)) { --face: #f6d688 }
+}
+
+@media (prefers-reduced-motion: no-preference) {
+  .counter { transition: translate .15s, background-color .15s }
+}
+
+.picker { display: grid; gap: .75rem }
+.confirm-move { min-height: 3rem; font-size: 1.1rem }

@@ -5,9 +5,12 @@ import router
 import widgets/dialog
 import widgets/toasts
 import ../../src/account
+import ../../src/matches
 import ./layout { Layout }
+import ./notices { MatchNotice }
 
-pub view Shell(children: view()) in Layout {
+// Anyone who is signed in can use this, even while they wait to be let in.
+pub view Frame(children: view()) in Layout {
   live me = await Server.account.me()
 
   task live { await Server.follow_changes() }
@@ -37,6 +40,14 @@ pub view Shell(children: view()) in Layout {
     <dialog.ConfirmDialog/>
     <toasts.ToastList/>
   </div>
+}
+
+// Goes around the screens for members of the circle.
+pub view Shell(children: view()) in Frame {
+  live current = await Server.matches.current()
+
+  <MatchNotice key={1} current={@current}/>
+  children()
 }
 
 // `section` is the first segment of the addresses that the link stands for.

@@ -1,0 +1,103 @@
+// A match's board, for its players and for a leader who is watching.
+import avatar { Avatar }
+import widgets/dialog
+import ../../share/outcome { Seat, turn_after }
+import ../../share/shown_match { ShownMatch }
+import ../../share/wording
+import ../../src/matches
+import ./board { MovePicker }
+import ./match_words
+import ./shell { Shell }
+
+view MatchScreen(id: Text) at "/matches/{id}" in Shell {
+  live shown = await Server.matches.get(id)
+
+  <title>"{match_words.standing(@shown)} · {@shown.game.name}"</title>
+  <hgroup>
+    <h1>{@shown.game.name}</h1>
+    <p>
+      "Take "
+      <strong class="rule">{wording.amounts(@shown.game.takes)}</strong>
+      " from one heap. Whoever can't move loses."
+    </p>
+  </hgroup>
+  <div class="with-sidebar">
+    <div tabindex="-1"><Tabletop shown={@shown}/></div>
+    <div class="card stack status-card"><Standing shown={@shown}/></div>
+    <MoveList shown={@shown}/>
+  </div>
+}
+
+// `shown` is what was last drawn, so the server is told which board the player really saw.
+view Tabletop(shown: ShownMatch) {
+  <MovePicker
+    key={(shown.moves.size, shown.outcome is none)}
+    start={shown.game.heaps}
+    current={shown.position()}
+    last={shown.moves.last()}
+    is_my_turn={shown.is_my_turn()}
+    on.move={await Server.matches.move(shown.id, shown.moves.size, value.heap, value.count)}
+  />
+}
+
+view Standing(shown: ShownMatch) {
+  <h2 class="headline" role="status">{match_words.standing(shown)}</h2>
+  <div class="seats">
+    for seat in Seat.all {
+      name = shown.player(seat).name
+      <div class="seat" class.to-move={shown.outcome is none and shown.turn() == seat}>
+        <Avatar name={name}/>
+        <span>{name}<small class="muted">"Moves {seat.name}"</small></span>
+      </div>
+    }
+  </div>
+  if shown.outcome is some(ending) {
+    <p>{match_words.how_it_ended(shown, ending)}</p>
+  } else if shown.my_seat is none {
+    <CallOffButton shown={shown}/>
+  } else {
+    <ResignButton id={shown.id}/>
+  }
+}
+
+view ResignButton(id: Text) {
+  fn resign() {
+    detail = "You'll lose it, but you can still review the moves so far."
+    if await dialog.confirm(
+      "Resign this match?",
+      detail,
+      accept: "Yes, resign",
+      decline: "Play on",
+      is_destructive: true,
+    ) {
+      await Server.matches.resign(id)
+    }
+  }
+
+  <button class="ghost small" on.click={await resign()}>"Resign"</button>
+}
+
+pub view CallOffButton(shown: ShownMatch) {
+  live label = "Call off {match_words.players(shown)}"
+
+  fn call_off() {
+    detail = "The match ends with no winner, and its players can review it."
+    if await dialog.confirm("{@label}?", detail, accept: "Call it off", is_destructive: true) {
+      await Server.matches.call_off(shown.id)
+    }
+  }
+
+  <button class="ghost small" aria-label={@label} on.click={await call_off()}>"Call off"</button>
+}
+
+view MoveList(shown: ShownMatch) {
+  <div class="card stack">
+    <h2>"Moves"</h2>
+    if shown.moves.is_empty() { <p class="muted">"Nobody has moved."</p> }
+    <ol class="moves" reversed>
+      for made, move in reverse shown.moves key made {
+        <li>"{shown.subject(turn_after(made))} took {wording.move(move)}"</li>
+      }
+    </ol>
+  </div>
+}
