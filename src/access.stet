@@ -50,3 +50,30 @@ pub fn State.current_match(self, viewer: Viewer) -> (Text, Match)? {
 pub fn State.is_playing(self, person: Str) -> Bool {
   @matches.count_by(it => it.playing, person) > 0
 }
+
+// ## Analysis
+// All analysis starts from a game's Grundy values, and this is the only way to get those. Someone
+// who is playing gets none, since any other match or game might be just like theirs.
+
+pub fn State.values_for(self, viewer: Viewer, takes: [Take]) -> Values {
+  claim succeeds == not @is_playing(viewer.id)
+
+  if @is_playing(viewer.id) {
+    fail calls.forbidden("Analysis is hidden while you're playing. Finish your match first.")
+  }
+
+  Values(takes)
+}
+
+// Not even a leader may review a match that's still on, since their screen may be on a projector.
+pub fn State.match_to_review(self, viewer: Viewer, id: Str) -> (Match, Values) {
+  claim if succeeds { result.0.outcome is not none }
+
+  saved = @match_for(viewer, id)
+  if saved.outcome is none {
+    fail calls.forbidden("The review opens when this match ends.")
+  }
+
+  values = @values_for(viewer, saved.game.takes)
+  (saved, values)
+}

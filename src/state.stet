@@ -7,7 +7,8 @@ import server/backend { Staff, User }
 import server/members
 import server/saved_state
 import server/store
-import ../share/game { Game }
+import ../share/game { Game, Take }
+import ./grundy { Values }
 import ./match_rules
 import ./referee { Match }
 import ./roles { Role }

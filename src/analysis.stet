@@ -1,0 +1,82 @@
+// Judges each move of a match.
+import ../share/game { Heap, Take }
+import ../share/position { Move, Position }
+import ./grundy { Values, is_winning }
+
+pub type Verdict = kept_the_win | mistake | already_losing
+
+pub fn judge(values: Values, current: Position, move: Move) -> Verdict {
+  require current.takes == values.takes and current.allows(move)
+  spec was_winning = is_winning(current.takes, current.heaps)
+  spec lets_opponent_win = is_winning(current.takes, current.after(move).heaps)
+  claim (result is :mistake) == (was_winning and lets_opponent_win)
+  claim (result is :already_losing) == not was_winning
+
+  if values.nim_sum(current.heaps) == 0 { return :already_losing }
+  if values.nim_sum(current.after(move).heaps) == 0 { :kept_the_win } else { :mistake }
+}
+
+// One move. `heaps` is what its player faced, and `winning_moves` are all that would have won from
+// there.
+pub data Step { heaps: List<Heap>, move: Move, verdict: Verdict, winning_moves: List<Move> }
+
+pub fn step(values: Values, current: Position, move: Move) -> Step {
+  require current.takes == values.takes and current.allows(move)
+  claim result.heaps == current.heaps and result.move == move
+  claim is_judged_rightly(values.takes, result)
+
+  // Nobody is blamed for a move unless they're shown a better one, or praised for one that lost.
+  claim if result.verdict is :mistake {
+    not result.winning_moves.is_empty() and not result.winning_moves.has(move)
+  }
+
+  claim (result.verdict is :kept_the_win) == result.winning_moves.has(move)
+
+  Step {
+    heaps: current.heaps,
+    move,
+    verdict: judge(values, current, move),
+    winning_moves: values.winning_moves(current),
+  }
+}
+
+pub fn steps(values: Values, start: Position, moves: [Move]) -> List<Step> {
+  require start.takes == values.takes
+  claim result.size == moves.size
+  claim every i, judged in result {
+    judged.move == moves[i]
+      and judged.heaps == heaps_after(start.heaps, moves[..i])
+      and is_judged_rightly(start.takes, judged)
+  }
+
+  var current = copy start, so_far = List<Step>()
+  for made, move in moves {
+    invariant so_far.size == made and current.takes == start.takes
+    invariant current.heaps == heaps_after(start.heaps, moves[..made])
+    invariant every i, judged in so_far {
+      judged.move == moves[i]
+        and judged.heaps == heaps_after(start.heaps, moves[..i])
+        and is_judged_rightly(start.takes, judged)
+    }
+
+    so_far.push(step(values, current, move))
+    current = current.after(move)
+  }
+
+  so_far
+}
+
+spec fn heaps_after(start: [Heap], moves: [Move]) -> [Heap] {
+  last = moves.last() else return start
+  reduced(heaps_after(start, moves[..moves.size - 1]), last)
+}
+
+spec fn reduced(heaps: [Heap], move: Move) -> [Heap] {
+  size = heaps.get(move.heap) else return heaps
+  if 0 <= move.count <= size { heaps.with_item_at(move.heap, size - move.count) } else { heaps }
+}
+
+spec fn is_judged_rightly(takes: [Take], judged: Step) -> Bool {
+  (judged.verdict is :mistake)
+    == (is_winning(takes, judged.heaps) and is_winning(takes, reduced(judged.heaps, judged.move)))
+}

@@ -1,0 +1,30 @@
+import ./grundy { SmallHeap, SmallTake, can_force_a_win }
+
+test "every verdict and alternative in a random match agrees with a search" (
+  a: SmallHeap,
+  b: SmallHeap,
+  c: SmallHeap,
+  takes: List<SmallTake>,
+  choices: List<u8>,
+) {
+  start = Position { heaps: [a, b, c], takes: takes.map(count => Take(count)) }
+  var current = copy start, expected = List<Step>()
+  for choice in choices {
+    legal = current.legal_moves()
+    if legal.is_empty() { break }
+    move = legal[Int(choice) % legal.size]
+    winning_moves = legal.filter(other => not can_force_a_win(current.after(other)))
+    verdict: Verdict = if winning_moves.is_empty() {
+      :already_losing
+    } else if winning_moves.has(move) {
+      :kept_the_win
+    } else {
+      :mistake
+    }
+
+    expected.push(Step { heaps: current.heaps, move, verdict, winning_moves })
+    current = current.after(move)
+  }
+
+  expect steps(Values(start.takes), start, expected.map(judged => judged.move)) == expected
+}
