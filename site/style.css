@@ -2,7 +2,11 @@
 
 @palette { color: #1f6a70; gray: warm }
 
-:root { --font-heading: "Iowan Old Style", "Palatino Linotype", Palatino, Charter, Georgia, serif }
+:root {
+  --font-heading: "Iowan Old Style", "Palatino Linotype", Palatino, Charter, Georgia, serif;
+  --winning: light-dark(#187a4b, #5fd69a);
+  --mistake: light-dark(#c8321f, #ff7766);
+}
 
 /* A grid of cards, each with a picture, some words and perhaps a row of buttons. */
 .cards { display: grid; grid-template-columns: repeat(auto-fill, minmax(17rem, 1fr)); gap: 1.25rem; padding: 0; list-style: none }

@@ -1,6 +1,8 @@
-import server/scenarios
+import test_tabs { BrowserTab, css }
+import server/scenarios { becomes_true }
 import ./circle { Circle, student }
 import ./main { play }
+import ./playing { counters }
 
 with scenarios
 
@@ -45,5 +47,92 @@ test "an old review is closed to a player for as long as they're in a new match"
     _ = club.bo.client.send(review)
     club.leader.send(Server.matches.call_off(new_id))
     _ = club.ann.client.send(review)
+  })
+}
+
+// ## Through the page
+
+fn marked(tab: BrowserTab, board: Str) -> List<Int> {
+  [1, 2].map(heap => tab.count(css("{board} .heap:nth-child({heap}) .marked")))
+}
+
+test "a review opens at the last slip, with the winning move beside it" with test_tabs {
+  play(() => {
+    club = Circle()
+    tab = club.ann.client.open_tab("/matches/{club.match_after(seesaw)}")
+    tab.click("Step through the match")
+    expect tab.is_visible("Move 5: You took 2 from heap B")
+    expect tab.is_visible("Winning instead: take 1 from heap B")
+    expect counters(tab, ".played") == [1, 2] and marked(tab, ".played") == [0, 2]
+    expect counters(tab, ".alternative") == [1, 2] and marked(tab, ".alternative") == [0, 1]
+    expect tab.has_text(css(".played"), "bo can force a win")
+    expect tab.texts(css(".summary .badge")) == ["2 mistakes", "1 mistake"]
+    expect tab.texts(css(".summary p"))
+      == ["The win slipped for good on move 5.", "Let the win slip on move 4, but got it back."]
+
+    // Ann's lane is at 16, and Bo's at 48.
+    expect tab.texts(css(".timeline .slip")) == ["3", "4", "5"]
+    for index, (from, to) in [(16, 16), (16, 16), (16, 48), (48, 16), (16, 48), (48, 48)] {
+      line = tab.attribute(css(".timeline button:nth-child({index + 2}) path"), "d") else ""
+      expect line.starts_with("M0 {from} ") and line.ends_with(" {to}")
+    }
+  })
+}
+
+test "a student steps through by button, by key and along the line" with test_tabs {
+  play(() => {
+    club = Circle()
+    tab = club.bo.client.open_tab("/matches/{club.match_after(seesaw)}/review?move=-3")
+    tab.press("left")
+    expect tab.is_visible("Move 1: ann took 1 from heap B") and tab.is_visible("Kept the win")
+    expect tab.is_visible("Also winning: take 2 from heap A")
+    tab.click("Next move")
+    expect tab.is_visible("Already losing")
+    expect tab.has_text(css(".remark"), "Each of the 4 legal moves lets ann force a win")
+    tab.press("right")
+    expect tab.is_visible("Mistake") and tab.is_visible("Winning instead: take 2 from heap A")
+    tab.click("Show another winning move")
+    expect marked(tab, ".alternative") == [0, 1]
+    tab.click("Move 6")
+    tab.reload()
+    expect tab.is_visible("Move 6: You took 1 from heap A")
+      and tab.is_visible("There was no choice")
+  })
+}
+
+test "each player's summary fits the way that the match went" with test_tabs {
+  play(() => {
+    club = Circle()
+    for (made, quitter, of_ann, of_bo) in [
+      (2, club.bo, "Never let the win slip.", "Never had a winning position."),
+      (1, club.ann, "Resigned in a winning position.", "Never had a winning position."),
+      (
+        3,
+        club.bo,
+        "Let the win slip on move 3, but won by resignation.",
+        "Resigned in a winning position.",
+      ),
+    ] {
+      id = club.match_after(seesaw[..made])
+      quitter.client.send(Server.matches.resign(id))
+      expect club.leader.open_tab("/matches/{id}/review").texts(css(".summary p"))
+        == [of_ann, of_bo]
+    }
+  })
+}
+
+test "an open review closes when its reader starts another match" with test_tabs {
+  play(() => {
+    club = Circle()
+    tab = club.ann.client.open_tab("/matches/{club.match_after(seesaw)}/review")
+    id = club.match_after([])
+    expect becomes_true(3s, () => tab.is_visible("Your turn"))
+    expect not tab.is_visible("Step through the match")
+    tab.back()
+    expect tab.is_visible("Analysis is hidden while you're playing. Finish your match first.")
+
+    club.bo.client.send(Server.matches.resign(id))
+    tab.visit("/matches/{id}/review")
+    expect tab.is_visible("This match ended before anyone had moved.")
   })
 }

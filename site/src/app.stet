@@ -9,6 +9,7 @@ import ./home_screen
 import ./match_screen
 import ./people_screen
 import ./reset_screens
+import ./review/screen
 import ./sign_in { Welcome, WaitingRoom }
 
 const config = site.Config {}

@@ -53,6 +53,7 @@ view Standing(shown: ShownMatch) {
   </div>
   if shown.outcome is some(ending) {
     <p>{match_words.how_it_ended(shown, ending)}</p>
+    <a class="button primary" href="/matches/{shown.id}/review">"Step through the match"</a>
   } else if shown.my_seat is none {
     <CallOffButton shown={shown}/>
   } else {

@@ -1,0 +1,102 @@
+// The screen where people step through a match that has ended.
+import icons { Icon }
+import widgets/shortcuts { Command }
+import /share/outcome { Seat, turn_after }
+import /share/wording
+import /src/reviews { Review }
+import ../match_words
+import ../shell { Shell }
+import ./step_view { StepView, VerdictBadge }
+import ./story
+import ./timeline { Timeline }
+
+// Each one's id is how many moves it goes forward.
+const arrow_keys: List<Command<Int>> = [
+  Command { id: -1, label: "Previous move", keys: "left" },
+  Command { id: 1, label: "Next move", keys: "right" },
+]
+
+// It opens at the move that decided the match, unless the address names another.
+view ReviewScreen(id: Text, edit move: Int? = none) at "/matches/{id}/review" in Shell {
+  live review = await Server.reviews.get(id)
+  live shown = @review.shown
+  live count = @review.steps.size
+  live index = if @move is some(number) {
+    number.clamp(1, max(1, @count)) - 1
+  } else {
+    story.turning_point(@review) else 0
+  }
+
+  var listener = shortcuts.Listener()
+
+  fn go_to(wanted: Int) {
+    if 0 <= wanted < @count { @move = wanted + 1 }
+  }
+
+  <div
+    class="stack"
+    on.keydown={if @listener.press(event, arrow_keys) is some(by) { go_to(@index + by) }}
+  >
+    <title>"Review of {match_words.players(@shown)}"</title>
+    <header class="row">
+      <hgroup>
+        <h1>{match_words.players(@shown)}</h1>
+        <p>
+          "{@shown.game.name} · Take {wording.amounts(@shown.game.takes)} · {match_words.standing(@shown)}"
+        </p>
+      </hgroup>
+    </header>
+    if @review.steps.get(@index) is some(step) {
+      <div class="card overview">
+        <div>
+          <h2>"Who held the win"</h2>
+          <Timeline review={@review} selected={@index} on.select={go_to(value)}/>
+        </div>
+        <div class="stack">
+          for seat in Seat.all { <PlayerSummary review={@review} seat={seat}/> }
+        </div>
+      </div>
+      <div class="stepper">
+        <button
+          class="icon"
+          aria-label="Previous move"
+          aria-disabled={@index == 0}
+          on.click={go_to(@index - 1)}
+        >
+          <Icon name={icons.arrow_left}/>
+        </button>
+        <button
+          class="icon"
+          aria-label="Next move"
+          aria-disabled={@index + 1 == @count}
+          on.click={go_to(@index + 1)}
+        >
+          <Icon name={icons.arrow_right}/>
+        </button>
+        <div class="row" role="status">
+          <h2>
+            "Move {@index + 1}: {@shown.subject(turn_after(@index))} took {wording.move(step.move)}"
+          </h2>
+          <VerdictBadge verdict={step.verdict}/>
+        </div>
+      </div>
+      <StepView key={@index} review={@review} index={@index} step={step}/>
+    } else {
+      <p class="empty">"This match ended before anyone had moved."</p>
+    }
+  </div>
+}
+
+view PlayerSummary(review: Review, seat: Seat) {
+  live mistakes = story.mistakes_by(review, seat).size
+
+  <div class="summary">
+    <div class="row">
+      <strong>{review.shown.player(seat).name}</strong>
+      <span class="badge" class.danger={@mistakes > 0}>
+        {@mistakes.with_noun("mistake", "mistakes")}
+      </span>
+    </div>
+    <p>{story.summary(review, seat)}</p>
+  </div>
+}
