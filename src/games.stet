@@ -1,7 +1,8 @@
 // The circle's games, which its leaders define.
 import calls { Edit, Seen }
 import server/backend { Staff, Tx, User }
-import ../share/game { Game }
+import ../share/game { Game, StartingHeaps, Takes }
+import ../share/position { Move, Position }
 import ./classics { classics }
 import ./state { State, Viewer }
 
@@ -13,6 +14,14 @@ export query list(user: User, db: State) -> List<ListedGame> {
 
 export query to_edit(leader: Staff, db: State, id: Text) -> ListedGame {
   ListedGame { id, game: db.game(Viewer.of_leader(leader), id) }
+}
+
+// `values` are the Grundy values, by heap size.
+pub data Solution { values: List<Int>, winning_moves: List<Move> }
+
+export query solve(leader: Staff, db: State, heaps: StartingHeaps, takes: Takes) -> Solution {
+  values = db.values_for(Viewer.of_leader(leader), takes)
+  Solution { values: values.list(), winning_moves: values.winning_moves(Position { heaps, takes }) }
 }
 
 // Returns the game that someone chose, unless it has changed since their screen showed it.

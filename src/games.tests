@@ -1,6 +1,7 @@
 import test_tabs { css }
 import server/scenarios
-import ./account { joined, signed_in }
+import ./account { signed_in }
+import ./circle { Circle, Student }
 import ./main { play }
 import ./people { invited }
 
@@ -86,5 +87,34 @@ test "a game isn't changed by a student, or from a screen that's behind" with sc
     _ = leader.send(Server.games.update(id, Edit.of(classics()[0], classics()[2])))
     expect leader.send(update) fails e and e.code == "changed_elsewhere"
     expect leader.send(removal) fails e and e.code == "changed_elsewhere"
+  })
+}
+
+test "a leader sees who wins as they change a game, but only if they ask"
+    with scenarios, test_tabs {
+  play(() => {
+    tab = signed_in("admin").open_tab("/games/new")
+    expect not tab.has_text(css("body"), "can force a win")
+    tab.click("Show who wins")
+    expect tab.is_visible(
+      "The first player can force a win, by taking 2 from heap A or 2 from heap B."
+    )
+    expect tab.texts(css(".term b")) == ["1", "3", "2"]
+    tab.type("Heap B", "9")
+    expect tab.is_visible("The second player can force a win, whatever the first does.")
+  })
+}
+
+test "a game isn't solved for a student, or for a leader who is playing" with scenarios, test_tabs {
+  play(() => {
+    (club, (client, id)) = (Circle(), invited("lee", :leader))
+    solving = Server.games.solve([4, 5], [1, 2])
+    expect client.send(solving).winning_moves.size == 2
+    expect club.bo.client.send(solving) fails e and e.kind is :forbidden
+    _ = club.pair(club.ann, Student { client, id })
+    expect client.send(solving) fails e and e.kind is :forbidden
+    tab = client.open_tab("/games/new")
+    tab.click("Show who wins")
+    expect tab.has_text(css("body"), "Analysis is hidden while you're playing.")
   })
 }

@@ -17,7 +17,7 @@ pub spec fn is_winning(takes: [Take], heaps: [Heap]) -> Bool {
 }
 
 // The value of a heap of each size, in a game with these `takes`.
-pub type Values { pub readonly takes: List<Take>, pub readonly by_size: List<u8> }
+pub type Values { pub readonly takes: List<Take>, by_size: List<u8> }
   claim @by_size.size == max_counters + 1 and are_grundy_values(@takes, @by_size)
 
 // A heap's value is the least number that isn't the value of a heap that one move can make of it.
@@ -42,6 +42,8 @@ pub fn Values.new(takes: [Take]) -> Values {
 
   Values { takes: takes.list(), by_size }
 }
+
+pub fn Values.list(self) -> List<Int> { @by_size.map(value => Int(value)) }
 
 // Whether one move can turn a heap of this size into a heap of this value.
 fn can_reach(takes: [Take], by_size: [u8], size: Int, value: u8) -> Bool {

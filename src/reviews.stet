@@ -19,7 +19,7 @@ export query get(user: User, db: State, id: Text) -> Review {
   (saved, values) = db.match_to_review(viewer, id)
   Review {
     shown: matches.shown(db, viewer, id, saved),
-    values: values.by_size.map(value => Int(value)),
+    values: values.list(),
     steps: analysis.steps(values, saved.game.start(), saved.moves),
     wins_left: values.winning_moves(saved.position()),
   }

@@ -79,6 +79,21 @@ test "a review opens at the last slip, with the winning move beside it" with tes
   })
 }
 
+test "a review shows the values behind each verdict" with test_tabs {
+  play(() => {
+    club = Circle()
+    tab = club.ann.client.open_tab("/matches/{club.match_after(seesaw)}/review?move=4")
+    expect tab.texts(css(".faced .term b")) == ["0", "2", "2"]
+    expect tab.texts(css(".played .term b")) == ["1", "2", "3"]
+    expect tab.texts(css(".played .term small")) == ["A: 1", "01", "B: 2", "10", "nim-sum", "11"]
+    expect tab.texts(css(".alternative .term b")) == ["2", "2", "0"]
+    expect tab.texts(css(".strip button b")) == ["0", "1", "2", "0", "1", "2"]
+    tab.click("A heap of 4 has value 1")
+    expect tab.has_text(css(".derivation"), "a heap of 4 into 3 or 2, worth 0 and 2.")
+    expect tab.has_text(css(".derivation"), "missing: 1.")
+  })
+}
+
 test "a student steps through by button, by key and along the line" with test_tabs {
   play(() => {
     club = Circle()

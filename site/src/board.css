@@ -39,7 +39,8 @@
   box-shadow: inset 0 calc(var(--thickness) / -7) 0 #0002;
 }
 
-.label { display: flex; justify-content: center; align-items: baseline; gap: .5em; padding-top: .3em; border-top: 2px solid #ffffff40; font-size: 1.25rem }
+.label { display: flex; justify-content: center; align-items: baseline; gap: .5em; padding-top: .3em; border-top: 2px solid #ffffff40; font-size: clamp(.95rem, 3vw, 1.25rem); white-space: nowrap }
+.left { color: var(--mark) }
 .heap-name { color: #b4c9c6; font-size: .8em }
 
 [data-tone=picked] { --mark: #f7b733 }

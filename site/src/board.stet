@@ -60,7 +60,13 @@ pub view Board(
           }
         </div>
         <div class="label" aria-hidden="true">
-          <span class="heap-name">{heap_name(heap)}</span><span class="heap-size">{size}</span>
+          <span class="heap-name">{heap_name(heap)}</span>
+          <span class="heap-size">
+            {size}
+            if taken_from(heap, marked) > 0 {
+              <span class="left">"→{size - taken_from(heap, marked)}"</span>
+            }
+          </span>
         </div>
       </div>
     }

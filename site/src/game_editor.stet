@@ -8,6 +8,7 @@ import ../../share/game { Game, Take, any_number, max_counters, max_heaps }
 import ../../share/wording
 import ../../src/account
 import ../../src/games
+import ./answer_key { AnswerKey }
 import ./board { Thumbnail }
 import ./layout { Field }
 import ./shell { Shell }
@@ -33,11 +34,7 @@ view NewGameScreen() at "/games/new" in Shell {
       router.push("/")
     }
   >
-    <GameFields draft={edit @draft}/>
-    <footer>
-      <button class="primary">"Add the game"</button>
-      <button type="button" on.click={router.push("/")}>"Cancel"</button>
-    </footer>
+    <GameFields draft={edit @draft} submit="Add the game"/>
   </form>
 }
 
@@ -75,25 +72,26 @@ view EditGameScreen(id: Text) at "/games/{id}/edit" in Shell {
       router.push("/")
     }
   >
-    <GameFields draft={edit @draft}/>
-    <footer>
-      <button class="primary">"Save"</button>
-      <button type="button" on.click={router.push("/")}>"Cancel"</button>
-    </footer>
+    <GameFields draft={edit @draft} submit="Save"/>
   </form>
 }
 
-view GameFields(edit draft: Draft<Game>) {
+view GameFields(edit draft: Draft<Game>, submit: Str) {
   <div class="columns">
-    <div class="card stack wide">
+    <div class="card stack">
       <Field label="Name" value={edit @draft.name} required/>
       <Field label="A note for the students" value={edit @draft.note}/>
       <HeapFields draft={edit @draft}/>
       <TakeFields draft={edit @draft}/>
+      <div class="row">
+        <button class="primary">{submit}</button>
+        <button type="button" class="ghost" on.click={router.push("/")}>"Cancel"</button>
+      </div>
     </div>
-    <div class="stack preview">
+    <div class="stack">
       if @draft.heaps.value() is some(heaps) { <Thumbnail heaps={heaps}/> }
       if @draft.takes.value() is some(takes) { <p class="rule">"Take {wording.amounts(takes)}"</p> }
+      <AnswerKey heaps={@draft.heaps.value()} takes={@draft.takes.value()}/>
     </div>
   </div>
 }
@@ -148,9 +146,7 @@ view TakeFields(edit draft: Draft<Game>) {
     </div>
     <div class="row">
       for (label, takes) in usual_takes key label {
-        <button type="button" class="small ghost" on.click={@draft.takes.set(takes)}>
-          {label}
-        </button>
+        <button type="button" class="small" on.click={@draft.takes.set(takes)}>{label}</button>
       }
     </div>
   </fieldset>

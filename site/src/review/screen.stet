@@ -1,11 +1,13 @@
 // The screen where people step through a match that has ended.
 import icons { Icon }
 import widgets/shortcuts { Command }
+import /share/game { Heap }
 import /share/outcome { Seat, turn_after }
 import /share/wording
 import /src/reviews { Review }
 import ../match_words
 import ../shell { Shell }
+import ../values { NimSum, ValueStrip }
 import ./step_view { StepView, VerdictBadge }
 import ./story
 import ./timeline { Timeline }
@@ -81,6 +83,7 @@ view ReviewScreen(id: Text, edit move: Int? = none) at "/matches/{id}/review" in
         </div>
       </div>
       <StepView key={@index} review={@review} index={@index} step={step}/>
+      <Working review={@review} index={@index} heaps={step.heaps}/>
     } else {
       <p class="empty">"This match ended before anyone had moved."</p>
     }
@@ -98,5 +101,27 @@ view PlayerSummary(review: Review, seat: Seat) {
       </span>
     </div>
     <p>{story.summary(review, seat)}</p>
+  </div>
+}
+
+view Working(review: Review, index: Int, heaps: [Heap]) {
+  live played = review.shown.game
+
+  <div class="card working">
+    <div class="stack faced">
+      <h2>"Before move {index + 1}"</h2>
+      <NimSum heaps={heaps} values={review.values}/>
+      <p class="muted">
+        "Add the heaps' values in binary, without carrying. The player to move can force a win unless that nim-sum is 0."
+      </p>
+    </div>
+    <div class="stack">
+      <h2>"This game's Sprague-Grundy values"</h2>
+      <ValueStrip
+        values={review.values}
+        takes={@played.takes}
+        tallest={@played.heaps.max() else 0}
+      />
+    </div>
   </div>
 }

@@ -5,6 +5,7 @@ import /share/wording
 import /src/analysis { Step, Verdict }
 import /src/reviews { Review }
 import ../board { Board, Tone }
+import ../values { NimSum }
 
 table tone_of(verdict: Verdict) -> Tone {
   :kept_the_win   => :winning
@@ -59,11 +60,12 @@ pub view StepView(review: Review, index: Int, step: Step) {
 // A move on its board, and where it leaves the other player.
 view Sequel(review: Review, faced: Position, move: Move, tone: Tone, opponent: Str) {
   <Board start={review.shown.game.heaps} heaps={faced.heaps} marked={move} tone={tone}/>
+  <NimSum heaps={faced.after(move).heaps} values={review.values} changed={move.heap}/>
   <p>
     if tone is :winning {
-      "This leaves {opponent} with no winning move."
+      "The nim-sum is now 0, so {opponent} has no winning move."
     } else {
-      "From here, {opponent} can force a win."
+      "The nim-sum isn't 0, so {opponent} can force a win."
     }
   </p>
 }

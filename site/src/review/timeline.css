@@ -8,8 +8,8 @@ button:hover { background: var(--muted) }
 button[aria-current] { background: var(--muted); box-shadow: inset 0 0 0 2px var(--foreground); color: var(--foreground); font-weight: 700 }
 button.slip { color: var(--mistake); font-weight: 700 }
 
-svg { width: 100%; height: 64px }
-path { fill: none; stroke: var(--winning); stroke-width: 5px; vector-effect: non-scaling-stroke }
+svg { width: 100%; height: 64px; overflow: visible }
+path { fill: none; stroke: var(--winning); stroke-width: 5px; stroke-linecap: round; vector-effect: non-scaling-stroke }
 .slip path { stroke: var(--mistake) }
 
 /* A long match has no room to number every move. */
