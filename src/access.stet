@@ -51,6 +51,36 @@ pub fn State.is_playing(self, person: Str) -> Bool {
   @matches.count_by(it => it.playing, person) > 0
 }
 
+// ## Challenges
+// A challenge is seen by its sender and by the person it's for.
+
+pub fn State.challenge_by(self, viewer: Viewer, now: Moment) -> Challenge? {
+  sent = try @challenges.get(viewer.id)
+  if sent.has_lapsed(now) { none } else { sent }
+}
+
+// Each comes with its sender's id.
+pub fn State.challenges_to(self, viewer: Viewer, now: Moment) -> List<(Text, Challenge)> {
+  @challenges.all().to_list().filter(((_, sent)) => sent.to == viewer.id and sent.is_open(now))
+}
+
+pub fn State.challenge_to_answer(
+  self,
+  _viewer: Viewer,
+  tx: saved_state.Tx,
+  sender: Str,
+  id: Str,
+) -> Challenge {
+  if @challenges.get(sender) is some(sent)
+      and sent.id == id
+      and sent.to == tx.user_id
+      and sent.is_open(tx.now) {
+    return sent
+  }
+
+  fail calls.not_found("That challenge is no longer open.")
+}
+
 // ## Analysis
 // All analysis starts from a game's Grundy values, and this is the only way to get those. Someone
 // who is playing gets none, since any other match or game might be just like theirs.

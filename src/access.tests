@@ -1,3 +1,4 @@
+import calls { Seen }
 import server/access_test { Customer }
 import server/scenarios { TestClient, anonymous }
 import server/two_worlds
@@ -6,6 +7,7 @@ import ./circle { Circle, add_towers, student }
 import ./main { play }
 import ./people { id_of, invited }
 import ./matches
+import ./challenges
 
 // This fails if a user can see or change what's another's, or use what's only for staff. It finds
 // each export by itself. What the circle is meant to share is listed here.
@@ -15,6 +17,10 @@ test "each route keeps users apart" with scenarios {
     :shared("/_calls/account/join"),
     :shared("/_calls/reset/*"),
     :shared("/_calls/games/list"),
+    :shared("/_calls/challenges/opponents"),
+    // Any member may challenge any other, to any of the games.
+    :shared_input("/_calls/challenges/send", "to"),
+    :shared_input("/_calls/challenges/send", "id"),
   ])
 }
 
@@ -74,7 +80,7 @@ fn set_up_users(name: Str) -> Customer {
   }
 }
 
-// The first has finished two matches, and the other two are playing each other.
+// The first two have finished two matches and have a challenge open. The other two are playing.
 fn students_with_matches(admin: TestClient, name: Str) -> List<TestClient> {
   club = Circle {
     leader: admin,
@@ -83,9 +89,10 @@ fn students_with_matches(admin: TestClient, name: Str) -> List<TestClient> {
     listed: add_towers(admin),
   }
 
-  third = student("third-{name}")
+  (third, fourth) = (student("third-{name}"), student("fourth-{name}"))
   club.ann.client.send(Server.matches.resign(club.match_after([(0, 1), (0, 1)])))
   admin.send(Server.matches.call_off(club.match_after([])))
-  _ = club.pair(club.bo, third)
-  [club.ann.client, club.bo.client, third.client]
+  _ = club.pair(third, fourth)
+  club.bo.client.send(Server.challenges.send(Seen.of(club.listed), club.ann.id, :first))
+  [club.ann.client, club.bo.client, third.client, fourth.client]
 }

@@ -1,6 +1,7 @@
 // What State.rules asks of each match that's saved. These only judge a change, and are kept apart
 // from the referee, which makes it.
 import ./referee { Match }
+import ./state { Challenge }
 
 pub fn keeps_its_setup(was: Match?, now: Match?) -> Bool {
   before = was else return true
@@ -34,4 +35,10 @@ pub fn ends_fairly(now: Match?, caller: Str, is_leader: Bool) -> Bool {
     some(:resigned(loser)) => after.player(loser) == caller
     some(:called_off) => is_leader
   }
+}
+
+pub fn is_as_offered(started: Match, sender: Str, sent: Challenge) -> Bool {
+  started.game == sent.game
+    and started.player(sent.seat) == sender
+    and started.player(sent.seat.other()) == sent.to
 }

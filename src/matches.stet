@@ -58,13 +58,13 @@ export mutation call_off(leader: Staff, edit db: State, id: Text) {
   db.put_match(id, db.match_for(Viewer.of_leader(leader), id).called_off())
 }
 
-// Returns the new match's id.
-pub fn start(edit db: State, edit tx: Tx, game: Game, first: Str, second: Str) -> Text {
+pub fn start(edit db: State, edit tx: Tx, game: Game, first: Str, second: Str) {
   check_is_free(db, tx, first)
   check_is_free(db, tx, second)
   id = tx.new_id()
   db.add_match(id, Match(game, first, second, tx.now))
-  id
+  db.remove_challenge(first)
+  db.remove_challenge(second)
 }
 
 pub fn check_is_free(db: State, tx: Tx, id: Str) {

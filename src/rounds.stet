@@ -19,6 +19,6 @@ export mutation start(
 ) {
   game = games.as_seen(db, Viewer.of_leader(leader), seen)
   for pair in pairs {
-    _ = matches.start(edit db, edit tx, game, pair.first, pair.second)
+    matches.start(edit db, edit tx, game, pair.first, pair.second)
   }
 }

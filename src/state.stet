@@ -8,6 +8,7 @@ import server/members
 import server/saved_state
 import server/store
 import ../share/game { Game, Take }
+import ../share/outcome { Seat }
 import ./grundy { Values }
 import ./match_rules
 import ./referee { Match }
@@ -31,12 +32,28 @@ pub MatchIndexes is store.Indexes<Text, Match> {
   }
 }
 
+// An offer to play, which is saved under its sender's id. `seat` is the sender's.
+pub data Challenge {
+  id: Text,
+  to: Text,
+  game: Game,
+  seat: Seat,
+  sent_at: Moment,
+  is_declined: Bool = false,
+}
+
+// After an hour, its sender has probably gone home.
+fn Challenge.has_lapsed(self, now: Moment) -> Bool { now >= @sent_at + 1h }
+
+pub fn Challenge.is_open(self, now: Moment) -> Bool { not @is_declined and not @has_lapsed(now) }
+
 // A table that isn't `pub` can only be read through access.stet.
 pub type State {
   // By user id. Show these to others, and not email addresses.
   pub names: store.Table<Text, UserName> = store.Table(),
   pub games: store.Table<Text, Game> = store.Table(),                               // by id
   matches: store.Table<Text, Match, store.InMemory, MatchIndexes> = store.Table(),  // by id
+  challenges: store.Table<Text, Challenge> = store.Table(),                         // by sender
 }
 
 pub State is store.Tables
@@ -62,7 +79,7 @@ pub State is saved_state.Stored {
   // This runs after every change, whichever mutation, job or sign-up made it. If a rule is broken,
   // nothing is saved. Those that say `keeps_rule` are also proved for every mutation.
   fn rules(before: State, after: State, edit tx: saved_state.Tx) {
-    State { names, games, matches } = after
+    State { names, games, matches, challenges } = after
     is_leader = tx.role >= Role.leader.rank()
 
     only_own_name = names.all_changes(before.names, (member_id, _, _) => member_id == tx.user_id)
@@ -104,8 +121,42 @@ pub State is saved_state.Stored {
       endings_are_fair,
     )
     proved require kept_endings
+
+    all_were_agreed = matches.all_changes(before.matches, (_, was, now) => {
+      started = now else return true
+      sender = if started.first == tx.user_id { started.second } else { started.first }
+      was is not none
+        or (before.challenges.get(sender) is some(sent)
+          and sent.to == tx.user_id
+          and sent.is_open(tx.now)
+          and match_rules.is_as_offered(started, sender, sent))
+    })
+
+    kept_agreed = tx.keeps_rule(
+      "a match is started by a leader, or by accepting a challenge",
+      is_leader or all_were_agreed,
+    )
+    proved require kept_agreed
+
+    only_own_challenges = challenges.all_changes(before.challenges, (sender, was, now) => {
+      saved = now else return true
+      sender == tx.user_id
+        or (was is some(sent)
+          and sent.to == tx.user_id
+          and saved == Challenge { ..sent, is_declined: true })
+    })
+
+    kept_challenges =
+      tx.keeps_rule("nobody can send a challenge in someone else's name", only_own_challenges)
+    proved require kept_challenges
   }
 }
 
 pub fn State.put_match(edit self, id: Str, take saved: Match) { @matches.put(id, saved) }
 pub fn State.add_match(edit self, id: Str, take saved: Match) { @matches.insert(id, saved) }
+
+pub fn State.put_challenge(edit self, sender: Str, take sent: Challenge) {
+  @challenges.put(sender, sent)
+}
+
+pub fn State.remove_challenge(edit self, sender: Str) { @challenges.remove(sender) }

@@ -79,3 +79,47 @@ test "whoever can't move loses, and nobody else does unless they resign" {
   expect may_change("lee", was, was.called_off(), :leader)
   expect not may_change("ann", was, was.called_off())
 }
+
+// Ann has challenged Bo to `new_match`, at the epoch.
+fn is_allowed_after_challenge(
+  user_id: Str,
+  role: Role,
+  delay: Duration,
+  make_edit: fn(edit State),
+) -> Bool {
+  var before = State {}
+  before.put_challenge("ann", challenge_to("bo"))
+  var after = copy before, tx = saved_state.fake_tx(user_id, Moment.epoch() + delay, role.rank())
+  make_edit(edit after)
+  saved_state.run_rules(before, after, edit tx)
+  tx.broken_rule is none
+}
+
+fn challenge_to(to: Str) -> Challenge {
+  Challenge { id: "1", to, game: new_match().game, seat: :first, sent_at: Moment.epoch() }
+}
+
+fn may_start(user_id: Str, started: Match, role: Role = :student, delay: Duration = 1m) -> Bool {
+  is_allowed_after_challenge(user_id, role, delay, current => current.add_match("1", started))
+}
+
+test "a match is started by a leader, or by accepting a challenge" {
+  offered = new_match()
+  expect may_start("bo", offered) and may_start("lee", offered, :leader)
+  expect not may_start(each("ann", "cy"), offered)
+  expect not may_start("bo", offered, delay: 1h)
+  expect not may_start("bo", Match { ..offered, game: towers() })
+  expect not may_start("bo", Match { ..offered, first: "bo", second: "ann" })
+  expect not may_start("bo", Match { ..offered, second: "cy" })
+}
+
+fn may_save_for_ann(user_id: Str, sent: Challenge) -> Bool {
+  is_allowed_after_challenge(user_id, :admin, 1m, current => current.put_challenge("ann", sent))
+}
+
+test "nobody can send a challenge in someone else's name" {
+  declined = Challenge { ..challenge_to("bo"), is_declined: true }
+  expect may_save_for_ann("ann", challenge_to("cy")) and may_save_for_ann("bo", declined)
+  expect not may_save_for_ann(each("bo", "cy"), challenge_to("cy"))
+  expect not may_save_for_ann("cy", declined)
+}

@@ -1,0 +1,83 @@
+import calls { Edit, ExportCall }
+import tasks
+import server/scenarios { wait }
+import ./circle { Circle, Student, student }
+import ./main { play }
+
+with scenarios
+
+// Returns the call that would accept the challenge. Its sender moves second.
+fn challenged(club: Circle, from: Student, to: Student) -> ExportCall<()> {
+  from.client.send(Server.challenges.send(Seen.of(club.listed), to.id, :second))
+  sent = from.client.send(Server.challenges.mine()).sent else panic("it has just been sent")
+  Server.challenges.accept(from.id, sent.id)
+}
+
+test "only the person who was challenged can accept" {
+  play(() => {
+    club = Circle()
+    acceptance = challenged(club, club.ann, club.bo)
+    for other in [club.ann.client, student("cy").client, club.leader] {
+      expect other.send(acceptance) fails e and e.kind is :not_found
+    }
+
+    club.bo.client.send(acceptance)
+    expect club.bo.client.send(Server.matches.current())?.my_seat == :first
+  })
+}
+
+test "a challenge can't be accepted once it's replaced, withdrawn, declined or an hour old" {
+  play(() => {
+    club = Circle()
+    acceptance = challenged(club, club.ann, club.bo)
+    wait(59m)
+    id = club.bo.client.send(Server.challenges.mine()).received[0].id
+    match each("replaced", "withdrawn", "declined", "old") {
+      "replaced" =>
+        club.ann.client.send(Server.challenges.send(Seen.of(club.listed), club.bo.id, :first))
+      "withdrawn" => club.ann.client.send(Server.challenges.withdraw(id))
+      "declined" => club.bo.client.send(Server.challenges.decline(club.ann.id, id))
+      else => wait(1m)
+    }
+
+    expect club.bo.client.send(acceptance) fails e
+      and e.message == "That challenge is no longer open."
+    expect club.bo.client.send(Server.challenges.mine()).received.all(other => other.id != id)
+  })
+}
+
+test "someone who accepts two challenges at once is in just one match" {
+  play(() => {
+    club = Circle()
+    acceptances = [challenged(club, club.ann, club.bo), challenged(club, student("cy"), club.bo)]
+    simulate(only: [], () => {
+      replies = tasks.map_index(2, i => club.bo.client.post_call(acceptances[i]))
+      expect replies.count(reply => reply.status() == 200) == 1
+      expect replies.count(reply => reply.contains("Finish the match that you're in")) == 1
+    })
+  })
+}
+
+test "starting a match withdraws its players' challenges, and they can't be challenged" {
+  play(() => {
+    (club, cy) = (Circle(), student("cy"))
+    _ = (challenged(club, club.ann, cy), challenged(club, club.bo, cy))
+    _ = club.match_after([])
+    expect cy.client.send(Server.challenges.mine()).received.is_empty()
+    expect challenged(club, cy, club.ann) fails e and e.message == "ann is already in a match."
+    expect challenged(club, club.ann, cy) fails e and e.message.starts_with("Finish the match")
+    expect challenged(club, cy, cy) fails e and e.message == "Choose someone other than yourself."
+  })
+}
+
+test "a challenge is for the game as its sender saw it" {
+  play(() => {
+    club = Circle()
+    acceptance = challenged(club, club.ann, club.bo)
+    changed = Game { ..club.listed.game, heaps: [9] }
+    _ = club.leader.send(Server.games.update(club.listed.id, Edit.of(club.listed.game, changed)))
+    expect challenged(club, club.bo, club.ann) fails e and e.code == "changed_elsewhere"
+    club.bo.client.send(acceptance)
+    expect club.bo.client.send(Server.matches.current())?.game == club.listed.game
+  })
+}
