@@ -1,5 +1,5 @@
 // Words that both the page and the server's refusals use.
-import ./game { Take, any_number, max_counters }
+import ./game { Game, Take, any_number, max_counters }
 import ./position { Move }
 
 // Joins items as a sentence would, with `conjunction` before the last.
@@ -21,6 +21,11 @@ pub fn amounts(takes: [Take]) -> Text {
   }
 
   series(allowed.map(count => "{count}"), "or")
+}
+
+pub fn setup(played: Game) -> Text {
+  sizes = series(played.heaps.map(size => "{size}"), "and")
+  "{if played.heaps.size == 1 { "One heap" } else { "Heaps" }} of {sizes}. Take {amounts(played.takes)}."
 }
 
 expect amounts([2]) == "2"

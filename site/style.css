@@ -18,7 +18,11 @@
 
 .headline { font-family: var(--font-heading); font-size: 1.6rem; line-height: 1.2; overflow-wrap: anywhere }
 
-.notice { display: flex; flex-wrap: wrap; align-items: center; gap: .5rem; padding: .6rem .75rem .6rem 1rem; border: 1px solid #f7b733; border-radius: var(--radius); background: #f7b7331f }
+/* Notices stay in view, since a challenge can be sent or come while the page is scrolled. */
+.notices { position: sticky; top: 3.75rem; z-index: 2; display: grid; gap: .5rem; max-height: 45dvh; overflow-y: auto }
+.notices:not(:has(.notice)) { display: none }
+.notices:not(:has(.notice)) + *, .notices:not(:has(.notice)) + title + * { margin-top: 0 }
+.notice { display: flex; flex-wrap: wrap; align-items: center; gap: .5rem; padding: .6rem .75rem .6rem 1rem; border: 1px solid #f7b733; border-radius: var(--radius); background: color-mix(in srgb, #f7b733 16%, var(--background)) }
 .notice p { flex: 1 1 16rem; margin: 0 }
 
 /* A board, with cards down its side. On a phone, the card that says whose turn it is comes first. */

@@ -1,6 +1,8 @@
 import calls { Edit, ExportCall }
 import tasks
-import server/scenarios { wait }
+import test_tabs { css, role }
+import server/scenarios { becomes_true, wait }
+import ./account { joined }
 import ./circle { Circle, Student, student }
 import ./main { play }
 
@@ -79,5 +81,62 @@ test "a challenge is for the game as its sender saw it" {
     expect challenged(club, club.bo, club.ann) fails e and e.code == "changed_elsewhere"
     club.bo.client.send(acceptance)
     expect club.bo.client.send(Server.matches.current())?.game == club.listed.game
+  })
+}
+
+test "someone who is waiting to be let in can't challenge or be challenged" {
+  play(() => {
+    (club, client) = (Circle(), joined("gus"))
+    newcomer = Student { client, id: client.send(Server.account.me()).id }
+    expect challenged(club, newcomer, club.ann) fails e and e.kind is :forbidden
+    expect challenged(club, club.ann, newcomer) fails e
+      and e.message == "That person isn't in the circle."
+    expect club.ann.client.send(Server.challenges.mine()).received.is_empty()
+    expect club.ann.client.send(Server.challenges.opponents()).map(person => person.name)
+      == ["Admin", "bo"]
+  })
+}
+
+// ## Through the page
+
+test "a challenge shows its terms, and accepting takes both students to the board" with test_tabs {
+  play(() => {
+    club = Circle()
+    (ann, bo) = (club.ann.client.open_tab("/"), club.bo.client.open_tab("/"))
+    ann.click("Challenge someone to Towers")
+    ann.type("Opponent", "b")
+    ann.click(role(:option, "bo"))
+    ann.click("They do")
+    ann.click("Send the challenge")
+    expect ann.is_visible("Waiting for bo to accept Towers. You'll move second.")
+    wait(4s)
+    expect bo.texts(css(".notice p"))
+      == ["ann challenges you to Towers. Heaps of 4 and 5. Take 1 or 2. You move first."]
+    bo.click("Accept ann's challenge")
+    expect becomes_true(3s, () => bo.is_visible("Your turn") and ann.is_visible("bo to move"))
+    expect ann.count(css(".notice")) == 0
+  })
+}
+
+test "a rematch swaps the seats, and its sender is told if it's declined" with test_tabs {
+  play(() => {
+    club = Circle()
+    id = club.match_after([])
+    club.ann.client.send(Server.matches.resign(id))
+    expect club.leader.send(Server.challenges.rematch(id)) fails e and e.kind is :forbidden
+    (ann, bo) =
+      (club.ann.client.open_tab("/matches/{id}"), club.bo.client.open_tab("/matches/{id}/review"))
+    ann.click("Rematch")
+    wait(4s)
+    bo.click("Decline ann's challenge")
+    wait(4s)
+    expect ann.is_visible("bo has declined your challenge.")
+    ann.click("Dismiss")
+    expect ann.count(css(".notice")) == 0
+
+    bo.click("Rematch")
+    wait(4s)
+    ann.click("Accept bo's challenge")
+    expect becomes_true(3s, () => bo.is_visible("Your turn") and ann.is_visible("bo to move"))
   })
 }

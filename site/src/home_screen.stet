@@ -4,6 +4,7 @@ import ../../share/wording
 import ../../src/account
 import ../../src/games { ListedGame }
 import ./board { Thumbnail }
+import ./challenging { ChallengeDialog }
 import ./shell { Shell }
 
 view HomeScreen() at "/" in Shell {
@@ -38,6 +39,7 @@ view NoGames(is_leader: Bool) {
 
 view GameCard(listed: ListedGame, is_leader: Bool) {
   live game = listed.game
+  var is_challenging = false
 
   <li class="card game">
     <Thumbnail heaps={@game.heaps}/>
@@ -47,11 +49,17 @@ view GameCard(listed: ListedGame, is_leader: Bool) {
       <p class="muted">{@game.note}</p>
     </div>
     <div class="row">
+      <button aria-label="Challenge someone to {@game.name}" on.click={@is_challenging = true}>
+        <Icon name={icons.swords}/>"Challenge someone"
+      </button>
       if is_leader {
         <a class="button ghost end" href="/games/{listed.id}/edit" aria-label="Edit {@game.name}">
           "Edit"
         </a>
       }
     </div>
+    if @is_challenging {
+      <ChallengeDialog listed={listed} on.close={@is_challenging = false}/>
+    }
   </li>
 }

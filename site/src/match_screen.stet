@@ -6,6 +6,7 @@ import ../../share/shown_match { ShownMatch }
 import ../../share/wording
 import ../../src/matches
 import ./board { MovePicker }
+import ./challenging { RematchButton }
 import ./match_words
 import ./shell { Shell }
 
@@ -54,6 +55,7 @@ view Standing(shown: ShownMatch) {
   if shown.outcome is some(ending) {
     <p>{match_words.how_it_ended(shown, ending)}</p>
     <a class="button primary" href="/matches/{shown.id}/review">"Step through the match"</a>
+    <RematchButton shown={shown}/>
   } else if shown.my_seat is none {
     <CallOffButton shown={shown}/>
   } else {

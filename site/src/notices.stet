@@ -1,6 +1,8 @@
 // What needs someone's attention, whichever screen they're on.
 import router
 import ../../share/shown_match { ShownMatch }
+import ../../share/wording
+import ../../src/challenges { Offer, Offers }
 import ./match_words
 
 // Takes a player to their match as it starts, and leads them back if they wander off.
@@ -21,4 +23,53 @@ pub view MatchNotice(current: ShownMatch?) {
       <a class="button primary" href="/matches/{shown.id}">"Back to your match"</a>
     </div>
   }
+}
+
+pub view ChallengeNotices(offers: Offers) {
+  for offer in offers.received { <Received offer={offer}/> }
+  if offers.sent is some(offer) { <Sent offer={offer}/> }
+}
+
+view Received(offer: Offer) {
+  live sender = offer.opponent
+
+  <div class="notice" role="status">
+    <p>
+      <strong>"{@sender.name} challenges you to {offer.game.name}."</strong>
+      " {wording.setup(offer.game)} You move {offer.my_seat.name}."
+    </p>
+    <button
+      class="ghost"
+      aria-label="Decline {@sender.name}'s challenge"
+      on.click={await Server.challenges.decline(@sender.id, offer.id)}
+    >
+      "Decline"
+    </button>
+    <button
+      class="primary"
+      aria-label="Accept {@sender.name}'s challenge"
+      on.click={await Server.challenges.accept(@sender.id, offer.id)}
+    >
+      "Accept"
+    </button>
+  </div>
+}
+
+view Sent(offer: Offer) {
+  live name = offer.opponent.name
+
+  <div class="notice" role="status">
+    <p>
+      if offer.is_declined {
+        "{@name} has declined your challenge."
+      } else if offer.opponent.is_playing {
+        "{@name} is in another match, and will see your challenge afterward."
+      } else {
+        "Waiting for {@name} to accept {offer.game.name}. You'll move {offer.my_seat.name}."
+      }
+    </p>
+    <button class="ghost" on.click={await Server.challenges.withdraw(offer.id)}>
+      if offer.is_declined { "Dismiss" } else { "Withdraw" }
+    </button>
+  </div>
 }

@@ -5,9 +5,10 @@ import router
 import widgets/dialog
 import widgets/toasts
 import ../../src/account
+import ../../src/challenges
 import ../../src/matches
 import ./layout { Layout }
-import ./notices { MatchNotice }
+import ./notices { ChallengeNotices, MatchNotice }
 
 // Anyone who is signed in can use this, even while they wait to be let in.
 pub view Frame(children: view()) in Layout {
@@ -45,8 +46,12 @@ pub view Frame(children: view()) in Layout {
 // Goes around the screens for members of the circle.
 pub view Shell(children: view()) in Frame {
   live current = await Server.matches.current()
+  live offers = await Server.challenges.mine()
 
-  <MatchNotice key={1} current={@current}/>
+  <div class="notices">
+    <MatchNotice key={1} current={@current}/>
+    if @current is none { <ChallengeNotices offers={@offers}/> }
+  </div>
   children()
 }
 

@@ -5,6 +5,7 @@ import /share/game { Heap }
 import /share/outcome { Seat, turn_after }
 import /share/wording
 import /src/reviews { Review }
+import ../challenging { RematchButton }
 import ../match_words
 import ../shell { Shell }
 import ../values { NimSum, ValueStrip }
@@ -47,6 +48,7 @@ view ReviewScreen(id: Text, edit move: Int? = none) at "/matches/{id}/review" in
           "{@shown.game.name} · Take {wording.amounts(@shown.game.takes)} · {match_words.standing(@shown)}"
         </p>
       </hgroup>
+      <RematchButton shown={@shown} class="end"/>
     </header>
     if @review.steps.get(@index) is some(step) {
       <div class="card overview">
