@@ -40,4 +40,5 @@ Analysis:
 - Each person has at most one challenge out. A new one replaces it, and it's withdrawn when they start a match.
 - A challenge lapses after an hour. Until then it's for the game as it was when it was sent.
 - A match that's called off has no winner. Its moves can still be reviewed, and count toward progress.
-- When a leader pairs people off, those who have met least are put together, and whoever has moved first less often moves first. If the number is odd, whoever has played most sits out.
+- A round's suggested pairs try to avoid earlier opponents, and to even out who moves first. If the number is odd, whoever has played most in the last 12 hours sits out.
+- If any match of a round can't start, none does.

@@ -14,6 +14,7 @@
 .cards > .card { display: grid; grid-template: auto 1fr / minmax(0, 1fr); gap: .9rem; margin: 0; padding: .9rem; overflow-wrap: anywhere }
 .cards h2 { font-size: 1.25rem }
 .rule { font-weight: 600; color: var(--primary-text) }
+.spread { justify-content: space-between }
 .short-form { max-width: 30rem }
 
 .headline { font-family: var(--font-heading); font-size: 1.6rem; line-height: 1.2; overflow-wrap: anywhere }

@@ -51,6 +51,13 @@ pub fn State.is_playing(self, person: Str) -> Bool {
   @matches.count_by(it => it.playing, person) > 0
 }
 
+// These lists have each match with its id, oldest first.
+pub fn State.all_matches(self, _leader: Staff) -> List<(Text, Match)> { @matches.all().to_list() }
+
+pub fn State.matches_in_play(self, _leader: Staff) -> List<(Text, Match)> {
+  @matches.all_by(it => it.in_play).to_list()
+}
+
 // ## Challenges
 // A challenge is seen by its sender and by the person it's for.
 

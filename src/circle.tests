@@ -5,8 +5,9 @@ import ../share/game { Game }
 import ./account { signed_in }
 import ./games { ListedGame }
 import ./matches
+import ./pairing { Pair }
 import ./people { invited }
-import ./rounds { Pair }
+import ./rounds
 
 pub data Student { client: TestClient, id: Text }
 

@@ -6,8 +6,9 @@ import ./account { joined }
 import ./circle { Circle, student }
 import ./games
 import ./main { play }
+import ./pairing { Pair }
 import ./people
-import ./rounds { Pair }
+import ./rounds
 
 with scenarios
 

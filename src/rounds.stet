@@ -1,12 +1,49 @@
 // A round is a set of matches that a leader starts together.
 import calls { Seen }
-import server/backend { Staff, Tx }
+import server/backend { Now, Staff, Tx }
+import ../share/shown_match { Player, ShownMatch }
+import ./account
 import ./games { ListedGame }
-import ./matches
-import ./state { State, Viewer }
+import ./matches { player }
+import ./pairing { Pair }
+import ./referee { Match }
+import ./roles
+import ./state { State, Viewer, database }
 
-// Two people's ids.
-pub data Pair { first: Text, second: Text }
+// Matches that began longer ago than this belong to an earlier meeting of the circle.
+const longest_meeting = 12h
+
+pub data Attendee { key id: Text, name: Text, is_student: Bool }
+
+export query roster(_: Staff) -> List<Attendee> {
+  database.members().list().items.filter(roles.may_play).map(member => Attendee {
+    id: member.id,
+    name: account.name_of(database.state(), member.id),
+    is_student: roles.with_rank(member.role) is :student,
+  })
+}
+
+// `sitting_out` and `still_playing` are the names of those who aren't in a pair.
+pub data Suggestion { pairs: List<(Player, Player)>, sitting_out: Text?, still_playing: List<Text> }
+
+export query suggest(leader: Staff, db: State, now: Now, present: List<Text>) -> Suggestion {
+  history = db.all_matches(leader).map(((_, saved)) => saved)
+  today = history.filter(saved => now < saved.started_at + longest_meeting)
+  free = Set.of(present.filter(id => not db.is_playing(id)))
+  found = pairing.suggest(free, history.map(pair_in), today.map(pair_in))
+  Suggestion {
+    pairs: found.pairs.map(pair => (player(db, pair.first), player(db, pair.second))),
+    sitting_out: found.sitting_out.map(id => account.name_of(db, id)),
+    still_playing: present.filter(id => db.is_playing(id)).map(id => account.name_of(db, id)),
+  }
+}
+
+fn pair_in(saved: Match) -> Pair { Pair { first: saved.first, second: saved.second } }
+
+export query in_play(leader: Staff, db: State) -> List<ShownMatch> {
+  db.matches_in_play(leader)
+    .map(((id, saved)) => matches.shown(db, Viewer.of_leader(leader), id, saved))
+}
 
 // If any of the matches can't start, none does.
 // allow(mass-assignment): the game that was seen is only compared.

@@ -18,13 +18,18 @@ import ./roles { Role }
 pub type UserName = Text
   where not it.is_blank() and it.char_count() <= 100, "Enter a name of up to 100 characters."
 
-pub data MatchIndexes { player: store.Index<Text>, playing: store.Index<Text> }
+pub data MatchIndexes {
+  player: store.Index<Text>,
+  playing: store.Index<Text>,
+  in_play: store.Index<Moment>,
+}
 
 pub MatchIndexes is store.Indexes<Text, Match> {
   fn add_keys(edit self, _id: Text, saved: Match) {
     @player.add(saved.first)
     @player.add(saved.second)
     if saved.outcome is not none { return }
+    @in_play.add(saved.started_at)
 
     // The store refuses any change that would put someone in two matches at once.
     @playing.add_unique(saved.first)

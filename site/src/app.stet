@@ -10,6 +10,8 @@ import ./match_screen
 import ./people_screen
 import ./reset_screens
 import ./review/screen
+import ./room_screen
+import ./round_screen
 import ./sign_in { Welcome, WaitingRoom }
 
 const config = site.Config {}

@@ -22,6 +22,7 @@ pub view Frame(children: view()) in Layout {
       <nav>
         <NavLink href="/" section=""><Icon name={icons.dices}/>"Games"</NavLink>
         if @me.is_leader {
+          <NavLink href="/room" section="room"><Icon name={icons.layout_grid}/>"Room"</NavLink>
           <NavLink href="/people" section="people"><Icon name={icons.users}/>"People"</NavLink>
         }
       </nav>

@@ -1,0 +1,2 @@
+.columns { align-items: start }
+.pairs:empty { display: none }
