@@ -51,6 +51,16 @@ pub fn State.is_playing(self, person: Str) -> Bool {
   @matches.count_by(it => it.playing, person) > 0
 }
 
+pub fn State.ended_match_ids(self, viewer: Viewer, person: Str) -> List<Text> {
+  if person != viewer.id and not viewer.is_leader {
+    fail calls.forbidden("Only a leader can see someone else's matches.")
+  }
+
+  if not @names.has(person) { fail calls.not_found("There's no such person.") }
+  theirs = @matches.all_with_key(it => it.player, person).to_list()
+  theirs.filter(((_, saved)) => saved.outcome is not none).map(((id, _)) => id)
+}
+
 // These lists have each match with its id, oldest first.
 pub fn State.all_matches(self, _leader: Staff) -> List<(Text, Match)> { @matches.all().to_list() }
 
@@ -97,6 +107,7 @@ pub fn State.values_for(self, viewer: Viewer, takes: [Take]) -> Values {
 
   if @is_playing(viewer.id) {
     fail calls.forbidden("Analysis is hidden while you're playing. Finish your match first.")
+      .with_code("playing")
   }
 
   Values(takes)

@@ -54,6 +54,7 @@ const only_for_leaders: List<Text> = [
   "/_calls/games/* except /_calls/games/list",
   "/_calls/matches/call_off",
   "/_calls/people/*",
+  "/_calls/progress/everyone",
   "/_calls/rounds/*",
 ]
 

@@ -7,6 +7,7 @@ import ./challenges
 import ./games
 import ./matches
 import ./people
+import ./progress
 import ./reset
 import ./reviews
 import ./rounds
@@ -26,6 +27,7 @@ pub fn add(edit router: backend.Router) {
   games.add_routes(edit router)
   matches.add_routes(edit router)
   people.add_routes(edit router)
+  progress.add_routes(edit router)
   reset.add_routes(edit router)
   reviews.add_routes(edit router)
   rounds.add_routes(edit router)

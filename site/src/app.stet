@@ -1,13 +1,16 @@
 // The page. Each screen is a view with an address. To add one, write it in a file of its own and
 // import that file here.
 import calls { CallError }
+import icons { Icon }
 import site
 import ./layout { Doorway }
 import ./account_screen
 import ./game_editor
+import ./history_screens
 import ./home_screen
 import ./match_screen
 import ./people_screen
+import ./progress_screen
 import ./reset_screens
 import ./review/screen
 import ./room_screen
@@ -24,8 +27,20 @@ view ErrorPage(error: CallError) at else in Doorway {
     <Welcome/>
   } else if error.code == "waiting" {
     <WaitingRoom/>
+  } else if error.code == "playing" {
+    <NoPeeking message={error.message}/>
   } else {
-    <h1>{error.message}</h1>
-    <a href="/">"Go to the games"</a>
+    <div class="empty">
+      <h1 class="headline">{error.message}</h1>
+      <a class="button" href="/">"Go to the games"</a>
+    </div>
   }
+}
+
+view NoPeeking(message: Str) {
+  <div class="empty">
+    <Icon name={icons.eye_off}/>
+    <h1 class="headline">"No peeking"</h1>
+    <p>{message}</p>
+  </div>
 }

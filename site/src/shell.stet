@@ -21,8 +21,12 @@ pub view Frame(children: view()) in Layout {
       <a class="brand" href="/"><Icon name={icons.coins}/>"Where the Win Slipped"</a>
       <nav>
         <NavLink href="/" section=""><Icon name={icons.dices}/>"Games"</NavLink>
+        <NavLink href="/matches" section="matches"><Icon name={icons.history}/>"Matches"</NavLink>
         if @me.is_leader {
           <NavLink href="/room" section="room"><Icon name={icons.layout_grid}/>"Room"</NavLink>
+          <NavLink href="/progress" section="progress">
+            <Icon name={icons.trending_up}/>"Progress"
+          </NavLink>
           <NavLink href="/people" section="people"><Icon name={icons.users}/>"People"</NavLink>
         }
       </nav>
