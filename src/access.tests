@@ -8,6 +8,8 @@ import ./main { play }
 import ./people { id_of, invited }
 import ./matches
 import ./challenges
+import ./reviews
+import ./progress
 
 // This fails if a user can see or change what's another's, or use what's only for staff. It finds
 // each export by itself. What the circle is meant to share is listed here.
@@ -91,7 +93,10 @@ fn students_with_matches(admin: TestClient, name: Str) -> List<TestClient> {
   }
 
   (third, fourth) = (student("third-{name}"), student("fourth-{name}"))
-  club.ann.client.send(Server.matches.resign(club.match_after([(0, 1), (0, 1)])))
+  ended_id = club.match_after([(0, 1), (0, 1)])
+  club.ann.client.send(Server.matches.resign(ended_id))
+  _ = club.ann.client.send(Server.reviews.reply(ended_id, [4, 5], 0, 1))
+  _ = club.ann.client.send(Server.progress.history(club.ann.id))
   admin.send(Server.matches.call_off(club.match_after([])))
   _ = club.pair(third, fourth)
   club.bo.client.send(Server.challenges.send(Seen.of(club.listed), club.ann.id, :first))

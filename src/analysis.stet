@@ -80,3 +80,18 @@ spec fn is_judged_rightly(takes: [Take], judged: Step) -> Bool {
   (judged.verdict is :mistake)
     == (is_winning(takes, judged.heaps) and is_winning(takes, reduced(judged.heaps, judged.move)))
 }
+
+// The computer wins if it can. Otherwise it leaves as many ways to go wrong as possible.
+pub fn best_move(values: Values, current: Position) -> Move? {
+  require current.takes == values.takes
+  claim (result is none) == current.is_stuck()
+  claim if result is some(move) {
+    current.allows(move) and judge(values, current, move) is not :mistake
+  }
+
+  if values.winning_moves(current).first() is some(move) { return move }
+  current.legal_moves().max_by(move => {
+    next = current.after(move)
+    next.legal_moves().size - values.winning_moves(next).size
+  })
+}

@@ -1,9 +1,12 @@
 // The analysis that people see once a match has ended.
+import calls
 import server/backend { User }
-import ../share/position { Move }
+import ../share/game { Heap }
+import ../share/position { Move, Position }
 import ../share/shown_match { ShownMatch }
-import ./analysis { Step }
+import ./analysis { Step, Verdict }
 import ./matches
+import ./referee
 import ./state { State, Viewer }
 
 // `values` are the Grundy values, by heap size. `wins_left` are the winning moves from the last
@@ -22,5 +25,27 @@ export query get(user: User, db: State, id: Text) -> Review {
     values: values.list(),
     steps: analysis.steps(values, saved.game.start(), saved.moves),
     wins_left: values.winning_moves(saved.position()),
+  }
+}
+
+// `answer` is the computer's next move, or none if it has none left.
+pub data Reply { verdict: Verdict, answer: Move? }
+
+// Judges a move that someone tries while replaying a match, from any `heaps`.
+export query reply(
+  user: User,
+  db: State,
+  id: Text,
+  heaps: List<Heap>,
+  heap: Int,
+  count: Int,
+) -> Reply {
+  (saved, values) = db.match_to_review(Viewer(user), id)
+  if heaps.size != saved.game.heaps.size { fail calls.invalid("Those aren't this match's heaps.") }
+  (current, move) = (Position { heaps, takes: saved.game.takes }, Move { heap, count })
+  referee.check_allowed(current, move)
+  Reply {
+    verdict: analysis.judge(values, current, move),
+    answer: analysis.best_move(values, current.after(move)),
   }
 }

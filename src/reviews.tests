@@ -2,7 +2,7 @@ import test_tabs { BrowserTab, css }
 import server/scenarios { becomes_true }
 import ./circle { Circle, student }
 import ./main { play }
-import ./playing { counters }
+import ./playing { counters, take_counters }
 
 with scenarios
 
@@ -149,5 +149,44 @@ test "an open review closes when its reader starts another match" with test_tabs
     club.bo.client.send(Server.matches.resign(id))
     tab.visit("/matches/{id}/review")
     expect tab.is_visible("This match ended before anyone had moved.")
+  })
+}
+
+test "a student tries a slip again, and the match stays as it was" with test_tabs {
+  play(() => {
+    club = Circle()
+    id = club.match_after(seesaw)
+    tab = club.ann.client.open_tab("/matches/{id}/review")
+    tab.click("Try it again")
+    take_counters(tab, "1 from heap A")
+    expect tab.has_text(
+      css(".status-card"),
+      "the computer takes 2 from heap B and can't be stopped",
+    )
+    expect counters(tab) == [1, 2]
+    take_counters(tab, "1 from heap B")
+    expect tab.is_visible("The computer took 1 from heap A. What now?") and counters(tab) == [0, 1]
+    take_counters(tab, "1 from heap B")
+    expect tab.is_visible("You held the win")
+    tab.click("Start over")
+    expect counters(tab) == [1, 2]
+    expect club.leader.send(Server.matches.get(id)).outcome == :stuck(:first)
+
+    tab.visit("/matches/{id}/retry/2")
+    expect tab.is_visible("There was no win to keep on that move.")
+  })
+}
+
+test "a player can't use an old match to try out moves for their new one" {
+  play(() => {
+    club = Circle()
+    old_id = club.match_after(seesaw)
+    expect club.ann.client.send(Server.reviews.reply(old_id, [4, 5], 1, 1)).verdict is :kept_the_win
+    expect club.ann.client.send(Server.reviews.reply(old_id, [4, 5], 1, 3)) fails e
+      and e.kind is :invalid
+    for id in [copy old_id, club.match_after([])] {
+      expect club.ann.client.send(Server.reviews.reply(id, [4, 5], 1, 1)) fails e
+        and e.kind is :forbidden
+    }
   })
 }

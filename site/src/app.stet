@@ -12,6 +12,7 @@ import ./match_screen
 import ./people_screen
 import ./progress_screen
 import ./reset_screens
+import ./review/retry_screen
 import ./review/screen
 import ./room_screen
 import ./round_screen

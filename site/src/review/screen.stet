@@ -83,6 +83,11 @@ view ReviewScreen(id: Text, edit move: Int? = none) at "/matches/{id}/review" in
           </h2>
           <VerdictBadge verdict={step.verdict}/>
         </div>
+        if step.verdict is :mistake {
+          <a class="button primary" href="/matches/{id}/retry/{@index + 1}">
+            <Icon name={icons.rotate_ccw}/>"Try it again"
+          </a>
+        }
       </div>
       <StepView key={@index} review={@review} index={@index} step={step}/>
       <Working review={@review} index={@index} heaps={step.heaps}/>
