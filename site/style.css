@@ -15,6 +15,8 @@
 .cards h2 { font-size: 1.25rem }
 .rule { font-weight: 600; color: var(--primary-text) }
 .spread { justify-content: space-between }
+.labeled { display: grid; gap: .35rem }
+.labeled input:not(.multi-select *) { width: 100% }
 .short-form { max-width: 30rem }
 
 .headline { font-family: var(--font-heading); font-size: 1.6rem; line-height: 1.2; overflow-wrap: anywhere }
@@ -24,7 +26,7 @@
 .notices:not(:has(.notice)) { display: none }
 .notices:not(:has(.notice)) + *, .notices:not(:has(.notice)) + title + * { margin-top: 0 }
 .notice { display: flex; flex-wrap: wrap; align-items: center; gap: .5rem; padding: .6rem .75rem .6rem 1rem; border: 1px solid #f7b733; border-radius: var(--radius); background: color-mix(in srgb, #f7b733 16%, var(--background)) }
-.notice p { flex: 1 1 16rem; margin: 0 }
+.notice p { flex: 1 1 16rem; max-width: none; margin: 0 }
 
 /* A board, with cards down its side. On a phone, the card that says whose turn it is comes first. */
 .with-sidebar { display: grid; grid-template-columns: minmax(0, 1fr); gap: 1rem 1.25rem; align-items: start }
@@ -45,6 +47,7 @@
 .chip-choice:has(:checked) { border-color: var(--primary); background: var(--primary); color: var(--primary-foreground) }
 .chip-choice:has(:focus-visible) { outline: 2px solid var(--ring); outline-offset: 2px }
 
+.doorway { padding-block: 2.5rem }
 .sign-in { width: 100%; max-width: 24rem; margin-inline: auto }
 .signed-out { visibility: hidden }
 .sign-in-again { width: 26rem; border: 0; background: none; box-shadow: none }

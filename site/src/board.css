@@ -28,7 +28,7 @@
   font-size: .8rem;
 }
 
-.heap { flex: 0 1 var(--widest); min-width: 0; display: grid; gap: .4em; text-align: center }
+.heap { flex: 0 1 var(--widest); min-width: 0; display: grid; grid-template-columns: minmax(0, 1fr); gap: .4em; text-align: center }
 .heap-size { font-weight: 600; font-variant-numeric: tabular-nums }
 .pile { display: flex; flex-direction: column; gap: var(--seam) }
 
@@ -66,3 +66,9 @@ button.counter:focus-visible { outline: 3px solid #fff; outline-offset: 1px }
 
 .picker { display: grid; gap: .75rem }
 .confirm-move { min-height: 3rem; font-size: 1.1rem }
+
+/* On a phone, a tall board would push the button out of sight. */
+@media (max-width: 40rem) {
+  .confirm-move:enabled { position: sticky; bottom: 4.25rem; box-shadow: 0 0 0 2px var(--background) }
+  .label { flex-direction: column-reverse; align-items: center; gap: 0; line-height: 1.2 }
+}

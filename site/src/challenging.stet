@@ -26,7 +26,7 @@ pub view ChallengeDialog(listed: ListedGame, on.close) {
         <h2 class="headline">"Play {listed.game.name}"</h2>
         <p>{wording.setup(listed.game)}</p>
       </hgroup>
-      <div>
+      <div class="labeled">
         <label for="opponent">"Opponent"</label>
         <combobox.SearchableSelect
           id="opponent"

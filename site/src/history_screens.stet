@@ -8,7 +8,7 @@ view MyHistoryScreen() at "/matches" in Shell {
   live history = await Server.progress.history(none)
 
   <title>"Your matches"</title>
-  <h1>"Your matches"</h1>
+  <hgroup><h1>"Your matches"</h1><p>"Open any of them to step through it."</p></hgroup>
   <PastMatches history={@history}/>
 }
 

@@ -15,7 +15,7 @@ pub view Layout(children: view()) {
 
 // Goes around the small screens that a visitor can reach.
 pub view Doorway(children: view()) in Layout {
-  <main class="flow narrow">children()</main>
+  <main class="flow narrow doorway">children()</main>
 }
 
 // An input and its label. If what's typed is refused, Stet puts the reason after the label, inside

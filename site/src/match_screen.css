@@ -6,3 +6,13 @@
 .moves { max-height: 13rem; margin: 0; padding-inline-start: 2.25em; overflow-y: auto; line-height: 1.8 }
 .moves:empty { display: none }
 .moves li::marker { color: var(--muted-foreground) }
+
+/* On a phone, this card is above the board, so it has to be short. */
+@media (max-width: 52rem) {
+  .status-card { --gap: .4rem; padding: .75rem 1rem }
+  .seats { display: none }
+}
+
+@media not (max-width: 52rem) {
+  .players { display: none }
+}

@@ -43,6 +43,7 @@ view Tabletop(shown: ShownMatch) {
 
 view Standing(shown: ShownMatch) {
   <h2 class="headline" role="status">{match_words.standing(shown)}</h2>
+  <p class="muted players">{match_words.players(shown)}</p>
   <div class="seats">
     for seat in Seat.all {
       name = shown.player(seat).name

@@ -26,7 +26,7 @@ view RoundScreen(edit game: Text = "") at "/room/round" in Shell {
   <hgroup>
     <h1>"Start a round"</h1>
     <p>
-      "Everyone gets an opponent whom they've seldom played. To make one pair, choose just those two."
+      "The pairs avoid earlier opponents where they can. To make one pair, choose just those two."
     </p>
   </hgroup>
   if @chosen is some(listed) {
@@ -39,11 +39,11 @@ view RoundScreen(edit game: Text = "") at "/room/round" in Shell {
           </select>
         </label>
         <p class="muted">{wording.setup(listed.game)}</p>
-        <div>
+        <div class="labeled">
           <label for="present">"Who is here?"</label>
           <combobox.MultiSelect
             id="present"
-            placeholder="Add someone"
+            placeholder="Add…"
             chosen={@present}
             options={as_options(
               @roster.filter(person => text_search.contains(person.name, @search))
@@ -55,7 +55,9 @@ view RoundScreen(edit game: Text = "") at "/room/round" in Shell {
       </div>
       <div class="card stack">
         <h2>"Pairs"</h2>
-        if @suggestion is some(found) { <Pairs listed={listed} suggestion={found}/> }
+        if @suggestion is some(found) {
+          <Pairs key={listed.id} listed={listed} suggestion={found}/>
+        }
       </div>
     </div>
   } else {
@@ -72,9 +74,11 @@ fn as_options(people: [Attendee]) -> List<Option> {
 }
 
 view Pairs(listed: ListedGame, suggestion: Suggestion) {
+  live decision = calls.deciding_on(listed)
+
   fn start() {
     pairs = suggestion.pairs.map(((first, second)) => Pair { first: first.id, second: second.id })
-    await Server.rounds.start(calls.Seen.of(listed), pairs)
+    await Server.rounds.start(@decision.seen, pairs)
     router.push("/room")
   }
 

@@ -19,14 +19,11 @@ pub view Welcome() {
 }
 
 pub view WaitingRoom() {
-  task live { await Server.follow_changes() }
-
   <div class="card stack sign-in">
     <h1>"You're nearly in"</h1>
     <p>
       "Your account is ready. Ask your circle's leader to let you in, and this page will open by itself."
     </p>
-    <button on.click={Server.sign_out("/")}>"Sign out"</button>
   </div>
 }
 

@@ -1,7 +1,7 @@
 small { color: var(--muted-foreground); white-space: nowrap }
 
-.nim-sum { display: flex; flex-wrap: wrap; justify-content: center; align-items: center; gap: .2rem }
-.term { display: grid; padding: .2rem .4rem; border-radius: 6px; text-align: center; line-height: 1.25 }
+.nim-sum { display: flex; justify-content: safe center; align-items: center; overflow-x: auto }
+.term { flex: 0 1 3.25rem; display: grid; padding: .2rem .1rem; border-radius: 6px; text-align: center; line-height: 1.25 }
 .term b { font-size: 1.35rem }
 .changed { background: #f7b73333 }
 .sign { color: var(--muted-foreground); font-size: 1.1rem }

@@ -58,7 +58,7 @@ view Attempt(review: Review, start: Position) {
     <div tabindex="-1">
       <MovePicker
         key={@current.heaps.sum(size => Int(size))}
-        start={review.shown.game.heaps}
+        start={start.heaps}
         current={@current}
         last={@last}
         is_my_turn={@stage is not :won}

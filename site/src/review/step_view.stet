@@ -59,7 +59,7 @@ pub view StepView(review: Review, index: Int, step: Step) {
 
 // A move on its board, and where it leaves the other player.
 view Sequel(review: Review, faced: Position, move: Move, tone: Tone, opponent: Str) {
-  <Board start={review.shown.game.heaps} heaps={faced.heaps} marked={move} tone={tone}/>
+  <Board start={faced.heaps} heaps={faced.heaps} marked={move} tone={tone}/>
   <NimSum heaps={faced.after(move).heaps} values={review.values} changed={move.heap}/>
   <p>
     if tone is :winning {

@@ -5,7 +5,8 @@
 
 button { container-type: inline-size; flex: 1 1 0; min-width: 0; display: flex; flex-direction: column; align-items: center; gap: 0; padding: 0; border-radius: 6px; color: var(--muted-foreground); line-height: inherit; cursor: pointer }
 button:hover { background: var(--muted) }
-button[aria-current] { background: var(--muted); box-shadow: inset 0 0 0 2px var(--foreground); color: var(--foreground); font-weight: 700 }
+button[aria-current] { color: var(--foreground); font-weight: 700 }
+button[aria-current] svg { border-radius: 6px; background: var(--muted); box-shadow: inset 0 0 0 2px var(--foreground) }
 button.slip { color: var(--mistake); font-weight: 700 }
 
 svg { width: 100%; height: 64px; overflow: visible }
