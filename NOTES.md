@@ -42,3 +42,4 @@ Analysis:
 - A match that's called off has no winner. Its moves can still be reviewed, and count toward progress.
 - A round's suggested pairs try to avoid earlier opponents, and to even out who moves first. If the number is odd, whoever has played most in the last 12 hours sits out.
 - If any match of a round can't start, none does.
+- Students can't change their names. A leader can rename themselves or a student, and an admin anyone.

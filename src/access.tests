@@ -1,8 +1,8 @@
-import calls { Seen }
+import calls { Edit, Seen }
 import server/access_test { Customer }
 import server/scenarios { TestClient, anonymous }
 import server/two_worlds
-import ./account { joined, signed_in }
+import ./account { UserName, joined, signed_in }
 import ./circle { Circle, add_towers, student }
 import ./main { play }
 import ./people { id_of, invited }
@@ -20,6 +20,8 @@ test "each route keeps users apart" with scenarios {
     :shared("/_calls/reset/*"),
     :shared("/_calls/games/list"),
     :shared("/_calls/challenges/opponents"),
+    // A password may be any text, even one that happens to be an id.
+    :shared_input("/_calls/account/change_password", "new_password"),
     // Any member may challenge any other, to any of the games.
     :shared_input("/_calls/challenges/send", "to"),
     :shared_input("/_calls/challenges/send", "id"),
@@ -45,7 +47,7 @@ test "only a leader can tell what a member's email address is" with scenarios {
 // List what a lower role may use after `except`, so that a route that's added later is refused too.
 const only_for_admins = """
   /_calls/people/* except /_calls/people/list /_calls/people/invite /_calls/people/withdraw
-  /_calls/people/set_disabled /_calls/people/let_in
+  /_calls/people/set_disabled /_calls/people/let_in /_calls/people/rename
   """
 
 const only_for_members = """
@@ -67,6 +69,7 @@ fn set_up_users(name: Str) -> Customer {
   expect signed_out.post("/_calls/sign_out", "").status() == 204
   (leader, _) = invited("leader-{name}", :leader)
   (leaver, leaver_id) = invited("left-{name}", :leader)
+  _ = admin.send(Server.people.rename(leaver_id, Edit<UserName>.of("left-{name}", "left-{name}")))
   students = students_with_matches(admin, name)
   admin.send(Server.people.invite("late-{name}", "late-{name}@example.com", :student))
   admin.send(Server.people.withdraw(id_of(admin, "late-{name}")))

@@ -8,7 +8,7 @@ import ./state { database, State }
 
 pub type UserName = state.UserName
 
-pub fn name_of(db: State, user_id: Str) -> Text { db.names.get(user_id) else "" }
+pub fn name_of(db: State, user_id: Str) -> UserName { db.names.get(user_id) else "Unknown" }
 
 pub data Me { id: Text, name: Text, is_leader: Bool, is_admin: Bool }
 

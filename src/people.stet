@@ -4,7 +4,7 @@
 //
 // Nothing here sets a password or an address, since whoever can do that can sign in as anyone, and
 // read what's private to them. People choose their own passwords, by a link that's mailed to them.
-import calls
+import calls { Edit }
 import fields
 import server/backend { After, Staff, Tx }
 import server/members
@@ -30,12 +30,13 @@ pub fn add_first_admin() {
 
 pub data Person {
   key id: Text,
-  name: Text,
+  name: UserName,
   email: Text,
   role: Role,
   is_invited: Bool,
   is_disabled: Bool,
   may_change: Bool,
+  may_rename: Bool,
 }
 
 pub Person is fields.Fields
@@ -48,9 +49,34 @@ export query list(staff: Staff) -> List<Person> {
     role: roles.with_rank(member.role),
     is_invited: member.invited,
     is_disabled: member.disabled,
-    may_change: member.role < staff.role
-      or (member.role == staff.role and staff.role >= Role.admin.rank() and member.id != staff.id),
+    may_change: may_change(staff, member),
+    may_rename: may_rename(staff, member),
   })
+}
+
+fn may_change(staff: Staff, member: members.Member) -> Bool {
+  member.role < staff.role or (staff.role >= Role.admin.rank() and member.id != staff.id)
+}
+
+fn may_rename(staff: Staff, member: members.Member) -> Bool {
+  member.id == staff.id or may_change(staff, member)
+}
+
+// This is how a leader tells two Alexes apart. Students can't do it, so none can pose as another.
+export mutation rename(
+  staff: Staff,
+  edit db: State,
+  edit tx: Tx,
+  id: Text,
+  change: Edit<UserName>,
+) -> UserName {
+  if not (tx.members.get(id) is some(member) and may_rename(staff, member)) {
+    fail calls.forbidden("You can't rename that person.")
+  }
+
+  name = change.over(account.name_of(db, id))
+  db.names.put(id, name)
+  name
 }
 
 // Adds a member, and mails them a link. Until they've used it, inviting them again sends a new one.

@@ -1,4 +1,4 @@
-import test_tabs { open_tab }
+import test_tabs { css, open_tab }
 import server/scenarios { TestClient, anonymous, becomes_true, checkpoint, wait }
 import ./account { join_by_form, mailed_code, signed_in }
 import ./main { play }
@@ -79,5 +79,24 @@ test "letting someone in from a screen that's behind doesn't demote them" with s
     (leader, id) = invited("lee", :leader)
     signed_in("admin").send(Server.people.let_in(id))
     expect leader.send(Server.account.me()).is_leader
+  })
+}
+
+test "a leader renames themselves or a student, but not an admin" with scenarios, test_tabs {
+  play(() => {
+    ((leader, _), (ann, ann_id)) = (invited("lee", :leader), invited("ann"))
+    tab = leader.open_tab("/people")
+    for (name, client) in [("lee", leader), ("ann", ann)] {
+      tab.click("Change {name}@example.com")
+      tab.click("Rename")
+      tab.type(css("dialog input"), "{name} B.")
+      tab.click("Save")
+      expect client.send(Server.account.me()).name == "{name} B."
+    }
+
+    renaming = Server.people.rename(id_of(leader, "admin"), Edit<UserName>.of("Admin", "Al"))
+    expect leader.send(renaming) fails e and e.kind is :forbidden
+    expect ann.send(Server.people.rename(ann_id, Edit<UserName>.of("ann B.", "lee"))) fails e
+      and e.kind is :forbidden
   })
 }

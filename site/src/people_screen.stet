@@ -1,16 +1,12 @@
 // The leaders' list of accounts. For anyone else the query is refused, and they get the error page.
 import avatar { Avatar }
-import icons { Icon }
 import extra/data_table
-import widgets/menus
 import widgets/toasts
 import ../../src/account
 import ../../src/people { Person }
-import ../../src/roles { Role }
 import ./layout { Field }
+import ./person_menu { PersonMenu, roles_to_give }
 import ./shell { Shell }
-
-const roles_to_give: List<Role> = [:student, :leader, :admin]
 
 view PeopleScreen() at "/people" in Shell {
   live everyone = await Server.people.list()
@@ -74,7 +70,7 @@ view PeopleTable(everyone: List<Person>, is_admin: Bool) {
     view cell(person, field) {
       match field {
         "role" => <RoleBadge person={person}/>
-        "actions" => if person.may_change { <PersonMenu person={person} is_admin={is_admin}/> }
+        "actions" => if person.may_rename { <PersonMenu person={person} is_admin={is_admin}/> }
         else => "{@table.cell_text(person, field)}"
       }
     }
@@ -92,25 +88,6 @@ view RoleBadge(person: Person) {
     if person.is_invited { ", invited" }
     if person.is_disabled { ", disabled" }
   </span>
-}
-
-view PersonMenu(person: Person, is_admin: Bool) {
-  <menus.Menu class="ghost icon small" aria-label="Change {person.email}">
-    view label() { <Icon name={icons.ellipsis}/> }
-    for role in roles_to_give.filter(it => is_admin and it != person.role) key role {
-      <menus.MenuItem on.click={await Server.people.set_role(person.id, role)}>
-        "Make {role.name}"
-      </menus.MenuItem>
-    }
-    <menus.MenuItem on.click={await Server.people.set_disabled(person.id, not person.is_disabled)}>
-      if person.is_disabled { "Enable" } else { "Disable" }
-    </menus.MenuItem>
-    if person.is_invited {
-      <menus.MenuItem on.click={await Server.people.withdraw(person.id)}>
-        "Withdraw the invitation"
-      </menus.MenuItem>
-    }
-  </menus.Menu>
 }
 
 view InviteForm(is_admin: Bool) {
