@@ -44,6 +44,26 @@ test "only a leader can tell what a member's email address is" with scenarios {
   })
 }
 
+test "another student can't tell how a match went" with scenarios {
+  set_time_limit(5m)
+  two_worlds.run(play, worlds => {
+    (club, cy) = (Circle(), student("cy"))
+    id = club.match_after([])
+    _ = worlds.secretly_either(
+      owner: club.ann.client,
+      outsiders: [cy.client, anonymous()],
+      () => club.ann.client.post_call(Server.matches.resign(id)),
+      () => {
+        club.ann.client.send(Server.matches.move(id, 0, 0, 1))
+        club.bo.client.post_call(Server.matches.resign(id))
+      },
+    )
+
+    expect cy.client.send(Server.matches.move(id, 1, 0, 1)) fails e and e.kind is :not_found
+    expect anonymous().send(Server.matches.move(id, 1, 0, 1)) fails e and e.kind is :signed_out
+  })
+}
+
 // List what a lower role may use after `except`, so that a route that's added later is refused too.
 const only_for_admins = """
   /_calls/people/* except /_calls/people/list /_calls/people/invite /_calls/people/withdraw
