@@ -63,3 +63,14 @@ pub fn Position.legal_moves(self) -> List<Move> {
 
   moves
 }
+
+// What's left of `start` once these moves have been made. Only claims use this.
+pub spec fn heaps_after(start: [Heap], moves: [Move]) -> [Heap] {
+  last = moves.last() else return start
+  reduced(heaps_after(start, moves[..moves.size - 1]), last)
+}
+
+pub spec fn reduced(heaps: [Heap], move: Move) -> [Heap] {
+  size = heaps.get(move.heap) else return heaps
+  if 0 <= move.count <= size { heaps.with_item_at(move.heap, size - move.count) } else { heaps }
+}

@@ -1,6 +1,6 @@
 // Judges each move of a match.
 import ../share/game { Heap, Take }
-import ../share/position { Move, Position }
+import ../share/position { Move, Position, heaps_after, reduced }
 import ./grundy { Values, is_winning }
 
 pub type Verdict = kept_the_win | mistake | already_losing
@@ -42,22 +42,13 @@ pub fn step(values: Values, current: Position, move: Move) -> Step {
 
 pub fn steps(values: Values, start: Position, moves: [Move]) -> List<Step> {
   require start.takes == values.takes
-  claim result.size == moves.size
-  claim every i, judged in result {
-    judged.move == moves[i]
-      and judged.heaps == heaps_after(start.heaps, moves[..i])
-      and is_judged_rightly(start.takes, judged)
-  }
+  claim is_exact(start.takes, start.heaps, moves, result)
 
   var current = copy start, so_far = List<Step>()
   for made, move in moves {
-    invariant so_far.size == made and current.takes == start.takes
+    invariant current.takes == start.takes
     invariant current.heaps == heaps_after(start.heaps, moves[..made])
-    invariant every i, judged in so_far {
-      judged.move == moves[i]
-        and judged.heaps == heaps_after(start.heaps, moves[..i])
-        and is_judged_rightly(start.takes, judged)
-    }
+    invariant is_exact(start.takes, start.heaps, moves[..made], so_far)
 
     so_far.push(step(values, current, move))
     current = current.after(move)
@@ -66,19 +57,21 @@ pub fn steps(values: Values, start: Position, moves: [Move]) -> List<Step> {
   so_far
 }
 
-spec fn heaps_after(start: [Heap], moves: [Move]) -> [Heap] {
-  last = moves.last() else return start
-  reduced(heaps_after(start, moves[..moves.size - 1]), last)
-}
-
-spec fn reduced(heaps: [Heap], move: Move) -> [Heap] {
-  size = heaps.get(move.heap) else return heaps
-  if 0 <= move.count <= size { heaps.with_item_at(move.heap, size - move.count) } else { heaps }
+// There's a step for each move, which is judged on the board that it was made on.
+pub spec fn is_exact(takes: [Take], start: [Heap], moves: [Move], all_steps: [Step]) -> Bool {
+  all_steps.size == moves.size and every i, judged in all_steps {
+    judged.move == moves[i]
+      and judged.heaps == heaps_after(start, moves[..i])
+      and is_judged_rightly(takes, judged)
+  }
 }
 
 spec fn is_judged_rightly(takes: [Take], judged: Step) -> Bool {
-  (judged.verdict is :mistake)
-    == (is_winning(takes, judged.heaps) and is_winning(takes, reduced(judged.heaps, judged.move)))
+  is_mistake = judged.verdict is :mistake
+  is_mistake
+      == (is_winning(takes, judged.heaps) and is_winning(takes, reduced(judged.heaps, judged.move)))
+    and (not is_mistake or not judged.winning_moves.is_empty())
+    and every other in judged.winning_moves { not is_winning(takes, reduced(judged.heaps, other)) }
 }
 
 // The computer wins if it can. Otherwise it leaves as many ways to go wrong as possible.

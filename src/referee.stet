@@ -2,7 +2,7 @@
 import calls
 import ../share/game { Game }
 import ../share/outcome { Outcome, Seat, turn_after }
-import ../share/position { Move, Position }
+import ../share/position { Move, Position, heaps_after }
 import ../share/wording
 
 // A match has its own copy of its game. `first` and `second` are its players' ids, and `outcome` is
@@ -37,10 +37,16 @@ pub fn Match.turn(self) -> Seat { turn_after(@moves.size) }
 pub fn Match.position(self) -> Position { replay(@game.start(), @moves) }
 
 fn replay(start: Position, moves: [Move]) -> Position {
-  claim if moves.is_empty() { identical(result, start) }
+  claim result.takes == start.takes and result.heaps == heaps_after(start.heaps, moves)
 
   var current = copy start
-  for move in moves { current = current.after(move) }
+  for made, move in moves {
+    invariant current.takes == start.takes
+      and current.heaps == heaps_after(start.heaps, moves[..made])
+
+    current = current.after(move)
+  }
+
   current
 }
 

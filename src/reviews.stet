@@ -18,6 +18,12 @@ export query get(user: User, db: State, id: Text) -> Review {
     result.shown.outcome is not none and not db.is_playing(user.id)
   }
 
+  claim if succeeds {
+    analysis.is_exact(
+      result.shown.game.takes, result.shown.game.heaps, result.shown.moves, result.steps,
+    )
+  }
+
   viewer = Viewer(user)
   (saved, values) = db.match_to_review(viewer, id)
   Review {
