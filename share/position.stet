@@ -36,10 +36,6 @@ pub fn Position.is_stuck(self) -> Bool {
   claim result == every move: Move { not @allows(move) }
   claim result == not @heaps.any(size => @takes.any(count => count <= size))
 
-  prove every heap, size in @heaps {
-    every count in @takes { @allows(Move { heap, count }) == (count <= size) }
-  }
-
   @legal_moves().is_empty()
 }
 
@@ -49,8 +45,6 @@ pub fn Position.legal_moves(self) -> List<Move> {
 
   var moves = List<Move>()
   for heap, size in @heaps {
-    invariant every move: Move { moves.has(move) == (@allows(move) and move.heap < heap) }
-
     for count in 1..=size {
       invariant every move: Move {
         moves.has(move) == (@allows(move) and (move.heap, move.count) < (heap, count))

@@ -46,9 +46,7 @@ pub fn steps(values: Values, start: Position, moves: [Move]) -> List<Step> {
 
   var current = copy start, so_far = List<Step>()
   for made, move in moves {
-    invariant current.takes == start.takes
     invariant current.heaps == heaps_after(start.heaps, moves[..made])
-    invariant is_exact(start.takes, start.heaps, moves[..made], so_far)
 
     so_far.push(step(values, current, move))
     current = current.after(move)

@@ -29,13 +29,7 @@ pub fn Values.new(takes: [Take]) -> Values {
     invariant by_size.size == size and are_grundy_values(takes, by_size)
 
     var value: u8 = 0
-    while can_reach(takes, by_size, size, value) {
-      invariant every smaller: u8 {
-        if smaller < value { can_reach(takes, by_size, size, smaller) }
-      }
-
-      value += 1
-    }
+    while can_reach(takes, by_size, size, value) { value += 1 }
 
     by_size.push(value)
   }

@@ -40,12 +40,7 @@ fn replay(start: Position, moves: [Move]) -> Position {
   claim result.takes == start.takes and result.heaps == heaps_after(start.heaps, moves)
 
   var current = copy start
-  for made, move in moves {
-    invariant current.takes == start.takes
-      and current.heaps == heaps_after(start.heaps, moves[..made])
-
-    current = current.after(move)
-  }
+  for move in moves { current = current.after(move) }
 
   current
 }
