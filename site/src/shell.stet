@@ -4,6 +4,7 @@ import icons { Icon }
 import router
 import widgets/dialog
 import widgets/toasts
+import widgets/tooltips
 import ../../src/account
 import ../../src/challenges
 import ../../src/matches
@@ -31,11 +32,13 @@ pub view Frame(children: view()) in Layout {
         }
       </nav>
       <div class="row">
-        <a href="/account" aria-label="Your account" title={@me.name}><Avatar name={@me.name}/></a>
+        <a href="/account" aria-label="Your account" data-tip="Your account">
+          <Avatar name={@me.name}/>
+        </a>
         <button
           class="ghost icon"
           aria-label="Sign out"
-          title="Sign out"
+          data-tip="Sign out"
           on.click={Server.sign_out("/")}
         >
           <Icon name={icons.log_out}/>
@@ -45,6 +48,7 @@ pub view Frame(children: view()) in Layout {
     <main class="flow">children()</main>
     <dialog.ConfirmDialog/>
     <toasts.ToastList/>
+    <tooltips.Tooltips/>
   </div>
 }
 

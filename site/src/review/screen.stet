@@ -3,7 +3,9 @@ import icons { Icon }
 import widgets/shortcuts { Command }
 import /share/game { Heap }
 import /share/outcome { Seat, turn_after }
+import /share/shown_match { ShownMatch }
 import /share/wording
+import /src/analysis { Step }
 import /src/reviews { Review }
 import ../challenging { RematchButton }
 import ../match_words
@@ -22,7 +24,6 @@ const arrow_keys: List<Command<Int>> = [
 // It opens at the move that decided the match, unless the address names another.
 view ReviewScreen(id: Text, edit move: Int? = none) at "/matches/{id}/review" in Shell {
   live review = await Server.reviews.get(id)
-  live shown = @review.shown
   live count = @review.steps.size
   live index = if @move is some(number) {
     number.clamp(1, max(1, @count)) - 1
@@ -40,60 +41,74 @@ view ReviewScreen(id: Text, edit move: Int? = none) at "/matches/{id}/review" in
     class="stack"
     on.keydown={if @listener.press(event, arrow_keys) is some(by) { go_to(@index + by) }}
   >
-    <title>"Review of {match_words.players(@shown)}"</title>
-    <header class="row">
-      <hgroup>
-        <h1>{match_words.players(@shown)}</h1>
-        <p>
-          "{@shown.game.name} · Take {wording.amounts(@shown.game.takes)} · {match_words.standing(@shown)}"
-        </p>
-      </hgroup>
-      <RematchButton shown={@shown} class="end"/>
-    </header>
+    <title>"Review of {match_words.players(@review.shown)}"</title>
+    <Heading shown={@review.shown}/>
     if @review.steps.get(@index) is some(step) {
-      <div class="card overview">
-        <div>
-          <h2>"Who held the win"</h2>
-          <Timeline review={@review} selected={@index} on.select={go_to(value)}/>
-        </div>
-        <div class="stack">
-          for seat in Seat.all { <PlayerSummary review={@review} seat={seat}/> }
-        </div>
-      </div>
-      <div class="stepper">
-        <button
-          class="icon"
-          aria-label="Previous move"
-          aria-disabled={@index == 0}
-          on.click={go_to(@index - 1)}
-        >
-          <Icon name={icons.arrow_left}/>
-        </button>
-        <button
-          class="icon"
-          aria-label="Next move"
-          aria-disabled={@index + 1 == @count}
-          on.click={go_to(@index + 1)}
-        >
-          <Icon name={icons.arrow_right}/>
-        </button>
-        <div class="row" role="status">
-          <h2>
-            "Move {@index + 1}: {@shown.subject(turn_after(@index))} took {wording.move(step.move)}"
-          </h2>
-          <VerdictBadge verdict={step.verdict}/>
-        </div>
-        if step.verdict is :mistake {
-          <a class="button primary" href="/matches/{id}/retry/{@index + 1}">
-            <Icon name={icons.rotate_ccw}/>"Try it again"
-          </a>
-        }
-      </div>
+      <Overview review={@review} index={@index} on.select={go_to(value)}/>
+      <Stepper shown={@review.shown} index={@index} step={step} on.select={go_to(value)}/>
       <StepView key={@index} review={@review} index={@index} step={step}/>
       <Working review={@review} index={@index} heaps={step.heaps}/>
     } else {
       <p class="empty">"This match ended before anyone had moved."</p>
     }
+  </div>
+}
+
+view Heading(shown: ShownMatch) {
+  <header class="row">
+    <hgroup>
+      <h1>{match_words.players(shown)}</h1>
+      <p>
+        "{shown.game.name} · Take {wording.amounts(shown.game.takes)} · {match_words.standing(shown)}"
+      </p>
+    </hgroup>
+    <RematchButton shown={shown} class="end"/>
+  </header>
+}
+
+view Stepper(shown: ShownMatch, index: Int, step: Step, on.select: Int) {
+  <div class="stepper">
+    <ArrowButton
+      label="Previous move"
+      data-tip-keys="←"
+      aria-disabled={index == 0}
+      on.click={on.select(index - 1)}
+    >
+      <Icon name={icons.arrow_left}/>
+    </ArrowButton>
+    <ArrowButton
+      label="Next move"
+      data-tip-keys="→"
+      aria-disabled={index + 1 == shown.moves.size}
+      on.click={on.select(index + 1)}
+    >
+      <Icon name={icons.arrow_right}/>
+    </ArrowButton>
+    <div class="row" role="status">
+      <h2>"Move {index + 1}: {shown.subject(turn_after(index))} took {wording.move(step.move)}"</h2>
+      <VerdictBadge verdict={step.verdict}/>
+    </div>
+    if step.verdict is :mistake {
+      <a class="button primary" href="/matches/{shown.id}/retry/{index + 1}">
+        <Icon name={icons.rotate_ccw}/>"Try it again"
+      </a>
+    }
+  </div>
+}
+
+view ArrowButton(label: Literal, children: view(), ...button) {
+  <button class="icon" aria-label={label} data-tip={label} ...>children()</button>
+}
+
+view Overview(review: Review, index: Int, on.select: Int) {
+  <div class="card overview">
+    <div>
+      <h2>"Who held the win"</h2>
+      <Timeline review={review} selected={index} on.select={on.select(value)}/>
+    </div>
+    <div class="stack">
+      for seat in Seat.all { <PlayerSummary review={review} seat={seat}/> }
+    </div>
   </div>
 }
 
