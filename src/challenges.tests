@@ -140,3 +140,20 @@ test "a rematch swaps the seats, and its sender is told if it's declined" with t
     expect becomes_true(3s, () => bo.is_visible("Your turn") and ann.is_visible("bo to move"))
   })
 }
+
+test "someone who is playing isn't offered, and an earlier challenge waits for them"
+    with test_tabs {
+  play(() => {
+    (club, cy) = (Circle(), student("cy"))
+    acceptance = challenged(club, cy, club.ann)
+    id = club.match_after([])
+    tab = cy.client.open_tab("/")
+    expect tab.is_visible("ann is in another match, and will see your challenge afterward.")
+    tab.click("Challenge someone to Towers")
+    tab.type("Opponent", "a")
+    expect tab.texts(role(:option)) == ["Admin"]
+    club.ann.client.send(Server.matches.resign(id))
+    club.ann.client.send(acceptance)
+    expect becomes_true(3s, () => tab.is_visible("ann to move"))
+  })
+}

@@ -30,6 +30,7 @@ test "two students are taken to their match, and play it to the end" with test_t
     take_counters(ann, "2 from heap B")
     expect becomes_true(3s, () => counters(bo) == [4, 3])
     expect bo.count(css(".heap:nth-child(2) .just-taken")) == 2
+    expect bo.has_text(css(".to-move"), "bo") and bo.has_text(css(".to-move"), "Moves second")
     take_counters(bo, "2 from heap B")
     expect becomes_true(3s, () => ann.texts(css("button.counter")) == ["1", "2", "1"])
     expect ann.texts(css(".heap-size")) == ["4", "1"]

@@ -66,11 +66,16 @@ test "a review opens at the last slip, with the winning move beside it" with tes
     expect counters(tab, ".played") == [1, 2] and marked(tab, ".played") == [0, 2]
     expect counters(tab, ".alternative") == [1, 2] and marked(tab, ".alternative") == [0, 1]
     expect tab.has_text(css(".played"), "bo can force a win")
+    expect tab.texts(css(".heap-size")) == ["1", "2→0", "1", "2→1"]
+    expect tab.attribute(css(".played .board"), "data-tone") == "mistake"
+    expect tab.attribute(css(".alternative .board"), "data-tone") == "winning"
+    expect tab.texts(css(".summary strong")) == ["ann", "bo"]
     expect tab.texts(css(".summary .badge")) == ["2 mistakes", "1 mistake"]
     expect tab.texts(css(".summary p"))
       == ["The win slipped for good on move 5.", "Let the win slip on move 4, but got it back."]
 
     // Ann's lane is at 16, and Bo's at 48.
+    expect tab.texts(css(".lanes span")) == ["ann", "bo", "Move"]
     expect tab.texts(css(".timeline .slip")) == ["3", "4", "5"]
     for index, (from, to) in [(16, 16), (16, 16), (16, 48), (48, 16), (16, 48), (48, 48)] {
       line = tab.attribute(css(".timeline button:nth-child({index + 2}) path"), "d") else ""

@@ -20,6 +20,7 @@ test "a leader pairs off those who are here, follows their boards and calls one 
 
     // Ann and Bo have just met, and Ann moved first.
     expect tab.texts(css(".pairs li div")) == ["bo vs. cy", "di vs. ann"]
+    expect tab.texts(css(".pairs .muted")) == ["bo starts", "di starts"]
     tab.click("Start 2 matches")
     expect tab.texts(css(".cards h2")) == ["bo vs. cy", "di vs. ann"]
 
