@@ -1,5 +1,6 @@
 import calls { Edit, Seen }
 import server/access_test { Customer }
+import server/request_search
 import server/scenarios { TestClient, anonymous }
 import server/two_worlds
 import ./account { UserName, joined, signed_in }
@@ -124,4 +125,9 @@ fn students_with_matches(admin: TestClient, name: Str) -> List<TestClient> {
   _ = club.pair(third, fourth)
   club.bo.client.send(Server.challenges.send(Seen.of(club.listed), club.ann.id, :first))
   [club.ann.client, club.bo.client, third.client, fourth.client]
+}
+
+test "no request breaks a rule or panics" (seed: request_search.Seed) with scenarios {
+  set_time_limit(5m)
+  request_search.run(play, seed, set_up_users)
 }
