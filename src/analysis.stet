@@ -69,7 +69,13 @@ spec fn is_judged_rightly(takes: [Take], judged: Step) -> Bool {
   is_mistake
       == (is_winning(takes, judged.heaps) and is_winning(takes, reduced(judged.heaps, judged.move)))
     and (not is_mistake or not judged.winning_moves.is_empty())
-    and every other in judged.winning_moves { not is_winning(takes, reduced(judged.heaps, other)) }
+    and every other in judged.winning_moves { is_winning_move(takes, judged.heaps, other) }
+}
+
+spec fn is_winning_move(takes: [Take], heaps: [Heap], move: Move) -> Bool {
+  heaps.get(move.heap) is some(size)
+    and (any count in takes { count == move.count and count <= size })
+    and not is_winning(takes, reduced(heaps, move))
 }
 
 // The computer wins if it can. Otherwise it leaves as many ways to go wrong as possible.
