@@ -17,6 +17,7 @@
 .spread { justify-content: space-between }
 .labeled { display: grid; gap: .35rem }
 .labeled input:not(.multi-select *) { width: 100% }
+dialog { text-align: start; white-space: normal } /* One may be drawn inside a table's cell. */
 .short-form { max-width: 30rem }
 
 .headline { font-family: var(--font-heading); font-size: 1.6rem; line-height: 1.2; overflow-wrap: anywhere }
@@ -48,6 +49,7 @@
 .chip-choice:has(:focus-visible) { outline: 2px solid var(--ring); outline-offset: 2px }
 
 .doorway { padding-block: 2.5rem }
+.welcome { max-width: 26rem; margin-inline: auto; padding: 3rem 1rem }
 .sign-in { width: 100%; max-width: 24rem; margin-inline: auto }
 .signed-out { visibility: hidden }
 .sign-in-again { width: 26rem; border: 0; background: none; box-shadow: none }

@@ -6,7 +6,7 @@ import ./board { Thumbnail }
 import ./layout { Field }
 
 pub view Welcome() {
-  <div class="stack sign-in">
+  <div class="stack welcome">
     <Thumbnail heaps={[3, 5, 7]}/>
     <hgroup>
       <h1>"Where the Win Slipped"</h1>
