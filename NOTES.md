@@ -37,9 +37,12 @@ Analysis:
 ## Other rules
 
 - A game has 1 to 5 heaps of 1 to 20 counters each, and has to allow a first move.
+- Someone who is playing can't send or be sent a challenge. One that they already had waits until they're free.
 - Each person has at most one challenge out. A new one replaces it, and it's withdrawn when they start a match.
 - A challenge lapses after an hour. Until then it's for the game as it was when it was sent.
 - A match that's called off has no winner. Its moves can still be reviewed, and count toward progress.
+- A retry against the computer isn't saved, and doesn't count toward progress.
+- "Kept the win" is the share of someone's moves from winning positions that weren't mistakes, rounded down.
 - A round's suggested pairs try to avoid earlier opponents, and to even out who moves first. If the number is odd, whoever has played most in the last 12 hours sits out.
 - If any match of a round can't start, none does.
 - Students can't change their names. A leader can rename themselves or a student, and an admin anyone.
