@@ -58,7 +58,14 @@ pub fn Position.legal_moves(self) -> List<Move> {
   moves
 }
 
-// What's left of `start` once these moves have been made. Only claims use this.
+// Only claims use the rest of this file, which says the same of plain lists.
+
+pub spec fn is_legal(takes: [Take], heaps: [Heap], move: Move) -> Bool {
+  heaps.get(move.heap) is some(size)
+    and any count in takes { count == move.count and count <= size }
+}
+
+// What's left of `start` once these moves have been made.
 pub spec fn heaps_after(start: [Heap], moves: [Move]) -> [Heap] {
   last = moves.last() else return start
   reduced(heaps_after(start, moves[..moves.size - 1]), last)

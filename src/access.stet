@@ -31,6 +31,20 @@ pub fn State.game(self, _viewer: Viewer, id: Str) -> Game {
 // ## Matches
 // A match is seen by its two players, and by leaders.
 
+// Claims read a match with this, whoever may see it. Code can't call it.
+pub spec fn State.saved_match(self, id: Str) -> Match? { @matches.row(id) }
+
+pub spec fn State.changed_only_match(self, before: State, id: Str) -> Bool {
+  @matches.differs_only_at(before.matches, id)
+    and identical(self, State { ..before, matches: @matches })
+}
+
+// Whether this user has been let in, and is a leader or one of the match's players.
+pub spec fn may_see(user: User, saved: Match) -> Bool {
+  user.role >= Role.leader.rank()
+    or (user.role >= Role.student.rank() and (user.id == saved.first or user.id == saved.second))
+}
+
 pub fn State.match_for(self, viewer: Viewer, id: Str) -> Match {
   claim succeeds
     == (@matches.row(id) is some(row)

@@ -12,12 +12,17 @@ import server/earlier_pages
 import server/http
 import server/saved_state
 import ./grundy
+import ./matches
 import ./people
 import ./routes
 import ./state { database }
 
 // No route can work out any analysis without asking whether its caller may see that.
 claim never uses grundy.Values.new except [state.State.values_for]
+
+// Only these three routes change a match, and each claims what it does. So no other can save a move
+// without asking which board it was sent from, which `State.rules` has no way to see.
+claim never uses state.State.put_match except [matches.move, matches.resign, matches.call_off]
 
 fn main() {
   system.private_file_modes()  // so that this machine's other users can't read what it saves

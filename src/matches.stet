@@ -2,12 +2,12 @@
 import calls
 import server/backend { Staff, Tx, User }
 import ../share/game { Game }
-import ../share/position { Move }
+import ../share/position { Move, heaps_after, is_legal }
 import ../share/shown_match { Player, ShownMatch }
 import ./account
 import ./referee { Match }
 import ./roles
-import ./state { State, Viewer }
+import ./state { State, Viewer, may_see }
 
 pub fn player(db: State, id: Str) -> Player { Player { id, name: account.name_of(db, id) } }
 
@@ -46,15 +46,63 @@ export mutation move(
   heap: Int,
   count: Int,
 ) {
+  spec was = (old db).saved_match(id)
+
+  // A move is accepted just when it's legal, in turn, and sent from the board as it is now.
+  claim succeeds
+    == (was is some(before)
+      and may_see(user, before)
+      and before.outcome is none
+      and moves_seen == before.moves.size
+      and tx.user_id == (if moves_seen % 2 == 0 { before.first } else { before.second })
+      and is_legal(before.game.takes, heaps_after(before.game.heaps, before.moves), Move {
+        heap,
+        count,
+      }))
+
+  // It's that move that is saved, and a refusal saves nothing.
+  claim if succeeds {
+    db.changed_only_match(old db, id)
+      and was is some(before)
+      and db.saved_match(id) is some(after)
+      and after.moves == before.moves + [Move { heap, count }]
+  } else {
+    identical(db, old db)
+  }
+
   saved = db.match_for(Viewer(user), id)
   db.put_match(id, saved.with_move(tx.user_id, moves_seen, Move { heap, count }))
 }
 
 export mutation resign(user: User, edit db: State, edit tx: Tx, id: Text) {
+  spec was = (old db).saved_match(id)
+  claim succeeds
+    == (was is some(before)
+      and may_see(user, before)
+      and before.outcome is none
+      and (tx.user_id == before.first or tx.user_id == before.second))
+  claim if succeeds {
+    db.changed_only_match(old db, id)
+      and was is some(before)
+      and db.saved_match(id) is some(after)
+      and after.moves == before.moves
+      and after.outcome == :resigned(if tx.user_id == before.first { :first } else { :second })
+  }
+
   db.put_match(id, db.match_for(Viewer(user), id).resigned_by(tx.user_id))
 }
 
 export mutation call_off(leader: Staff, edit db: State, id: Text) {
+  spec was = (old db).saved_match(id)
+  claim succeeds == (was is some(before) and before.outcome is none)
+  claim if succeeds {
+    db.changed_only_match(old db, id)
+      and was is some(before)
+      and db.saved_match(id) is some(after)
+      and after.moves == before.moves
+      and after.outcome == :called_off
+  }
+
   db.put_match(id, db.match_for(Viewer.of_leader(leader), id).called_off())
 }
 
