@@ -57,11 +57,27 @@ pub fn State.match_for(self, viewer: Viewer, id: Str) -> Match {
   saved
 }
 
+// What it means to be playing. This looks at every saved match, where the code uses an index.
+pub spec fn State.has_match_on(self, person: Str) -> Bool {
+  any id: Text { @matches.row(id) is some(saved) and is_on_for(saved, person) }
+}
+
+pub spec fn is_on_for(saved: Match, person: Str) -> Bool {
+  saved.outcome is none and (saved.first == person or saved.second == person)
+}
+
 pub fn State.current_match(self, viewer: Viewer) -> (Text, Match)? {
+  claim (result is none) == not @has_match_on(viewer.id)
+  claim if result is some((id, found)) {
+    @matches.row(id) is some(saved) and identical(found, saved) and is_on_for(saved, viewer.id)
+  }
+
   @matches.find(it => it.playing, viewer.id)
 }
 
 pub fn State.is_playing(self, person: Str) -> Bool {
+  claim result == @has_match_on(person)
+
   @matches.count_by(it => it.playing, person) > 0
 }
 
@@ -117,7 +133,7 @@ pub fn State.challenge_to_answer(
 // who is playing gets none, since any other match or game might be just like theirs.
 
 pub fn State.values_for(self, viewer: Viewer, takes: [Take]) -> Values {
-  claim succeeds == not @is_playing(viewer.id)
+  claim succeeds == not @has_match_on(viewer.id)
 
   if @is_playing(viewer.id) {
     fail calls.forbidden("Analysis is hidden while you're playing. Finish your match first.")

@@ -20,6 +20,8 @@ export query to_edit(leader: Staff, db: State, id: Text) -> ListedGame {
 pub data Solution { values: List<Int>, winning_moves: List<Move> }
 
 export query solve(leader: Staff, db: State, heaps: StartingHeaps, takes: Takes) -> Solution {
+  claim succeeds == not db.has_match_on(leader.id)
+
   values = db.values_for(Viewer.of_leader(leader), takes)
   Solution { values: values.list(), winning_moves: values.winning_moves(Position { heaps, takes }) }
 }

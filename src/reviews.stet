@@ -15,7 +15,7 @@ pub data Review { shown: ShownMatch, values: List<Int>, steps: List<Step>, wins_
 
 export query get(user: User, db: State, id: Text) -> Review {
   claim if succeeds {
-    result.shown.outcome is not none and not db.is_playing(user.id)
+    result.shown.outcome is not none and not db.has_match_on(user.id)
   }
 
   claim if succeeds {

@@ -127,6 +127,17 @@ pub State is saved_state.Stored {
     )
     proved require kept_endings
 
+    // Only a new match can break this, since the others keep their players and stay ended.
+    one_match_each = matches.all_changes(before.matches, (_, was, now) => {
+      started = now else return true
+      was is not none
+        or (matches.count_by(it => it.playing, started.first) <= 1
+          and matches.count_by(it => it.playing, started.second) <= 1)
+    })
+
+    kept_one_each = tx.keeps_rule("nobody is in two matches at once", one_match_each)
+    proved require kept_one_each
+
     all_were_agreed = matches.all_changes(before.matches, (_, was, now) => {
       started = now else return true
       sender = if started.first == tx.user_id { started.second } else { started.first }

@@ -80,6 +80,22 @@ test "whoever can't move loses, and nobody else does unless they resign" {
   expect not may_change("ann", was, was.called_off())
 }
 
+// Whether a leader may start a match between these two, if `earlier` has been saved.
+fn may_pair(earlier: Match, first: Str, second: Str) -> Bool {
+  var before = State {}
+  before.add_match("1", earlier)
+  var after = copy before, tx = saved_state.fake_tx("lee", Moment.epoch(), Role.leader.rank())
+  after.add_match("2", Match { ..new_match(), first, second })
+  saved_state.run_rules(before, after, edit tx)
+  tx.broken_rule is none
+}
+
+test "nobody is in two matches at once" {
+  (first, second) = each(("ann", "cy"), ("cy", "ann"), ("bo", "cy"), ("cy", "bo"))
+  expect not may_pair(new_match(), first, second)
+  expect may_pair(new_match().called_off(), first, second) and may_pair(new_match(), "cy", "di")
+}
+
 // Ann has challenged Bo to `new_match`, at the epoch.
 fn is_allowed_after_challenge(
   user_id: Str,
