@@ -143,6 +143,13 @@ pub fn State.values_for(self, viewer: Viewer, takes: [Take]) -> Values {
   Values(takes)
 }
 
+pub spec fn State.may_review(self, user: User, id: Str) -> Bool {
+  @matches.row(id) is some(saved)
+    and may_see(user, saved)
+    and saved.outcome is not none
+    and not @has_match_on(user.id)
+}
+
 // Not even a leader may review a match that's still on, since their screen may be on a projector.
 pub fn State.match_to_review(self, viewer: Viewer, id: Str) -> (Match, Values) {
   claim if succeeds { result.0.outcome is not none }

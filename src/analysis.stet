@@ -1,6 +1,6 @@
 // Judges each move of a match.
 import ../share/game { Heap, Take }
-import ../share/position { Move, Position, heaps_after, reduced }
+import ../share/position { Move, Position, heaps_after, is_legal, reduced }
 import ./grundy { Values, is_winning }
 
 pub type Verdict = kept_the_win | mistake | already_losing
@@ -65,17 +65,24 @@ pub spec fn is_exact(takes: [Take], start: [Heap], moves: [Move], all_steps: [St
 }
 
 spec fn is_judged_rightly(takes: [Take], judged: Step) -> Bool {
-  is_mistake = judged.verdict is :mistake
-  is_mistake
-      == (is_winning(takes, judged.heaps) and is_winning(takes, reduced(judged.heaps, judged.move)))
-    and (not is_mistake or not judged.winning_moves.is_empty())
-    and every other in judged.winning_moves { is_winning_move(takes, judged.heaps, other) }
+  judged.verdict == right_verdict(takes, judged.heaps, judged.move)
+    and are_the_winning_moves(takes, judged.heaps, judged.winning_moves)
+    and (judged.verdict is not :mistake or not judged.winning_moves.is_empty())
 }
 
-spec fn is_winning_move(takes: [Take], heaps: [Heap], move: Move) -> Bool {
-  heaps.get(move.heap) is some(size)
-    and (any count in takes { count == move.count and count <= size })
-    and not is_winning(takes, reduced(heaps, move))
+pub spec fn right_verdict(takes: [Take], heaps: [Heap], move: Move) -> Verdict {
+  if not is_winning(takes, heaps) { return :already_losing }
+  if is_winning(takes, reduced(heaps, move)) { :mistake } else { :kept_the_win }
+}
+
+// The page says who held the win by whether such a list is empty.
+pub spec fn are_the_winning_moves(takes: [Take], heaps: [Heap], listed: [Move]) -> Bool {
+  listed.is_empty() == not is_winning(takes, heaps)
+    and every move: Move { listed.has(move) == is_winning_move(takes, heaps, move) }
+}
+
+pub spec fn is_winning_move(takes: [Take], heaps: [Heap], move: Move) -> Bool {
+  is_legal(takes, heaps, move) and not is_winning(takes, reduced(heaps, move))
 }
 
 // The computer wins if it can. Otherwise it leaves as many ways to go wrong as possible.

@@ -3,7 +3,9 @@ import calls { Edit, Seen }
 import server/backend { Staff, Tx, User }
 import ../share/game { Game, StartingHeaps, Takes }
 import ../share/position { Move, Position }
+import ./analysis
 import ./classics { classics }
+import ./grundy
 import ./state { State, Viewer }
 
 pub data ListedGame { key id: Text, game: Game }
@@ -21,6 +23,10 @@ pub data Solution { values: List<Int>, winning_moves: List<Move> }
 
 export query solve(leader: Staff, db: State, heaps: StartingHeaps, takes: Takes) -> Solution {
   claim succeeds == not db.has_match_on(leader.id)
+  claim if succeeds {
+    grundy.are_the_values(takes, result.values)
+      and analysis.are_the_winning_moves(takes, heaps, result.winning_moves)
+  }
 
   values = db.values_for(Viewer.of_leader(leader), takes)
   Solution { values: values.list(), winning_moves: values.winning_moves(Position { heaps, takes }) }

@@ -37,7 +37,22 @@ pub fn Values.new(takes: [Take]) -> Values {
   Values { takes: takes.list(), by_size }
 }
 
-pub fn Values.list(self) -> List<Int> { @by_size.map(value => Int(value)) }
+pub fn Values.list(self) -> List<Int> {
+  claim are_the_values(@takes, result)
+
+  @by_size.map(value => Int(value))
+}
+
+// The textbook's definition, for the values that people are shown. Only one list meets it.
+pub spec fn are_the_values(takes: [Take], values: [Int]) -> Bool {
+  values.size == max_counters + 1 and every size, value in values {
+    value >= 0
+      and (every count in takes { count > size or values[size - count] != value })
+      and every smaller in 0..value {
+        any count in takes { count <= size and values[size - count] == smaller }
+      }
+  }
+}
 
 // Whether one move can turn a heap of this size into a heap of this value.
 fn can_reach(takes: [Take], by_size: [u8], size: Int, value: u8) -> Bool {

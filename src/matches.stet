@@ -2,6 +2,7 @@
 import calls
 import server/backend { Staff, Tx, User }
 import ../share/game { Game }
+import ../share/outcome { Seat }
 import ../share/position { Move, heaps_after, is_legal }
 import ../share/shown_match { Player, ShownMatch }
 import ./account
@@ -25,7 +26,31 @@ pub fn shown(db: State, viewer: Viewer, id: Str, saved: Match) -> ShownMatch {
   }
 }
 
+// Whether this is the match that's saved under `id`, with its board as it is now.
+pub spec fn shows(sent: ShownMatch, db: State, id: Str, user: User) -> Bool {
+  saved = db.saved_match(id) else return false
+  seat: Seat? = if user.id == saved.first {
+    :first
+  } else if user.id == saved.second {
+    :second
+  } else {
+    none
+  }
+
+  sent.id == id
+    and sent.game == saved.game
+    and sent.first.id == saved.first
+    and sent.second.id == saved.second
+    and sent.moves == saved.moves
+    and sent.heaps == heaps_after(saved.game.heaps, saved.moves)
+    and sent.outcome == saved.outcome
+    and sent.my_seat == seat
+}
+
 export query get(user: User, db: State, id: Text) -> ShownMatch {
+  claim succeeds == (db.saved_match(id) is some(saved) and may_see(user, saved))
+  claim if succeeds { shows(result, db, id, user) }
+
   viewer = Viewer(user)
   shown(db, viewer, id, db.match_for(viewer, id))
 }

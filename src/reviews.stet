@@ -5,6 +5,7 @@ import ../share/game { Heap }
 import ../share/position { Move, Position }
 import ../share/shown_match { ShownMatch }
 import ./analysis { Step, Verdict }
+import ./grundy
 import ./matches
 import ./referee
 import ./state { State, Viewer }
@@ -14,14 +15,14 @@ import ./state { State, Viewer }
 pub data Review { shown: ShownMatch, values: List<Int>, steps: List<Step>, wins_left: List<Move> }
 
 export query get(user: User, db: State, id: Text) -> Review {
+  claim succeeds == db.may_review(user, id)
   claim if succeeds {
-    result.shown.outcome is not none and not db.has_match_on(user.id)
+    matches.shows(result.shown, db, id, user) and is_right(result)
   }
 
+  // Nobody is sent the review of a match that's still on, or any review while they're playing.
   claim if succeeds {
-    analysis.is_exact(
-      result.shown.game.takes, result.shown.game.heaps, result.shown.moves, result.steps,
-    )
+    result.shown.outcome is not none and not db.has_match_on(user.id)
   }
 
   viewer = Viewer(user)
@@ -32,6 +33,13 @@ export query get(user: User, db: State, id: Text) -> Review {
     steps: analysis.steps(values, saved.game.start(), saved.moves),
     wins_left: values.winning_moves(saved.position()),
   }
+}
+
+spec fn is_right(review: Review) -> Bool {
+  game = review.shown.game
+  analysis.is_exact(game.takes, game.heaps, review.shown.moves, review.steps)
+    and grundy.are_the_values(game.takes, review.values)
+    and analysis.are_the_winning_moves(game.takes, review.shown.heaps, review.wins_left)
 }
 
 // `answer` is the computer's next move, or none if it has none left.
