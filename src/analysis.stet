@@ -1,9 +1,8 @@
 // Judges each move of a match.
 import ../share/game { Heap, Take }
 import ../share/position { Move, Position, heaps_after, is_legal, reduced }
+import ../share/review { Step, Verdict }
 import ./grundy { Values, is_winning }
-
-pub type Verdict = kept_the_win | mistake | already_losing
 
 pub fn judge(values: Values, current: Position, move: Move) -> Verdict {
   require current.takes == values.takes and current.allows(move)
@@ -15,10 +14,6 @@ pub fn judge(values: Values, current: Position, move: Move) -> Verdict {
   if values.nim_sum(current.heaps) == 0 { return :already_losing }
   if values.nim_sum(current.after(move).heaps) == 0 { :kept_the_win } else { :mistake }
 }
-
-// One move. `heaps` is what its player faced, and `winning_moves` are all that would have won from
-// there.
-pub data Step { heaps: List<Heap>, move: Move, verdict: Verdict, winning_moves: List<Move> }
 
 pub fn step(values: Values, current: Position, move: Move) -> Step {
   require current.takes == values.takes and current.allows(move)
@@ -65,7 +60,8 @@ pub spec fn is_exact(takes: [Take], start: [Heap], moves: [Move], all_steps: [St
 }
 
 spec fn is_judged_rightly(takes: [Take], judged: Step) -> Bool {
-  judged.verdict == right_verdict(takes, judged.heaps, judged.move)
+  is_legal(takes, judged.heaps, judged.move)
+    and judged.verdict == right_verdict(takes, judged.heaps, judged.move)
     and are_the_winning_moves(takes, judged.heaps, judged.winning_moves)
     and (judged.verdict is not :mistake or not judged.winning_moves.is_empty())
 }
@@ -75,7 +71,6 @@ pub spec fn right_verdict(takes: [Take], heaps: [Heap], move: Move) -> Verdict {
   if is_winning(takes, reduced(heaps, move)) { :mistake } else { :kept_the_win }
 }
 
-// The page says who held the win by whether such a list is empty.
 pub spec fn are_the_winning_moves(takes: [Take], heaps: [Heap], listed: [Move]) -> Bool {
   listed.is_empty() == not is_winning(takes, heaps)
     and every move: Move { listed.has(move) == is_winning_move(takes, heaps, move) }

@@ -3,8 +3,9 @@
 import fields
 import server/backend { Staff, User }
 import ../share/outcome { Seat, turn_after }
+import ../share/review { Verdict }
 import ./account
-import ./analysis { Verdict }
+import ./analysis
 import ./grundy { Values }
 import ./referee { Match }
 import ./state { State, Viewer }

@@ -2,17 +2,13 @@
 import calls
 import server/backend { User }
 import ../share/game { Heap }
-import ../share/position { Move, Position }
-import ../share/shown_match { ShownMatch }
-import ./analysis { Step, Verdict }
-import ./grundy
+import ../share/position { Move, Position, heaps_after }
+import ../share/review { Review, Verdict }
+import ./analysis
+import ./grundy { is_winning }
 import ./matches
 import ./referee
 import ./state { State, Viewer }
-
-// `values` are the Grundy values, by heap size. `wins_left` are the winning moves from the last
-// board, which a match can have if it was stopped early.
-pub data Review { shown: ShownMatch, values: List<Int>, steps: List<Step>, wins_left: List<Move> }
 
 export query get(user: User, db: State, id: Text) -> Review {
   claim succeeds == db.may_review(user, id)
@@ -37,9 +33,23 @@ export query get(user: User, db: State, id: Text) -> Review {
 
 spec fn is_right(review: Review) -> Bool {
   game = review.shown.game
-  analysis.is_exact(game.takes, game.heaps, review.shown.moves, review.steps)
+  review.shown.heaps == heaps_after(game.heaps, review.shown.moves)
+    and analysis.is_exact(game.takes, game.heaps, review.shown.moves, review.steps)
     and grundy.are_the_values(game.takes, review.values)
     and analysis.are_the_winning_moves(game.takes, review.shown.heaps, review.wins_left)
+}
+
+// The page draws who held the win with `holder`. That's the player to move just when they can force
+// a win, and it changes hands at the mistakes and nowhere else.
+pub proof fn holder_is_right(review: Review, made: Int) {
+  require is_right(review) and 0 <= made <= review.steps.size
+
+  spec game = review.shown.game
+  spec heaps = heaps_after(game.heaps, review.shown.moves[..made])
+  claim (review.holder(made) is :first) == (is_winning(game.takes, heaps) == (made % 2 == 0))
+  claim if made < review.steps.size {
+    (review.holder(made + 1) != review.holder(made)) == (review.steps[made].verdict is :mistake)
+  }
 }
 
 // `answer` is the computer's next move, or none if it has none left.

@@ -1,7 +1,8 @@
 // A second try from where the win slipped, against the computer. Nothing here is saved.
 import /share/position { Move, Position }
+import /share/review { Review }
 import /share/wording
-import /src/reviews { Review }
+import /src/reviews
 import ../board { MovePicker }
 import ../shell { Shell }
 

@@ -5,8 +5,8 @@ import /share/game { Heap }
 import /share/outcome { Seat, turn_after }
 import /share/shown_match { ShownMatch }
 import /share/wording
-import /src/analysis { Step }
-import /src/reviews { Review }
+import /share/review { Review, Step }
+import /src/reviews
 import ../challenging { RematchButton }
 import ../match_words
 import ../shell { Shell }

@@ -2,8 +2,7 @@
 import /share/outcome { turn_after }
 import /share/position { Move, Position }
 import /share/wording
-import /src/analysis { Step, Verdict }
-import /src/reviews { Review }
+import /share/review { Review, Step, Verdict }
 import ../board { Board, Tone }
 import ../values { NimSum }
 

@@ -1,12 +1,6 @@
 // What a review adds up to. A step's index counts from 0, and the page numbers moves from 1.
 import /share/outcome { Seat, turn_after }
-import /src/reviews { Review }
-
-// Who could force a win after this many moves.
-pub fn holder(review: Review, made: Int) -> Seat {
-  wins = review.steps.get(made)?.winning_moves else review.wins_left
-  if wins.is_empty() { turn_after(made).other() } else { turn_after(made) }
-}
+import /share/review { Review }
 
 pub fn mistakes_by(review: Review, seat: Seat) -> List<Int> {
   var found = List<Int>()
@@ -23,7 +17,7 @@ pub fn turning_point(review: Review) -> Int? {
 }
 
 pub fn summary(review: Review, seat: Seat) -> Text {
-  (ending, held_it_last) = (review.shown.outcome, holder(review, review.steps.size) == seat)
+  (ending, held_it_last) = (review.shown.outcome, review.holder(review.steps.size) == seat)
   if held_it_last and ending == :resigned(seat) { return "Resigned in a winning position." }
 
   last_slip = mistakes_by(review, seat).last() else {

@@ -1,7 +1,6 @@
 // A line that runs along the lane of whoever could force a win, and crosses over at each mistake.
 import /share/outcome { Seat }
-import /src/reviews { Review }
-import ./story
+import /share/review { Review }
 
 table lane_height(seat: Seat) -> Int {
   :first  => 16
@@ -15,8 +14,7 @@ pub view Timeline(review: Review, selected: Int, on.select: Int) {
       <span class="muted">"Move"</span>
     </div>
     for index, step in review.steps key index {
-      (from, to) =
-        (lane_height(story.holder(review, index)), lane_height(story.holder(review, index + 1)))
+      (from, to) = (lane_height(review.holder(index)), lane_height(review.holder(index + 1)))
       is_mistake = step.verdict is :mistake
       <button
         class="plain"
