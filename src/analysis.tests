@@ -28,3 +28,8 @@ test "every verdict and alternative in a random match agrees with a search" (
 
   expect steps(Values(start.takes), start, expected.map(judged => judged.move)) == expected
 }
+
+// From 3 and 3, taking 1 leaves 2 wrong moves of 4, and taking 2 leaves 1 of 3.
+test "a computer that can't win leaves the most ways to go wrong" {
+  expect best_move(Values([1, 2]), Position { heaps: [3, 3], takes: [1, 2] })?.count == 1
+}

@@ -1,8 +1,8 @@
 // The analysis that people see once a match has ended.
 import calls
 import server/backend { User }
-import ../share/game { Heap }
-import ../share/position { Move, Position, heaps_after }
+import ../share/game { Heap, Take }
+import ../share/position { Move, Position, heaps_after, is_legal, reduced }
 import ../share/review { Review, Verdict }
 import ./analysis
 import ./grundy { is_winning }
@@ -64,6 +64,21 @@ export query reply(
   heap: Int,
   count: Int,
 ) -> Reply {
+  spec tried = Move { heap, count }
+  claim succeeds
+    == (db.may_review(user, id)
+      and db.saved_match(id) is some(played)
+      and heaps.size == played.game.heaps.size
+      and is_legal(played.game.takes, heaps, tried))
+  claim if succeeds {
+    db.saved_match(id) is some(played)
+      and result.verdict == analysis.right_verdict(played.game.takes, heaps, tried)
+      and is_best_answer(played.game.takes, reduced(heaps, tried), result.answer)
+  }
+
+  // Nobody can try out moves for a match that they're playing.
+  claim if succeeds { not db.has_match_on(user.id) }
+
   (saved, values) = db.match_to_review(Viewer(user), id)
   if heaps.size != saved.game.heaps.size { fail calls.invalid("Those aren't this match's heaps.") }
   (current, move) = (Position { heaps, takes: saved.game.takes }, Move { heap, count })
@@ -72,4 +87,10 @@ export query reply(
     verdict: analysis.judge(values, current, move),
     answer: analysis.best_move(values, current.after(move)),
   }
+}
+
+// The computer moves whenever it can, and wins whenever it can.
+spec fn is_best_answer(takes: [Take], heaps: [Heap], answer: Move?) -> Bool {
+  move = answer else return every other: Move { not is_legal(takes, heaps, other) }
+  is_legal(takes, heaps, move) and analysis.right_verdict(takes, heaps, move) is not :mistake
 }

@@ -195,3 +195,14 @@ test "a player can't use an old match to try out moves for their new one" {
     }
   })
 }
+
+test "a retry is refused on heaps that aren't the match's, and to anyone who can't review it" {
+  play(() => {
+    club = Circle()
+    id = club.match_after(seesaw)
+    expect club.ann.client.send(Server.reviews.reply(id, [4, 5, 6], 1, 1)) fails e
+      and e.message == "Those aren't this match's heaps."
+    expect student("cy").client.send(Server.reviews.reply(id, [4, 5], 1, 1)) fails e
+      and e.kind is :not_found
+  })
+}
