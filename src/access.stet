@@ -81,7 +81,24 @@ pub fn State.is_playing(self, person: Str) -> Bool {
   @matches.count_by(it => it.playing, person) > 0
 }
 
+pub spec fn State.has_ended_for(self, id: Str, person: Str) -> Bool {
+  @matches.row(id) is some(saved)
+    and saved.outcome is not none
+    and (saved.first == person or saved.second == person)
+}
+
 pub fn State.ended_match_ids(self, viewer: Viewer, person: Str) -> List<Text> {
+  claim succeeds == ((viewer.is_leader or person == viewer.id) and @names.row(person) is not none)
+  claim if succeeds {
+    every id: Text { result.has(id) == @has_ended_for(id, person) }
+  }
+
+  claim if succeeds {
+    every i in 0..result.size {
+      every j in 0..i { result[j] != result[i] }
+    }
+  }
+
   if person != viewer.id and not viewer.is_leader {
     fail calls.forbidden("Only a leader can see someone else's matches.")
   }

@@ -1,13 +1,18 @@
 // Each person's past matches, and how often they've held on to a winning position. That says more
 // than their wins do, since a game's start may be lost however well it's played.
+part proofs/progress
+
 import fields
 import server/backend { Staff, User }
+import ../share/game { Game }
 import ../share/outcome { Seat, turn_after }
-import ../share/review { Verdict }
+import ../share/position { Move, heaps_after }
+import ../share/review { Step, Verdict }
 import ./account
 import ./analysis
 import ./grundy { Values }
 import ./referee { Match }
+import ./roles { Role }
 import ./state { State, Viewer }
 
 pub type Ending = won | lost | called_off
@@ -42,40 +47,95 @@ pub data History { totals: Totals, past: List<PastMatch> }
 
 // With no `person`, it's the caller's own.
 export query history(user: User, db: State, person: Text?) -> History {
+  spec whose = person else user.id
+  spec may_ask =
+    user.role >= Role.leader.rank() or (user.role >= Role.student.rank() and whose == user.id)
+
+  // Someone who is playing is refused, unless there's no match to tell them about.
+  claim succeeds
+    == (may_ask
+      and db.names.row(whose) is not none
+      and not (db.has_match_on(user.id) and has_played(db, whose)))
+  claim if succeeds { is_history_of(db, whose, result) }
+  claim if succeeds and db.has_match_on(user.id) { result.past.is_empty() }
+
   history_of(db, Viewer(user), person else user.id)
 }
 
 // Everyone who has finished a match.
 export query everyone(leader: Staff, db: State) -> List<Totals> {
+  claim if succeeds {
+    every totals in result { are_totals_of(db, totals.id, totals) }
+  }
+
+  claim if succeeds {
+    every person: Text {
+      result.any(totals => totals.id == person)
+        == (db.names.row(person) is not none and has_played(db, person))
+    }
+  }
+
+  claim if not db.has_match_on(leader.id) { succeeds }
+  claim if succeeds and db.has_match_on(leader.id) { result.is_empty() }
+
   all_totals =
     db.names.all().keys().map(person => history_of(db, Viewer.of_leader(leader), person).totals)
+  prove every totals in all_totals {
+    db.names.row(totals.id) is not none and (totals.played > 0) == has_played(db, totals.id)
+  }
+
   all_totals.filter(totals => totals.played > 0)
 }
 
 fn history_of(db: State, viewer: Viewer, person: Str) -> History {
+  claim succeeds
+    == ((viewer.is_leader or person == viewer.id)
+      and db.names.row(person) is not none
+      and not (db.has_match_on(viewer.id) and has_played(db, person)))
+  claim if succeeds { is_history_of(db, person, result) }
+  claim if succeeds { (result.totals.played > 0) == has_played(db, person) }
+
+  ids = db.ended_match_ids(viewer, person)
   var past = List<PastMatch>()
-  for id in db.ended_match_ids(viewer, person) {
-    (saved, values) = db.match_to_review(viewer, id)
-    seat = saved.seat_of(person) else panic("these are their own matches")
-    verdicts = verdicts_for(seat, saved, values)
-    past.push(PastMatch {
-      id,
-      started_at: saved.started_at,
-      game: saved.game.name,
-      opponent: account.name_of(db, saved.player(seat.other())),
-      ending: ending_for(seat, saved),
-      chances: verdicts.count(verdict => verdict is not :already_losing),
-      mistakes: verdicts.count(verdict => verdict is :mistake),
-    })
+  for done, id in ids {
+    invariant past.size == done and (done == 0 or not db.has_match_on(viewer.id))
+    invariant every i, row in past { row.id == ids[i] and is_row_for(db, person, row) }
+
+    past.push(past_match(db, viewer, person, id))
   }
 
   History { totals: add_up(person, account.name_of(db, person), past), past }
 }
 
+fn past_match(db: State, viewer: Viewer, person: Str, id: Str) -> PastMatch {
+  proved require db.has_ended_for(id, person) and (viewer.is_leader or person == viewer.id)
+  claim succeeds == not db.has_match_on(viewer.id)
+  claim if succeeds { result.id == id and is_row_for(db, person, result) }
+
+  (saved, values) = db.match_to_review(viewer, id)
+  seat = saved.seat_of(person) else panic("these are their own matches")
+  verdicts = verdicts_for(seat, saved, values)
+  PastMatch {
+    id,
+    started_at: saved.started_at,
+    game: saved.game.name,
+    opponent: account.name_of(db, saved.player(seat.other())),
+    ending: ending_for(seat, saved),
+    chances: verdicts.count(verdict => verdict is not :already_losing),
+    mistakes: verdicts.count(verdict => verdict is :mistake),
+  }
+}
+
 // This is quicker than `analysis.steps`, which also finds every alternative.
 fn verdicts_for(seat: Seat, saved: Match, values: Values) -> List<Verdict> {
+  require values.takes == saved.game.takes
+  claim result == right_verdicts(saved.game, saved.moves, seat)
+
   var current = saved.game.start(), verdicts = List<Verdict>()
   for made, move in saved.moves {
+    invariant current.heaps == heaps_after(saved.game.heaps, saved.moves[..made])
+    invariant verdicts == right_verdicts(saved.game, saved.moves[..made], seat)
+
     if turn_after(made) == seat { verdicts.push(analysis.judge(values, current, move)) }
     current = current.after(move)
   }
@@ -89,6 +149,9 @@ fn ending_for(seat: Seat, saved: Match) -> Ending {
 }
 
 fn add_up(id: Str, name: Str, past: [PastMatch]) -> Totals {
+  proved require every row in past { 0 <= row.mistakes <= row.chances }
+  claim result.id == id and adds_up(result, past)
+
   (chances, mistakes) = (past.sum(row => row.chances), past.sum(row => row.mistakes))
   Totals {
     id,
