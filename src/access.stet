@@ -118,6 +118,16 @@ pub fn State.matches_in_play(self, _leader: Staff) -> List<(Text, Match)> {
 // ## Challenges
 // A challenge is seen by its sender and by the person it's for.
 
+pub spec fn State.saved_challenge(self, sender: Str) -> Challenge? { @challenges.row(sender) }
+
+// Whether `sender` has an open challenge with this id, and it's for `person`.
+pub spec fn State.is_open_to(self, person: Str, sender: Str, id: Str, now: Moment) -> Bool {
+  @challenges.row(sender) is some(sent)
+    and sent.id == id
+    and sent.to == person
+    and sent.is_open(now)
+}
+
 pub fn State.challenge_by(self, viewer: Viewer, now: Moment) -> Challenge? {
   sent = try @challenges.get(viewer.id)
   if sent.has_lapsed(now) { none } else { sent }

@@ -6,7 +6,7 @@ import ../share/outcome { Seat }
 import ./account
 import ./games { ListedGame }
 import ./matches
-import ./roles
+import ./roles { Role }
 import ./state { Challenge, State, Viewer, database }
 
 pub data Opponent { key id: Text, name: Text, is_playing: Bool }
@@ -30,6 +30,14 @@ pub data Offer { key id: Text, opponent: Opponent, game: Game, my_seat: Seat, is
 pub data Offers { sent: Offer?, received: List<Offer> }
 
 export query mine(user: User, db: State, now: Now) -> Offers {
+  claim succeeds == (user.role >= Role.student.rank())
+
+  // Nobody is shown a challenge that isn't from them or for them.
+  claim if succeeds and result.sent is some(mine) { db.saved_challenge(user.id)?.id == mine.id }
+  claim if succeeds {
+    every shown in result.received { db.is_open_to(user.id, shown.opponent.id, shown.id, now) }
+  }
+
   viewer = Viewer(user)
   Offers {
     sent: db.challenge_by(viewer, now).map(sent => offer(db, sent, sent.to, sent.seat)),
@@ -72,6 +80,15 @@ export mutation rematch(user: User, edit db: State, edit tx: Tx, id: Text) {
 }
 
 fn challenge(edit db: State, edit tx: Tx, viewer: Viewer, game: Game, to: Str, seat: Seat) {
+  claim succeeds
+    == (to != viewer.id
+      and matches.is_free(old db, old tx, viewer.id)
+      and matches.is_free(old db, old tx, to))
+  claim if succeeds {
+    db.saved_challenge(tx.user_id) is some(sent)
+      and sent == Challenge { id: sent.id, to, game, seat, sent_at: tx.now }
+  }
+
   if to == viewer.id { fail calls.invalid("Choose someone other than yourself.") }
   matches.check_is_free(db, tx, viewer.id)
   matches.check_is_free(db, tx, to)
@@ -80,6 +97,16 @@ fn challenge(edit db: State, edit tx: Tx, viewer: Viewer, game: Game, to: Str, s
 }
 
 export mutation accept(user: User, edit db: State, edit tx: Tx, sender: Text, id: Text) {
+  claim succeeds
+    == (user.role >= Role.student.rank()
+      and (old db).is_open_to(tx.user_id, sender, id, tx.now)
+      and sender != tx.user_id
+      and matches.is_free(old db, old tx, sender)
+      and matches.is_free(old db, old tx, tx.user_id))
+  claim if succeeds {
+    db.has_match_on(sender) and db.has_match_on(tx.user_id) and db.saved_challenge(sender) is none
+  }
+
   accepted = db.challenge_to_answer(Viewer(user), tx, sender, id)
   (first, second) = if accepted.seat is :first {
     (sender, accepted.to)
@@ -91,6 +118,10 @@ export mutation accept(user: User, edit db: State, edit tx: Tx, sender: Text, id
 }
 
 export mutation decline(user: User, edit db: State, edit tx: Tx, sender: Text, id: Text) {
+  claim succeeds
+    == (user.role >= Role.student.rank() and (old db).is_open_to(tx.user_id, sender, id, tx.now))
+  claim if succeeds { db.saved_challenge(sender)?.is_declined == true }
+
   declined = db.challenge_to_answer(Viewer(user), tx, sender, id)
   db.put_challenge(sender, Challenge { ..declined, is_declined: true })
 }

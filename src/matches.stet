@@ -7,7 +7,7 @@ import ../share/position { Move, heaps_after, is_legal }
 import ../share/shown_match { Player, ShownMatch }
 import ./account
 import ./referee { Match }
-import ./roles
+import ./roles { Role }
 import ./state { State, Viewer, may_see }
 
 pub fn player(db: State, id: Str) -> Player { Player { id, name: account.name_of(db, id) } }
@@ -57,6 +57,12 @@ export query get(user: User, db: State, id: Text) -> ShownMatch {
 
 // The match that the caller is playing now.
 export query current(user: User, db: State) -> ShownMatch? {
+  claim succeeds == (user.role >= Role.student.rank())
+  claim if succeeds { (result is not none) == db.has_match_on(user.id) }
+  claim if succeeds and result is some(sent) {
+    shows(sent, db, sent.id, user) and sent.outcome is none and sent.my_seat is not none
+  }
+
   viewer = Viewer(user)
   (id, saved) = try db.current_match(viewer)
   shown(db, viewer, id, saved)
@@ -140,7 +146,14 @@ pub fn start(edit db: State, edit tx: Tx, game: Game, first: Str, second: Str) {
   db.remove_challenge(second)
 }
 
+// Whether this person has been let in, can sign in, and isn't playing.
+pub spec fn is_free(db: State, tx: Tx, id: Str) -> Bool {
+  tx.members.get(id) is some(member) and roles.may_play(member) and not db.has_match_on(id)
+}
+
 pub fn check_is_free(db: State, tx: Tx, id: Str) {
+  claim succeeds == is_free(db, tx, id)
+
   if not (tx.members.get(id) is some(member) and roles.may_play(member)) {
     fail calls.invalid("That person isn't in the circle.")
   }

@@ -14,6 +14,9 @@ pub table Role.rank(self) -> Int {
   :admin   => 5
 }
 
+// Many claims compare ranks, and would say little if two roles shared one. A sign-up gets rank 0.
+claim 0 == Role.waiting.rank() < Role.student.rank() < Role.leader.rank() < Role.admin.rank()
+
 pub fn with_rank(rank: Int) -> Role {
   Role.all.filter(role => role.rank() <= rank).max_by(role => role.rank()) else :waiting
 }

@@ -50,7 +50,11 @@ pub data Challenge {
 // After an hour, its sender has probably gone home.
 fn Challenge.has_lapsed(self, now: Moment) -> Bool { now >= @sent_at + 1h }
 
-pub fn Challenge.is_open(self, now: Moment) -> Bool { not @is_declined and not @has_lapsed(now) }
+pub fn Challenge.is_open(self, now: Moment) -> Bool {
+  claim result == (not @is_declined and now < @sent_at + 60m)
+
+  not @is_declined and not @has_lapsed(now)
+}
 
 // A table that isn't `pub` can only be read through access.stet.
 pub type State {
