@@ -26,14 +26,17 @@ pub fn moves_fairly(was: Match?, now: Match?, caller: Str) -> Bool {
     and before.position().allows(after.moves[made])
 }
 
-pub fn ends_fairly(now: Match?, caller: Str, is_leader: Bool) -> Bool {
+pub fn ends_fairly(was: Match?, now: Match?, caller: Str, is_leader: Bool) -> Bool {
   after = now else return true
+
+  // A move can't also resign or call the match off, which could rob its winner.
+  is_same_board = was is some(before) and before.moves == after.moves
   match after.outcome {
     // Every game has a first move.
     none => after.moves.is_empty() or not after.position().is_stuck()
     some(:stuck(loser)) => after.position().is_stuck() and loser == after.turn()
-    some(:resigned(loser)) => after.player(loser) == caller
-    some(:called_off) => is_leader
+    some(:resigned(loser)) => is_same_board and after.player(loser) == caller
+    some(:called_off) => is_same_board and is_leader
   }
 }
 

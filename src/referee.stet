@@ -24,6 +24,8 @@ pub fn Match.new(game: Game, first: Str, second: Str, now: Moment) -> Match {
 }
 
 pub fn Match.player(self, seat: Seat) -> Text {
+  claim (result == @first) == (seat is :first) and (result == @second) == (seat is :second)
+
   if seat is :first { @first } else { @second }
 }
 

@@ -91,8 +91,23 @@ pub State is saved_state.Stored {
     State { names, games, matches, challenges } = after
     is_leader = tx.role >= Role.leader.rank()
 
-    only_own_name = names.all_changes(before.names, (member_id, _, _) => member_id == tx.user_id)
-    tx.guard_rule("only a leader can set someone else's name", only_own_name or is_leader)
+    only_own_first_name = names.all_changes(
+      before.names,
+      (member_id, was, _) => member_id == tx.user_id and was is none,
+    )
+    kept_names = tx.keeps_rule(
+      "only a leader can change a name, or set someone else's",
+      only_own_first_name or is_leader,
+    )
+    proved require kept_names
+
+    nothing_is_played = matches.all_changes(before.matches, (_, _, _) => false)
+      and challenges.all_changes(before.challenges, (_, _, _) => false)
+    kept_out = tx.keeps_rule(
+      "someone who is waiting can't play",
+      nothing_is_played or tx.role >= Role.student.rank(),
+    )
+    proved require kept_out
 
     games_are_untouched = games.all_changes(before.games, (_, _, _) => false)
     kept_games = tx.keeps_rule(
@@ -123,7 +138,7 @@ pub State is saved_state.Stored {
     endings_are_fair = not moves_are_fair
       or matches.all_changes(
         before.matches,
-        (_, _, now) => match_rules.ends_fairly(now, tx.user_id, is_leader),
+        (_, was, now) => match_rules.ends_fairly(was, now, tx.user_id, is_leader),
       )
     kept_endings = tx.keeps_rule(
       "whoever can't move loses, and nobody else does unless they resign",

@@ -5,20 +5,23 @@ import ./referee { new_match, played }
 
 fn towers() -> Game { Game { name: "Towers", heaps: [2, 3], takes: [1, 2] } }
 
-// Returns whether the rules let `user_id` make this edit, starting from a State that has one game.
+// Returns whether the rules let `user_id` make this edit, starting from one game and Cy's name.
 fn is_allowed(user_id: Str, role: Int = 0, make_edit: fn(edit State)) -> Bool {
   var before = State {}
   before.games.insert("towers", towers())
+  before.names.insert("cy", "Cy")
   var after = copy before, tx = saved_state.fake_tx(user_id, Moment.epoch(), role)
   make_edit(edit after)
   saved_state.run_rules(before, after, edit tx)
   tx.broken_rule is none  // It's an Error, whose text() is the rule's message, or else its name.
 }
 
-test "only a leader can set someone else's name" {
+test "only a leader can change a name, or set someone else's" {
   expect is_allowed("ann", current => current.names.put("ann", "Ann"))
   expect not is_allowed("bo", current => current.names.put("ann", "Ann"))
   expect is_allowed("bo", Role.leader.rank(), current => current.names.put("ann", "Ann"))
+  expect not is_allowed("cy", Role.student.rank(), current => current.names.put("cy", "Lee"))
+  expect is_allowed("cy", Role.leader.rank(), current => current.names.put("cy", "Lee"))
 }
 
 test "only a leader can add, change or remove a game" {
@@ -78,6 +81,8 @@ test "whoever can't move loses, and nobody else does unless they resign" {
   expect not may_change("ann", was, was.resigned_by("bo"), :admin)
   expect may_change("lee", was, was.called_off(), :leader)
   expect not may_change("ann", was, was.called_off())
+  expect not may_change("bo", was, Match { ..ended, outcome: :called_off }, :leader)
+  expect not may_change("bo", was, Match { ..ended, outcome: :resigned(:second) })
 }
 
 // Whether a leader may start a match between these two, if `earlier` has been saved.
@@ -138,4 +143,13 @@ test "nobody can send a challenge in someone else's name" {
   expect may_save_for_ann("ann", challenge_to("cy")) and may_save_for_ann("bo", declined)
   expect not may_save_for_ann(each("bo", "cy"), challenge_to("cy"))
   expect not may_save_for_ann("cy", declined)
+}
+
+test "someone who is waiting can't play" {
+  role = each(Role.waiting, :student)
+  is_in = role is :student
+  expect may_change("ann", new_match(), played(new_match(), [(1, 2)]), role) == is_in
+  expect may_start("bo", new_match(), role) == is_in
+  expect is_allowed("ann", role.rank(), current => current.put_challenge("ann", challenge_to("bo")))
+    == is_in
 }
