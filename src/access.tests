@@ -1,12 +1,12 @@
 import calls { Edit, Seen }
 import server/access_test { Customer }
 import server/request_search
-import server/scenarios { TestClient, anonymous }
+import server/scenarios { anonymous }
 import server/two_worlds
 import ./account { UserName, joined, signed_in }
 import ./circle { Circle, add_towers, student }
 import ./main { play }
-import ./people { id_of, invited }
+import ./people { invited }
 import ./matches
 import ./challenges
 import ./reviews
@@ -21,6 +21,8 @@ test "each route keeps users apart" with scenarios {
     :shared("/_calls/reset/*"),
     :shared("/_calls/games/list"),
     :shared("/_calls/challenges/opponents"),
+    // A retry's reply depends only on a game's rule and what was sent. Its `id` is still tested.
+    :shared_reply("/_calls/reviews/reply"),
     // A password may be any text, even one that happens to be an id.
     :shared_input("/_calls/account/change_password", "new_password"),
     // Any member may challenge any other, to any of the games.
@@ -91,11 +93,26 @@ fn set_up_users(name: Str) -> Customer {
   (leader, _) = invited("leader-{name}", :leader)
   (leaver, leaver_id) = invited("left-{name}", :leader)
   _ = admin.send(Server.people.rename(leaver_id, Edit<UserName>.of("left-{name}", "left-{name}")))
-  students = students_with_matches(admin, name)
-  admin.send(Server.people.invite("late-{name}", "late-{name}@example.com", :student))
-  admin.send(Server.people.withdraw(id_of(admin, "late-{name}")))
+  club = Circle {
+    leader: admin,
+    ann: student(name),
+    bo: student("rival-{name}"),
+    listed: add_towers(admin),
+  }
+
+  (third, fourth) = (student("third-{name}"), student("fourth-{name}"))
+  spare_id = joined("spare-{name}").send(Server.account.me()).id
+
+  // Some of what follows only works once, so everyone has to be there to try it first.
+  admin.send(Server.people.let_in(spare_id))
+  admin.send(Server.people.set_disabled(spare_id, true))
+  late_id = admin.send(Server.people.invite("late-{name}", "late-{name}@example.com", :student))
+  admin.send(Server.people.withdraw(late_id))
+  finish_two_matches(club)
+  _ = club.pair(third, fourth)
+  _ = club.challenge(club.bo, club.ann, :first)
   Customer {
-    people: students,
+    people: [club.ann.client, club.bo.client, third.client, fourth.client],
     staff: [copy admin, copy leader],  // They may see every user's data.
     staff_only: only_for_leaders,
     refused: [
@@ -107,24 +124,18 @@ fn set_up_users(name: Str) -> Customer {
   }
 }
 
-// The first two have finished two matches and have a challenge open. The other two are playing.
-fn students_with_matches(admin: TestClient, name: Str) -> List<TestClient> {
-  club = Circle {
-    leader: admin,
-    ann: student(name),
-    bo: student("rival-{name}"),
-    listed: add_towers(admin),
-  }
-
-  (third, fourth) = (student("third-{name}"), student("fourth-{name}"))
+// Ann and Bo end up free, so that the search can have them do all this again.
+fn finish_two_matches(club: Circle) {
+  (ann, bo) = (club.ann, club.bo)
   ended_id = club.match_after([(0, 1), (0, 1)])
-  club.ann.client.send(Server.matches.resign(ended_id))
-  _ = club.ann.client.send(Server.reviews.reply(ended_id, [4, 5], 0, 1))
-  _ = club.ann.client.send(Server.progress.history(club.ann.id))
-  admin.send(Server.matches.call_off(club.match_after([])))
-  _ = club.pair(third, fourth)
-  club.bo.client.send(Server.challenges.send(Seen.of(club.listed), club.ann.id, :first))
-  [club.ann.client, club.bo.client, third.client, fourth.client]
+  ann.client.send(Server.matches.resign(ended_id))
+  _ = ann.client.send(Server.reviews.reply(ended_id, [4, 5], 0, 1))
+  _ = ann.client.send(Server.progress.history(ann.id))
+  ann.client.send(Server.challenges.rematch(ended_id))
+  ann.client.send(Server.challenges.withdraw(club.challenge(ann, bo, :first)))
+  bo.client.send(Server.challenges.decline(ann.id, club.challenge(ann, bo, :second)))
+  bo.client.send(Server.challenges.accept(ann.id, club.challenge(ann, bo, :first)))
+  club.leader.send(Server.matches.call_off(ann.match_id()))
 }
 
 test "no request breaks a rule or panics" (seed: request_search.Seed) with scenarios {

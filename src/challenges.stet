@@ -56,7 +56,7 @@ fn offer(db: State, saved: Challenge, other: Str, my_seat: Seat) -> Offer {
   }
 }
 
-// `seat` is the caller's own.
+// Returns the challenge's id. `seat` is the caller's own.
 // allow(mass-assignment): the game that was seen is only compared.
 export mutation send(
   user: User,
@@ -65,7 +65,7 @@ export mutation send(
   seen: Seen<ListedGame>,
   to: Text,
   seat: Seat,
-) {
+) -> Text {
   viewer = Viewer(user)
   game = games.as_seen(db, viewer, seen)
   challenge(edit db, edit tx, viewer, game, to, seat)
@@ -76,17 +76,16 @@ export mutation rematch(user: User, edit db: State, edit tx: Tx, id: Text) {
   viewer = Viewer(user)
   played = db.match_for(viewer, id)
   seat = played.seat_of(viewer.id) else fail calls.forbidden("You didn't play in this match.")
-  challenge(edit db, edit tx, viewer, played.game, played.player(seat.other()), seat.other())
+  _ = challenge(edit db, edit tx, viewer, played.game, played.player(seat.other()), seat.other())
 }
 
-fn challenge(edit db: State, edit tx: Tx, viewer: Viewer, game: Game, to: Str, seat: Seat) {
+fn challenge(edit db: State, edit tx: Tx, viewer: Viewer, game: Game, to: Str, seat: Seat) -> Text {
   claim succeeds
     == (to != viewer.id
       and matches.is_free(old db, old tx, viewer.id)
       and matches.is_free(old db, old tx, to))
   claim if succeeds {
-    db.saved_challenge(tx.user_id) is some(sent)
-      and sent == Challenge { id: sent.id, to, game, seat, sent_at: tx.now }
+    db.saved_challenge(tx.user_id) == Challenge { id: result, to, game, seat, sent_at: tx.now }
   }
 
   if to == viewer.id { fail calls.invalid("Choose someone other than yourself.") }
@@ -94,6 +93,7 @@ fn challenge(edit db: State, edit tx: Tx, viewer: Viewer, game: Game, to: Str, s
   matches.check_is_free(db, tx, to)
   id = tx.new_id()
   db.put_challenge(tx.user_id, Challenge { id, to, game, seat, sent_at: tx.now })
+  id
 }
 
 export mutation accept(user: User, edit db: State, edit tx: Tx, sender: Text, id: Text) {

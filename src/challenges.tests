@@ -10,9 +10,7 @@ with scenarios
 
 // Returns the call that would accept the challenge. Its sender moves second.
 fn challenged(club: Circle, from: Student, to: Student) -> ExportCall<()> {
-  from.client.send(Server.challenges.send(Seen.of(club.listed), to.id, :second))
-  sent = from.client.send(Server.challenges.mine()).sent else panic("it has just been sent")
-  Server.challenges.accept(from.id, sent.id)
+  Server.challenges.accept(from.id, club.challenge(from, to, :second))
 }
 
 test "only the person who was challenged can accept" {
@@ -35,8 +33,7 @@ test "a challenge can't be accepted once it's replaced, withdrawn, declined or a
     wait(59m)
     id = club.bo.client.send(Server.challenges.mine()).received[0].id
     match each("replaced", "withdrawn", "declined", "old") {
-      "replaced" =>
-        club.ann.client.send(Server.challenges.send(Seen.of(club.listed), club.bo.id, :first))
+      "replaced" => _ = club.challenge(club.ann, club.bo, :first)
       "withdrawn" => club.ann.client.send(Server.challenges.withdraw(id))
       "declined" => club.bo.client.send(Server.challenges.decline(club.ann.id, id))
       else => wait(1m)

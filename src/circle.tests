@@ -2,7 +2,9 @@
 import calls { Seen }
 import server/scenarios { TestClient }
 import ../share/game { Game }
+import ../share/outcome { Seat }
 import ./account { signed_in }
+import ./challenges
 import ./games { ListedGame }
 import ./matches
 import ./pairing { Pair }
@@ -14,6 +16,10 @@ pub data Student { client: TestClient, id: Text }
 pub fn student(name: Str) -> Student {
   (client, id) = invited(name)
   Student { client, id }
+}
+
+pub fn Student.match_id(self) -> Text {
+  @client.send(Server.matches.current())?.id else panic("they should be playing")
 }
 
 pub data Circle { leader: TestClient, ann: Student, bo: Student, listed: ListedGame }
@@ -32,7 +38,12 @@ pub fn add_towers(leader: TestClient) -> ListedGame {
 // Has the leader start a match, and returns its id.
 pub fn Circle.pair(self, first: Student, second: Student) -> Text {
   @leader.send(Server.rounds.start(Seen.of(@listed), [Pair { first: first.id, second: second.id }]))
-  first.client.send(Server.matches.current())?.id else panic("the match has just started")
+  first.match_id()
+}
+
+// Sends a challenge, and returns its id. `seat` is the sender's.
+pub fn Circle.challenge(self, from: Student, to: Student, seat: Seat) -> Text {
+  from.client.send(Server.challenges.send(Seen.of(@listed), to.id, seat))
 }
 
 // Starts a match in which Ann moves first, and makes these moves. Each is a heap's index and a

@@ -18,7 +18,7 @@ pub view ChallengeDialog(listed: ListedGame, on.close) {
   <dialog.Dialog aria-label="Challenge someone" on.close={on.close()}>
     <form
       on.submit={
-        await Server.challenges.send(@decision.seen, form)
+        _ = await Server.challenges.send(@decision.seen, form)
         on.close()
       }
     >

@@ -94,7 +94,7 @@ view InviteForm(is_admin: Bool) {
   <form
     class="card short-form"
     on.submit={
-      await Server.people.invite(form)
+      _ = await Server.people.invite(form)
       form.reset()
       toasts.show("The invitation is on its way.", kind: :success)
     }
