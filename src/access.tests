@@ -1,16 +1,17 @@
 import calls { Edit, Seen }
 import server/access_test { Customer }
 import server/request_search
-import server/scenarios { anonymous }
+import server/scenarios { Reply, anonymous }
 import server/two_worlds
 import ./account { UserName, joined, signed_in }
-import ./circle { Circle, add_towers, student }
+import ./circle { Circle, Student, add_towers, student }
 import ./main { play }
 import ./people { invited }
 import ./matches
 import ./challenges
-import ./reviews
+import ./reviews { seesaw }
 import ./progress
+import ./games
 
 // This fails if a user can see or change what's another's, or use what's only for staff. It finds
 // each export by itself. What the circle is meant to share is listed here.
@@ -64,6 +65,71 @@ test "another student can't tell how a match went" with scenarios {
 
     expect cy.client.send(Server.matches.move(id, 1, 0, 1)) fails e and e.kind is :not_found
     expect anonymous().send(Server.matches.move(id, 1, 0, 1)) fails e and e.kind is :signed_out
+  })
+}
+
+test "a student who is playing can't tell who is winning at the next table" with scenarios {
+  set_time_limit(5m)
+  two_worlds.run(play, worlds => {
+    (club, cy, di) = (Circle(), student("cy"), student("di"))
+    di.client.send(Server.challenges.accept(cy.id, club.challenge(cy, di, :first)))
+
+    // In one world Ann keeps the win in both of her matches, and in the other she lets it slip.
+    _ = worlds.secretly_either(
+      owner: club.leader,
+      outsiders: [cy.client],
+      () => open_twice(club, 1),
+      () => open_twice(club, 0),
+    )
+
+    expect club.challenge(cy, club.ann, :first) fails e and e.kind is :invalid
+  })
+}
+
+// Ann takes 1 from this heap and resigns, and then makes the same move in a new match.
+fn open_twice(club: Circle, heap: Int) -> Reply {
+  club.ann.client.send(Server.matches.resign(club.match_after([(heap, 1)])))
+  club.ann.client.post_call(Server.matches.move(club.match_after([]), 0, heap, 1))
+}
+
+test "someone who is waiting can't tell anything about the circle" with scenarios {
+  set_time_limit(5m)
+  two_worlds.run(play, worlds => {
+    (club, cy, newcomer) = (Circle(), student("cy"), joined("gus"))
+    _ = worlds.secretly(owner: club.leader, outsiders: [newcomer], () => {
+      _ = club.leader.send(Server.people.invite("di", "di@example.com", :student))
+      _ = add_towers(club.leader)
+      _ = club.challenge(cy, club.ann, :first)
+      open_twice(club, 0)
+    })
+  })
+}
+
+// A player can see the moves that any analysis follows from, so no two worlds differ in that alone.
+test "a player gets one refusal for all analysis, even if they're a leader" with scenarios {
+  play(() => {
+    (club, (client, id)) = (Circle(), invited("lee", :leader))
+    (others_id, lee) = (club.match_after(seesaw), Student { client, id })
+    own_id = club.pair(lee, club.bo)
+    client.send(Server.matches.resign(own_id))
+    asks = [
+      client.new_call(Server.reviews.get(own_id)),
+      client.new_call(Server.reviews.get(others_id)),
+      client.new_call(Server.reviews.reply(own_id, [4, 5], 1, 1)),  // This keeps the win.
+      client.new_call(Server.reviews.reply(own_id, [4, 5], 0, 1)),  // This is a mistake.
+      client.new_call(Server.progress.history(none)),
+      client.new_call(Server.progress.history(club.ann.id)),
+      client.new_call(Server.progress.everyone()),
+      client.new_call(Server.games.solve([4, 5], [1, 2])),
+    ]
+
+    (first, second) = each((lee, club.ann), (club.ann, lee))
+    new_id = club.pair(first, second)
+    replies = asks.map(ask => ask.send())
+    expect replies[0].status() == 403 and replies[0].text_at("code") == "playing"
+    expect replies.all(reply => reply.body == replies[0].body)
+    club.leader.send(Server.matches.call_off(new_id))
+    expect asks.all(ask => ask.send().status() == 200)
   })
 }
 
