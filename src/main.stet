@@ -14,6 +14,7 @@ import server/saved_state
 import ./grundy
 import ./matches
 import ./people
+import ./proofs/privacy
 import ./routes
 import ./state { database }
 
