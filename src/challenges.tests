@@ -1,10 +1,13 @@
 import calls { Edit, ExportCall }
+import sim
 import tasks
 import test_tabs { css, role }
 import server/scenarios { becomes_true, wait }
 import ./account { joined }
 import ./circle { Circle, Student, student }
 import ./main { play }
+import ./pairing { Pair }
+import ./rounds
 
 with scenarios
 
@@ -45,7 +48,8 @@ test "a challenge can't be accepted once it's replaced, withdrawn, declined or a
   })
 }
 
-test "someone who accepts two challenges at once is in just one match" {
+// A simulation of the whole server only tries about ten orders, so each seed adds others.
+test "someone who accepts two challenges at once is in just one match" (_seed: sim.Seed) {
   play(() => {
     club = Circle()
     acceptances = [challenged(club, club.ann, club.bo), challenged(club, student("cy"), club.bo)]
@@ -53,7 +57,29 @@ test "someone who accepts two challenges at once is in just one match" {
       replies = tasks.map_index(2, i => club.bo.client.post_call(acceptances[i]))
       expect replies.count(reply => reply.status() == 200) == 1
       expect replies.count(reply => reply.contains("Finish the match that you're in")) == 1
+      opponent = club.bo.client.send(Server.matches.current())?.second.name
+      expect opponent == if replies[0].status() == 200 { "ann" } else { "cy" }
     })
+  })
+}
+
+test "of two crossed challenges and a round, just one starts a match" (_seed: sim.Seed) {
+  play(() => {
+    (club, cy) = (Circle(), student("cy"))
+    (ann, bo) = (club.ann, club.bo)
+    (by_ann, by_bo) = (club.challenge(ann, bo, :first), club.challenge(bo, ann, :first))
+    round = Server.rounds.start(Seen.of(club.listed), [Pair { first: cy.id, second: ann.id }])
+    calls = [
+      bo.client.new_call(Server.challenges.accept(ann.id, by_ann)),
+      ann.client.new_call(Server.challenges.accept(bo.id, by_bo)),
+      club.leader.new_call(round),
+    ]
+
+    statuses = simulate(only: [], () => tasks.map_index(3, i => calls[i].send().status()))
+    expect statuses.count(status => status == 200) == 1 and statuses.all(status => status < 500)
+    winner = statuses.find(200) else panic("one has started")
+    expect club.leader.send(Server.rounds.in_play()).map(shown => shown.first.name)
+      == [["ann", "bo", "cy"][winner]]
   })
 }
 

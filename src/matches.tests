@@ -1,5 +1,6 @@
 // These scenes call the server directly, as anyone could.
 import calls { Edit, Seen }
+import sim
 import tasks
 import server/scenarios { anonymous, kill }
 import ./account { joined }
@@ -22,18 +23,21 @@ test "a move from an outdated board is refused, though it's the player's turn ag
   })
 }
 
-test "of several moves that are sent at once from one board, just one is made" {
+// A simulation of the whole server only tries about ten orders, so each seed adds others.
+test "of several moves that are sent at once from one board, just one is made" (_seed: sim.Seed) {
   play(() => {
     club = Circle()
     id = club.match_after([])
     simulate(only: [], () => {
       replies = tasks.map_index(4, i => {
         sender = if i == 3 { club.bo } else { club.ann }
-        sender.client.post_call(Server.matches.move(id, 0, i % 2, 1))
+        sender.client.post_call(Server.matches.move(id, 0, i % 2, 1 + i / 2))
       })
 
       expect replies.count(reply => reply.status() == 200) == 1
-      expect club.heaps(id).sum() == 8
+      expect replies.count(reply => reply.contains("The board has changed")) >= 2
+      winner = replies.find_where(reply => reply.status() == 200) else panic("one was made")
+      expect winner < 3 and club.heaps(id) == [[3, 5], [4, 4], [2, 5]][winner]
     })
   })
 }
