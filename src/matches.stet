@@ -37,14 +37,17 @@ pub spec fn shows(sent: ShownMatch, db: State, id: Str, user: User) -> Bool {
     none
   }
 
-  sent.id == id
-    and sent.game == saved.game
-    and sent.first.id == saved.first
-    and sent.second.id == saved.second
-    and sent.moves == saved.moves
-    and sent.heaps == heaps_after(saved.game.heaps, saved.moves)
-    and sent.outcome == saved.outcome
-    and sent.my_seat == seat
+  // A new field won't compile until it's listed here. Players get this, so it can't be analysis.
+  ShownMatch { id: sent_id, game, first, second, started_at, moves, heaps, outcome, my_seat } = sent
+  sent_id == id
+    and game == saved.game
+    and first.id == saved.first
+    and second.id == saved.second
+    and started_at == saved.started_at
+    and moves == saved.moves
+    and heaps == heaps_after(saved.game.heaps, saved.moves)
+    and outcome == saved.outcome
+    and my_seat == seat
 }
 
 export query get(user: User, db: State, id: Text) -> ShownMatch {
