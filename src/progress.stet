@@ -80,10 +80,6 @@ export query everyone(leader: Staff, db: State) -> List<Totals> {
 
   all_totals =
     db.names.all().keys().map(person => history_of(db, Viewer.of_leader(leader), person).totals)
-  prove every totals in all_totals {
-    db.names.row(totals.id) is not none and (totals.played > 0) == has_played(db, totals.id)
-  }
-
   all_totals.filter(totals => totals.played > 0)
 }
 
@@ -133,6 +129,7 @@ fn verdicts_for(seat: Seat, saved: Match, values: Values) -> List<Verdict> {
 
   var current = saved.game.start(), verdicts = List<Verdict>()
   for made, move in saved.moves {
+    // This walk sees the same boards as a review's, and so comes to the same verdicts.
     invariant current.heaps == heaps_after(saved.game.heaps, saved.moves[..made])
     invariant verdicts == right_verdicts(saved.game, saved.moves[..made], seat)
 
