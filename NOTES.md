@@ -3,7 +3,7 @@
 ## Open questions
 
 - **May a player open an old review during a new match?** The brief only hides a match's own analysis. But an old review of the same game gives the new one away, so we hide all analysis from anyone who is playing.
-- **May a leader see the analysis of a match that's still on?** We say no, since a leader's screen is often on a projector.
+- **May a leader see the analysis of a match that's still on?** We say no, since a leader's screen is often on a projector. But a leader who isn't playing can still type its heaps into a new game and ask who wins, and anyone who isn't playing can try them in a retry of an old match with the same rule.
 - **Who may join?** Students are often children, so anyone who signs up waits until a leader lets them in. One server is one circle.
 
 ## Rules that always hold

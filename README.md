@@ -10,25 +10,51 @@ NOTES.md has the rules. To read the code, start with share/position.stet and src
 
 ## What's proved
 
-`stet prove` shows these for every input, taking the store's own workings on trust.
+`stet prove` shows these for every input. Winning is defined by the game tree alone.
 
-- **The nim-sum is right.** It's 0 exactly when the player to move can't force a win, where winning is defined by the game tree alone. That's the Sprague-Grundy theorem for these games (src/proofs/grundy.stet).
-- **A review that the server sends is exact.** It marks a move as a mistake if, and only if, that turned a winning position into a losing one. Each mistake comes with an alternative, and every alternative is legal and wins. The computer's choice of move is never a mistake.
-- **No review is sent before its match has ended.** No Grundy values are worked out for someone who is found to be playing. Finding that is only tested.
-- **The referee accepts a move exactly when** the match is on, the move was sent from the current board, it's that player's turn, and the game allows it. That the page and the route tell it which board was seen is only tested.
-- **No saved change breaks the rules of play.** Players take turns at legal moves, and take none back. Whoever can't move loses, and nobody else does unless they resign. A match keeps its game and its players, and never changes once it has ended.
-- **No saved change oversteps a role.** Only a leader changes a game or calls a match off. A match is started by a leader or by accepting an open challenge, and nobody sends one in another's name. When a challenge lapses is only tested.
-- **Looking a match up by its id** works for its two players and for leaders, and for nobody else.
+Analysis:
+
+- **The nim-sum is right.** It's 0 exactly when the player to move can't force a win. That's the Sprague-Grundy theorem for these games (src/proofs/grundy.stet).
+- **A review is of the match that was asked for, and is exact.** A move is a mistake if it turned a winning position into a losing one, already losing if there was no win to keep, and otherwise kept the win. Each step, and the last board, lists all the winning moves and no others, so a mistake always has one beside it. The Grundy values are the textbook's, and a leader's "who wins" is as exact.
+- **Who held the win is right,** and changes at the mistakes and nowhere else. That's proved of the function that the page draws it from.
+- **A retry is judged as a review is.** The computer answers with a legal move if it has one, and with a winning move if it has one.
+- **Matches and Progress add up.** A history lists each of that person's ended matches once, with the right result, and with the chances and mistakes that its review has. The totals are their sums, and the share kept is rounded down. Progress has those totals for everyone with a name who has finished a match.
+
+Who is sent what:
+
+- **A review is sent exactly when** its match has ended, and the caller is one of its players or a leader, has been let in, and isn't playing. A retry also needs a legal move, on as many heaps as the match had.
+- **Someone who is playing gets no review, retry, count of mistakes or game's values.** Playing means being in any saved match that hasn't ended. The compiler checks that no route can get Grundy values without that test, though it wouldn't notice a second solver.
+- **A board is sent exactly to** leaders, and to its players if they've been let in. It has the saved moves, and the heaps that they leave. A student who asks for the board, the review or a retry of someone else's match gets the same refusal whatever is in it, and whether or not it exists (src/proofs/privacy.stet).
+- **A student's current match, history and challenges are their own.**
+
+Playing:
+
+- **The move route accepts a move exactly when** the match is on, the move was sent from the current board, it's the caller's turn, they've been let in, and the game allows it. It saves that move, and changes no other match. Resigning and calling off are proved to add no move, and the compiler checks that these three routes are the only callers of the function that changes a match. That stands in for a saved-data rule, which couldn't see the request.
+- **A challenge can be accepted exactly when** it's for the caller, hasn't been declined, is under an hour old, and both people are in the circle and free.
+- **No saved change breaks the rules of play.** Players take turns at legal moves, and take none back. Whoever can't move loses, and nobody else does unless they resign. A match keeps its game and its players, and never changes once it has ended. Nobody is in two at once.
+- **No saved change oversteps a role.** Only a leader changes a game or a name, or calls a match off. A match is started by a leader or by accepting an open challenge, and nobody sends one in another's name. Someone who is waiting changes no match or challenge.
+
+Where the proofs stop:
+
+- They take on trust the store's own workings, and the server library's word for who is calling and whether they're a leader.
+- They're about calls that return. That no request panics is only tested.
+- They're about the values that a route returns, and not how those are sent or drawn. That the page tells the server which board it showed is only tested.
+- The rules about saved changes say nothing of rows that another release saved.
+
+## What's checked as it runs
+
+The rules about saved changes are checked again on each change, and one that breaks a rule saves nothing. A game's limits, and that a match's two players differ, are checked whenever one is made or read.
 
 ## What's only tested
 
 `stet test --scripts` covers the rest:
 
-- All that the page shows, including the nim-sums that it writes out and its sentences about each player.
-- That no list or other route shows a student someone else's match, or a newcomer anything of the circle.
-- That nobody is in two matches at once, which the store also checks on every change.
-- Pairing, the totals under Matches and Progress, and accounts.
-- Races, lost replies, crashes and restarts.
+- All that the page shows, including the nim-sums that it writes out, and its sentences and count of mistakes for each player. So are the names in a reply.
+- That no other route shows a student someone else's match, or a newcomer anything of the circle. Scenes are played twice with different secrets, and what's sent to a free student, a playing one, a newcomer and a visitor has to be the same. Timing isn't compared.
+- That a challenge is for the game that its sender saw, and is shown, replaced and withdrawn when it should be.
+- Pairing and rounds, accounts, and the computer's choice of move when it can't win.
+- Lost replies, crashes and restarts.
+- Races between moves, endings and reviews, and between challenges and rounds. `--thorough` tries about 200 orders of each.
 
 Nothing stops a student from working the values out, or from remembering them. That's the point of the circle.
 
