@@ -1,5 +1,5 @@
 import test_tabs { BrowserTab, css }
-import server/scenarios { becomes_true }
+import server/scenarios { becomes_true, wait }
 import ./circle { Circle, student }
 import ./main { play }
 import ./playing { counters, take_counters }
@@ -154,6 +154,22 @@ test "an open review closes when its reader starts another match" with test_tabs
     club.bo.client.send(Server.matches.resign(id))
     tab.visit("/matches/{id}/review")
     expect tab.is_visible("This match ended before anyone had moved.")
+  })
+}
+
+test "Back doesn't bring an old review into a new match" with test_tabs {
+  play(() => {
+    club = Circle()
+    tab = club.ann.client.open_tab("/matches/{club.match_after(seesaw)}/review")
+    tab.click("Games")
+    _ = club.match_after([])
+    expect becomes_true(3s, () => tab.is_visible("Your turn"))
+    tab.set_network(:offline)
+    tab.back()
+    tab.back()
+    wait(1m)
+    expect tab.address().ends_with("/review")
+    expect not tab.is_visible("This game's Sprague-Grundy values")
   })
 }
 
