@@ -1,0 +1,60 @@
+// Back shows a screen's last results before it asks the server, so the page has to hide them too.
+import test_tabs { BrowserTab, css }
+import server/scenarios { TestClient, wait }
+import ./circle { Circle, Student }
+import ./main { play }
+import ./people { invited }
+import ./reviews { seesaw }
+
+with scenarios
+
+// Opens every screen that links lead to, so one that's added later is tried too.
+fn open_every_screen(client: TestClient) -> List<BrowserTab> {
+  var addresses: List<Text> = ["/"], tabs = List<BrowserTab>()
+  while addresses.get(tabs.size) is some(next) {
+    tab = client.open_tab(next)
+    for label in tab.texts(css("a")) {
+      address = tab.attribute(css("a", text: label), "href") else panic("it's a link")
+      if not addresses.has(address) { addresses.push(address) }
+    }
+
+    tabs.push(tab)
+  }
+
+  tabs
+}
+
+fn closed_screens(tabs: [BrowserTab]) -> List<Text> {
+  tabs.filter(tab => tab.is_visible("No peeking")).map(tab => tab.address())
+}
+
+test "Back shows a player no screen that the server would refuse them" with test_tabs {
+  set_time_limit(2m)
+  play(() => {
+    (club, (client, id)) = (Circle(), invited("lee", :leader))
+    _ = Circle { ..club, bo: Student { client, id } }.match_after(seesaw)
+    tabs = open_every_screen(client)
+    for tab in tabs {
+      tab.click(if tab.address() == "/" { "Room" } else { "Games" })
+    }
+
+    _ = club.pair(club.ann, Student { client, id })
+    wait(4s)
+    for tab in tabs {
+      expect tab.is_visible("ann to move")
+      tab.set_network(:offline)
+      tab.back()
+      tab.back()
+    }
+
+    closed_offline = closed_screens(tabs)
+    for tab in tabs {
+      tab.set_network(:ok)
+      tab.reload()
+    }
+
+    refused = closed_screens(tabs)
+    expect refused.any(address => address.contains("/retry/"))  // The links led all the way.
+    expect closed_offline == refused
+  })
+}
