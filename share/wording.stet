@@ -2,6 +2,8 @@
 import ./game { Game, Take, any_number, max_counters }
 import ./position { Move }
 
+pub const no_peeking = "Analysis is hidden while you're playing. Finish your match first."
+
 // Joins items as a sentence would, with `conjunction` before the last.
 pub fn series(items: [Text], conjunction: Str) -> Text {
   if items.size < 2 { return items.join("") }

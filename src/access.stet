@@ -163,8 +163,7 @@ pub fn State.values_for(self, viewer: Viewer, takes: [Take]) -> Values {
   claim succeeds == not @has_match_on(viewer.id)
 
   if @is_playing(viewer.id) {
-    fail calls.forbidden("Analysis is hidden while you're playing. Finish your match first.")
-      .with_code("playing")
+    fail calls.forbidden(wording.no_peeking).with_code("playing")
   }
 
   Values(takes)

@@ -29,7 +29,7 @@ fn closed_screens(tabs: [BrowserTab]) -> List<Text> {
 }
 
 test "Back shows a player no screen that the server would refuse them" with test_tabs {
-  set_time_limit(2m)
+  set_time_limit(5m)
   play(() => {
     (club, (client, id)) = (Circle(), invited("lee", :leader))
     _ = Circle { ..club, bo: Student { client, id } }.match_after(seesaw)
@@ -47,6 +47,11 @@ test "Back shows a player no screen that the server would refuse them" with test
       tab.back()
     }
 
+    // The board may stay up for a while, as the page waits for the server.
+    shown_at_once = tabs
+      .filter(tab => not tab.is_visible("No peeking") and not tab.is_visible("Resign"))
+      .map(tab => tab.address())
+    wait(40s)
     closed_offline = closed_screens(tabs)
     for tab in tabs {
       tab.set_network(:ok)
@@ -55,6 +60,7 @@ test "Back shows a player no screen that the server would refuse them" with test
 
     refused = closed_screens(tabs)
     expect refused.any(address => address.contains("/retry/"))  // The links led all the way.
+    expect not shown_at_once.any(address => refused.has(address))
     expect closed_offline == refused
   })
 }

@@ -9,6 +9,7 @@ import server/saved_state
 import server/store
 import ../share/game { Game, Take }
 import ../share/outcome { Seat }
+import ../share/wording
 import ./grundy { Values }
 import ./match_rules
 import ./referee { Match }

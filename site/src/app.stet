@@ -1,8 +1,8 @@
 // The page. Each screen is a view with an address. To add one, write it in a file of its own and
 // import that file here.
 import calls { CallError }
-import icons { Icon }
 import site
+import ./analysis_layout { NoPeeking }
 import ./layout { Doorway }
 import ./account_screen
 import ./game_editor
@@ -29,19 +29,11 @@ view ErrorPage(error: CallError) at else in Doorway {
   } else if error.code == "waiting" {
     <WaitingRoom/>
   } else if error.code == "playing" {
-    <NoPeeking message={error.message}/>
+    <NoPeeking/>
   } else {
     <div class="empty">
       <h1 class="headline">{error.message}</h1>
       <a class="button" href="/">"Go to the games"</a>
     </div>
   }
-}
-
-view NoPeeking(message: Str) {
-  <div class="empty">
-    <Icon name={icons.eye_off}/>
-    <h1 class="headline">"No peeking"</h1>
-    <p>{message}</p>
-  </div>
 }

@@ -2,9 +2,9 @@
 import locale
 import extra/data_table { DataTable }
 import ../../src/progress { Ending, History, Totals }
-import ./shell { Shell }
+import ./analysis_layout { AnalysisLayout }
 
-view MyHistoryScreen() at "/matches" in Shell {
+view MyHistoryScreen() at "/matches" in AnalysisLayout {
   live history = await Server.progress.history(none)
 
   <title>"Your matches"</title>
@@ -12,7 +12,7 @@ view MyHistoryScreen() at "/matches" in Shell {
   <PastMatches history={@history}/>
 }
 
-view TheirHistoryScreen(person: Text) at "/progress/{person}" in Shell {
+view TheirHistoryScreen(person: Text) at "/progress/{person}" in AnalysisLayout {
   live history = await Server.progress.history(person)
 
   <title>"{@history.totals.name}'s matches"</title>

@@ -1,9 +1,9 @@
 // Shows a leader who has cracked the games, and who could use a hint.
 import extra/data_table { DataTable }
 import ../../src/progress
-import ./shell { Shell }
+import ./analysis_layout { AnalysisLayout }
 
-view ProgressScreen() at "/progress" in Shell {
+view ProgressScreen() at "/progress" in AnalysisLayout {
   live everyone = await Server.progress.everyone()
   live columns = [
     data_table.column("name", "Name"),

@@ -3,10 +3,10 @@ import /share/position { Move, Position }
 import /share/review { Review }
 import /share/wording
 import /src/reviews
+import ../analysis_layout { AnalysisLayout }
 import ../board { MovePicker }
-import ../shell { Shell }
 
-view RetryScreen(id: Text, number: u16) at "/matches/{id}/retry/{number}" in Shell {
+view RetryScreen(id: Text, number: u16) at "/matches/{id}/retry/{number}" in AnalysisLayout {
   live review = await Server.reviews.get(id)
   live takes = @review.shown.game.takes
 

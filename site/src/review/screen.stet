@@ -7,9 +7,9 @@ import /share/shown_match { ShownMatch }
 import /share/wording
 import /share/review { Review, Step }
 import /src/reviews
+import ../analysis_layout { AnalysisLayout }
 import ../challenging { RematchButton }
 import ../match_words
-import ../shell { Shell }
 import ../values { NimSum, ValueStrip }
 import ./step_view { StepView, VerdictBadge }
 import ./story
@@ -22,7 +22,7 @@ const arrow_keys: List<Command<Int>> = [
 ]
 
 // It opens at the move that decided the match, unless the address names another.
-view ReviewScreen(id: Text, edit move: Int? = none) at "/matches/{id}/review" in Shell {
+view ReviewScreen(id: Text, edit move: Int? = none) at "/matches/{id}/review" in AnalysisLayout {
   live review = await Server.reviews.get(id)
   live count = @review.steps.size
   live index = if @move is some(number) {
