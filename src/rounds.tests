@@ -1,3 +1,4 @@
+import calls { Seen }
 import test_tabs { css }
 import server/scenarios { becomes_true, wait }
 import ./circle { Circle, student }
@@ -51,4 +52,22 @@ test "an earlier meeting's matches don't count toward who sits out" {
     expect club.leader.send(Server.rounds.suggest([club.ann.id, club.bo.id, cy.id])).sitting_out
       == "bo"
   })
+}
+
+test "a round doesn't start in another game when the chosen one is removed" with test_tabs {
+  play(() => {
+    club = Circle()
+    club.leader.send(Server.games.add_classics())
+    tab = club.leader.open_tab("/room/round")
+    tab.type("Game", "Nim")
+    club.leader.send(Server.games.remove(Seen.of(listed_as(club, "Nim"))))
+    wait(2s)
+    tab.click("Start 1 match")
+    expect club.leader.send(Server.rounds.in_play()).map(shown => shown.game.name) == []
+  })
+}
+
+fn listed_as(club: Circle, name: Str) -> ListedGame {
+  all_games = club.leader.send(Server.games.list())
+  copy (all_games.first_where(listed => listed.game.name == name) else panic("it's listed"))
 }
