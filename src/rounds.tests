@@ -1,6 +1,8 @@
-import calls { Seen }
+import calls { Edit, Seen }
 import test_tabs { css }
 import server/scenarios { becomes_true, wait }
+import ../share/game { Game }
+import ../share/wording
 import ./circle { Circle, student }
 import ./main { play }
 
@@ -54,16 +56,30 @@ test "an earlier meeting's matches don't count toward who sits out" {
   })
 }
 
-test "a round doesn't start in another game when the chosen one is removed" with test_tabs {
+test "if a round's game changes unasked, the leader is stopped once" with test_tabs {
   play(() => {
     club = Circle()
     club.leader.send(Server.games.add_classics())
     tab = club.leader.open_tab("/room/round")
-    tab.type("Game", "Nim")
-    club.leader.send(Server.games.remove(Seen.of(listed_as(club, "Nim"))))
+    name = each("Towers", "Nim")  // The screen opens at Towers.
+    if name != "Towers" { tab.type("Game", name) }
+    listed = listed_as(club, name)
+    if each("edited", "removed") == "edited" {
+      change = Edit.of(listed.game, Game { ..listed.game, heaps: [9] })
+      _ = club.leader.send(Server.games.update(listed.id, change))
+    } else {
+      club.leader.send(Server.games.remove(Seen.of(listed)))
+    }
+
     wait(2s)
     tab.click("Start 1 match")
-    expect club.leader.send(Server.rounds.in_play()).map(shown => shown.game.name) == []
+    expect club.leader.send(Server.rounds.in_play()).is_empty()
+
+    wait(1s)
+    shown = tab.screen()
+    tab.click("Start 1 match")
+    started = club.leader.send(Server.rounds.in_play())
+    expect started.size == 1 and shown.contains(wording.setup(started[0].game))
   })
 }
 
