@@ -56,7 +56,9 @@ view RoundScreen(edit game: Text = "") at "/room/round" in Shell {
       <div class="card stack">
         <h2>"Pairs"</h2>
         if @suggestion is some(found) {
-          <Pairs key={listed.id} listed={listed} suggestion={found}/>
+          // It starts over only for the leader's own choice. Any other change stops their next
+          // press.
+          <Pairs key={@game} listed={listed} suggestion={found}/>
         }
       </div>
     </div>
