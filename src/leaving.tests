@@ -19,3 +19,31 @@ test "a round starts without a student who was here, and has been disabled" with
     expect club.leader.send(Server.rounds.in_play()).size == 1
   })
 }
+
+test "no screen offers a match with someone who has left, and other plans stay" with test_tabs {
+  set_time_limit(2m)
+  play(() => {
+    (club, cyrus, di, _) = (Circle(), student("cyrus"), student("di"), student("ed"))
+    _ = (club.challenge(cyrus, club.ann, :first), club.challenge(club.bo, cyrus, :first))
+    _ = club.challenge(di, club.ann, :first)
+    tabs = [
+      club.leader.open_tab("/room/round"),
+      club.ann.client.open_tab("/"),
+      club.bo.client.open_tab("/"),
+      di.client.open_tab("/"),
+    ]
+
+    tabs[0].press_in("Who is here?", "backspace")
+    tabs[3].click("Challenge someone to Towers")
+    tabs[3].type("Opponent", "c")
+    expect tabs.all(tab => tab.screen().contains("cyrus"))
+
+    club.leader.send(
+      each(Server.people.set_disabled(cyrus.id, true), Server.people.set_role(cyrus.id, :waiting))
+    )
+    wait(4s)
+    expect tabs.map(tab => tab.screen().contains("cyrus")) == [false, false, false, false]
+    expect tabs[0].texts(css(".pairs li div")) == ["bo vs. di"]  // Ann sits out.
+    expect tabs[1].is_visible("Accept di's challenge")
+  })
+}
