@@ -39,6 +39,7 @@ Analysis:
 - A game has 1 to 5 heaps of 1 to 20 counters each, and has to allow a first move.
 - Someone who is playing can't send or be sent a challenge. One that they already had waits until they're free.
 - Each person has at most one challenge out. A new one replaces it, and it's withdrawn when they start a match.
+- Disabling someone withdraws the challenges from them and to them, and leaves them out of a round.
 - A challenge lapses after an hour. Until then it's for the game as it was when it was sent.
 - A match that's called off has no winner. Its moves can still be reviewed, and count toward progress.
 - A retry against the computer isn't saved, and doesn't count toward progress.

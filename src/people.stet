@@ -117,21 +117,23 @@ export mutation let_in(staff: Staff, edit _db: State, edit tx: Tx, id: Text) {
   members.set_role(edit tx, id, Role.student.rank(), members.as_staff(staff), database)
 }
 
-export mutation set_role(staff: Staff, edit _db: State, edit tx: Tx, id: Text, role: Role) {
+export mutation set_role(staff: Staff, edit db: State, edit tx: Tx, id: Text, role: Role) {
   roles.check_at_least(staff.role, :admin)
   members.set_role(edit tx, id, role.rank(), members.as_staff(staff), database)
+  if role is :waiting { db.remove_challenges_with(id) }
 }
 
-// For someone who has left. They're signed out and can't sign in, and their rows stay.
+// For someone who has left. They're signed out and can't sign in, and their matches stay.
 export mutation set_disabled(
   staff: Staff,
-  edit _db: State,
+  edit db: State,
   edit tx: Tx,
   id: Text,
   is_disabled: Bool,
 ) {
   if is_disabled {
     members.disable(edit tx, id, members.as_staff(staff), database)
+    db.remove_challenges_with(id)
   } else {
     members.enable(edit tx, id, members.as_staff(staff), database)
   }

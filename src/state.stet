@@ -196,3 +196,10 @@ pub fn State.put_challenge(edit self, sender: Str, take sent: Challenge) {
 }
 
 pub fn State.remove_challenge(edit self, sender: Str) { @challenges.remove(sender) }
+
+// Removes the challenge that this person sent, and any that are for them.
+pub fn State.remove_challenges_with(edit self, person: Str) {
+  for (sender, sent) in @challenges.all().to_list() {
+    if sender == person or sent.to == person { @challenges.remove(sender) }
+  }
+}

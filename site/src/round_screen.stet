@@ -11,14 +11,20 @@ import ../../src/pairing { Pair }
 import ../../src/rounds { Attendee, Suggestion }
 import ./shell { Shell }
 
-// Who has come today, once the leader has said. It's kept from one round to the next.
-var attendance: List<Option>? = none
+// The ids of those who have come today, once the leader has said. They're kept from one round to
+// the next, so some may since have left the roster.
+var attendance: List<Text>? = none
 
 view RoundScreen(edit game: Text = "") at "/room/round" in Shell {
   live roster = await Server.rounds.roster()
   live all_games = await Server.games.list()
   live chosen = @all_games.first_where(listed => listed.id == @game) else @all_games.first()
-  live present = @attendance else as_options(@roster.filter(person => person.is_student))
+  live present = if @attendance is some(ids) {
+    ids.flat_map(id => as_options(@roster.filter(person => person.id == id)))
+  } else {
+    as_options(@roster.filter(person => person.is_student))
+  }
+
   live suggestion = Server.rounds.suggest(@present.map(person => person.value))
   var search = ""
 
@@ -49,7 +55,7 @@ view RoundScreen(edit game: Text = "") at "/room/round" in Shell {
               @roster.filter(person => text_search.contains(person.name, @search))
             )}
             on.search={@search = value}
-            on.change={@attendance = value}
+            on.change={@attendance = value.map(option => option.value)}
           />
         </div>
       </div>
