@@ -1,6 +1,6 @@
 import test_tabs { css, open_tab }
 import server/scenarios { TestClient, anonymous, becomes_true, checkpoint, wait }
-import ./account { join_by_form, mailed_code, signed_in }
+import ./account { join_by_form, joined, mailed_code, signed_in }
 import ./main { play }
 import ./people
 import ./reset
@@ -79,6 +79,19 @@ test "letting someone in from a screen that's behind doesn't demote them" with s
     (leader, id) = invited("lee", :leader)
     signed_in("admin").send(Server.people.let_in(id))
     expect leader.send(Server.account.me()).is_leader
+  })
+}
+
+test "turning someone away from a screen that's behind doesn't shut out a student"
+    with scenarios, test_tabs {
+  play(() => {
+    (admin, (lee, _), gus) = (signed_in("admin"), invited("lee", :leader), joined("gus"))
+    tab = lee.open_tab("/people")
+    tab.set_network(:late_request(3s))
+    tab.click("Turn gus@example.com away")
+    admin.send(Server.people.let_in(id_of(admin, "gus")))
+    wait(20s)
+    expect gus.post_call(Server.games.list()).status() == 200
   })
 }
 
