@@ -82,16 +82,23 @@ test "letting someone in from a screen that's behind doesn't demote them" with s
   })
 }
 
-test "turning someone away from a screen that's behind doesn't shut out a student"
+const decisions: List<Text> = ["Let gus@example.com in", "Turn gus@example.com away"]
+
+test "of two leaders' decisions on a newcomer, the first stands, and the other hears if it differs"
     with scenarios, test_tabs {
   play(() => {
-    (admin, (lee, _), gus) = (signed_in("admin"), invited("lee", :leader), joined("gus"))
-    tab = lee.open_tab("/people")
-    tab.set_network(:late_request(3s))
-    tab.click("Turn gus@example.com away")
-    admin.send(Server.people.let_in(id_of(admin, "gus")))
+    (admin, (lee, _), _) = (signed_in("admin"), invited("lee", :leader), joined("gus"))
+    (first, late) = (each(decisions), each(decisions))
+    (quick_tab, slow_tab) = (admin.open_tab("/people"), lee.open_tab("/people"))
+    slow_tab.set_network(:late_request(3s))
+    slow_tab.click(late)
+    quick_tab.click(first)
+    decided = admin.send(Server.people.list())
     wait(20s)
-    expect gus.post_call(Server.games.list()).status() == 200
+    expect admin.send(Server.people.list()) == decided
+    expect decided.last()?.role == if first == decisions[0] { :student } else { :waiting }
+    expect decided.last()?.is_disabled == (first == decisions[1])
+    expect slow_tab.has_text(css("body"), "already been") == (late != first)
   })
 }
 
