@@ -136,7 +136,7 @@ test "a player gets one refusal for all analysis, even if they're a leader" with
 // List what a lower role may use after `except`, so that a route that's added later is refused too.
 const only_for_admins = """
   /_calls/people/* except /_calls/people/list /_calls/people/invite /_calls/people/withdraw
-  /_calls/people/set_disabled /_calls/people/let_in /_calls/people/rename
+  /_calls/people/set_disabled /_calls/people/let_in /_calls/people/turn_away /_calls/people/rename
   """
 
 const only_for_members = """

@@ -110,11 +110,22 @@ export mutation withdraw(staff: Staff, edit db: State, edit tx: Tx, id: Text) {
   db.names.remove(id)
 }
 
-// Makes a student of someone who is waiting. It does nothing if another leader got there first.
+// Makes a student of someone who is waiting. It does nothing if they've already been let in.
 export mutation let_in(staff: Staff, edit _db: State, edit tx: Tx, id: Text) {
   member = tx.members.get(id) else fail calls.not_found("There's no such account.")
   if roles.with_rank(member.role) is not :waiting { return }
+  if member.disabled { fail calls.invalid("They've already been turned away.") }
   members.set_role(edit tx, id, Role.student.rank(), members.as_staff(staff), database)
+}
+
+// Disables someone who is waiting, and not someone whom another leader has just let in.
+export mutation turn_away(staff: Staff, edit _db: State, edit tx: Tx, id: Text) {
+  member = tx.members.get(id) else fail calls.not_found("There's no such account.")
+  if roles.with_rank(member.role) is not :waiting {
+    fail calls.invalid("They've already been let in.")
+  }
+
+  members.disable(edit tx, id, members.as_staff(staff), database)
 }
 
 export mutation set_role(staff: Staff, edit db: State, edit tx: Tx, id: Text, role: Role) {
