@@ -29,7 +29,7 @@ Who is sent what:
 
 Playing:
 
-- **The move route accepts a move exactly when** the match is on, the move was sent from the current board, it's the caller's turn, they've been let in, and the game allows it. It saves that move, and changes no other match. Resigning and calling off are proved to add no move, and the compiler checks that these three routes are the only callers of the function that changes a match. That stands in for a saved-data rule, which couldn't see the request.
+- **The move route accepts a move exactly when** the match is on, the move was sent from the current board, it's the caller's turn, they've been let in, and the game allows it. It saves that move, and changes no other match. Resigning and calling off add no move. The compiler checks that only these three routes call the function that changes a match, and that no code on the server calls the move route itself.
 - **A challenge can be accepted exactly when** it's for the caller, hasn't been declined, is under an hour old, and both people are in the circle and free.
 - **No saved change breaks the rules of play.** Players take turns at legal moves, and take none back. Whoever can't move loses, and nobody else does unless they resign. A match keeps its game and its players, and never changes once it has ended. Nobody is in two at once.
 - **No saved change oversteps a role.** Only a leader changes a game or a name, or calls a match off. A match is started by a leader or by accepting an open challenge, and nobody sends one in another's name. Someone who is waiting changes no match or challenge.
