@@ -44,7 +44,7 @@ Analysis:
 - A match that's called off has no winner. Its moves can still be reviewed, and count toward progress.
 - A retry against the computer isn't saved, and doesn't count toward progress.
 - "Kept the win" is the share of someone's moves from winning positions that weren't mistakes, rounded down.
-- A round's suggested pairs try to avoid earlier opponents, and to even out who moves first. If the number is odd, whoever has played most in the last 12 hours sits out.
+- A round's suggested pairs try to avoid earlier opponents, and to even out who moves first. They may repeat a pair even when some other arrangement wouldn't. If the number is odd, whoever has played most in the last 12 hours sits out.
 - If any match of a round can't start, none does.
 - If two leaders decide on the same newcomer, the first decision stands. Someone who was turned away can be enabled under People, and is then waiting again.
 - Students can't change their names. A leader can rename themselves or a student, and an admin anyone.

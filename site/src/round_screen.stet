@@ -31,9 +31,7 @@ view RoundScreen(edit game: Text = "") at "/room/round" in Shell {
   <title>"Start a round"</title>
   <hgroup>
     <h1>"Start a round"</h1>
-    <p>
-      "The pairs avoid earlier opponents where they can. To make one pair, choose just those two."
-    </p>
+    <p>"The pairs try to avoid earlier opponents. To make one pair, choose just those two."</p>
   </hgroup>
   if @chosen is some(listed) {
     <div class="columns">
