@@ -2,8 +2,11 @@
 
 ## Open questions
 
-- **May a player open an old review during a new match?** The brief only hides a match's own analysis. But an old review of the same game gives the new one away, so we hide all analysis from anyone who is playing.
+- **May a player open an old review during a new match?** The brief only hides a match's own analysis. But an old review of the same game gives the new one away, so we hide all analysis from anyone who is playing. A screen that's offline when the match starts can't know, and keeps the review that it was showing.
 - **May a leader see the analysis of a match that's still on?** We say no, since a leader's screen is often on a projector. But a leader who isn't playing can still type its heaps into a new game and ask who wins, and anyone who isn't playing can try them in a retry of an old match with the same rule.
+- **May a leader call off their own match?** They can, from the Room, and so can avoid a loss. The alternative is to leave that to another leader, which a circle may not have.
+- **Should disabling a player end their match?** It doesn't, since they may be enabled again. Their opponent is still playing, and so sees no reviews, until they resign or a leader calls it off.
+- **May students play a game that has been removed?** A rematch uses the old match's heaps and rule, even if a leader has since changed or removed that game. The alternative is to refuse it.
 - **Who may join?** Students are often children, so anyone who signs up waits until a leader lets them in. One server is one circle.
 
 ## Rules that always hold
@@ -32,7 +35,7 @@ Analysis:
 - A move is marked as a mistake if, and only if, it turned a winning position into a losing one. A move from a position that was already lost is never a mistake.
 - Each mistake is shown beside a legal move that would have won.
 - Nobody sees the analysis of a match before it ends.
-- Nobody sees any analysis while they're playing: no review, no count of mistakes and no game's values.
+- Nobody is sent any analysis while they're playing: no review, no count of mistakes and no game's values. Their page also hides what it was sent earlier.
 
 ## Other rules
 

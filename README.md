@@ -23,7 +23,7 @@ Analysis:
 Who is sent what:
 
 - **A review is sent exactly when** its match has ended, and the caller is one of its players or a leader, has been let in, and isn't playing. A retry also needs a legal move, on as many heaps as the match had.
-- **Someone who is playing gets no review, retry, count of mistakes or game's values.** Playing means being in any saved match that hasn't ended. The compiler checks that no route can get Grundy values without that test, though it wouldn't notice a second solver.
+- **Someone who is playing is sent no review, retry, count of mistakes or game's values.** Playing means being in any saved match that hasn't ended. The compiler checks that no route can get Grundy values without that test, though it wouldn't notice a second solver.
 - **A board is sent exactly to** leaders, and to its players if they've been let in. It has the saved moves, and the heaps that they leave. A student who asks for the board, the review or a retry of someone else's match gets the same refusal whatever is in it, and whether or not it exists (src/proofs/privacy.stet).
 - **A student's current match, history and challenges are their own.**
 
@@ -32,13 +32,14 @@ Playing:
 - **The move route accepts a move exactly when** the match is on, the move was sent from the current board, it's the caller's turn, they've been let in, and the game allows it. It saves that move, and changes no other match. Resigning and calling off add no move. The compiler checks that only these three routes call the function that changes a match, and that no code on the server calls the move route itself.
 - **A challenge can be accepted exactly when** it's for the caller, hasn't been declined, is under an hour old, and both people are in the circle and free.
 - **No saved change breaks the rules of play.** Players take turns at legal moves, and take none back. Whoever can't move loses, and nobody else does unless they resign. A match keeps its game and its players, and never changes once it has ended. Nobody is in two at once.
-- **No saved change oversteps a role.** Only a leader changes a game or a name, or calls a match off. A match is started by a leader or by accepting an open challenge, and nobody sends one in another's name. Someone who is waiting changes no match or challenge.
+- **Only a leader changes a game or a name, or calls a match off.** A match is started by a leader or by accepting an open challenge, and nobody sends one in another's name. Someone who is waiting changes no match or challenge.
 
 Where the proofs stop:
 
 - They take on trust the store's own workings, and the server library's word for who is calling and whether they're a leader.
 - They're about calls that return. That no request panics is only tested.
-- They're about the values that a route returns, and not how those are sent or drawn. That the page tells the server which board it showed is only tested.
+- They're about the values that a route returns, and not how those are sent or drawn. That the page tells the server which board it showed is only tested, and so is that it hides an earlier review from someone who is playing.
+- They don't cover accounts. Who may let someone in, give them a role or disable them is only tested, and so is that nobody can start a match with someone who is waiting or disabled.
 - The rules about saved changes say nothing of rows that another release saved.
 
 ## What's checked as it runs
@@ -52,11 +53,11 @@ The rules about saved changes are checked again on each change, and one that bre
 - All that the page shows, including the nim-sums that it writes out, and its sentences and count of mistakes for each player. So are the names in a reply.
 - That no other route shows a student someone else's match, or a newcomer anything of the circle. Scenes are played twice with different secrets, and what's sent to a free student, a playing one, a newcomer and a visitor has to be the same. Timing isn't compared.
 - That a challenge is for the game that its sender saw, and is shown, replaced and withdrawn when it should be.
-- Pairing and rounds, accounts, and the computer's choice of move when it can't win.
+- Pairing and rounds, and the computer's choice of move when it can't win.
 - Lost replies, crashes and restarts.
 - Races between moves, endings and reviews, and between challenges and rounds. `--thorough` tries about 200 orders of each.
 
-Nothing stops a student from working the values out, or from remembering them. That's the point of the circle.
+Nothing stops a student from working the values out, or from remembering or copying them. That's the point of the circle.
 
 ## Stet's parts
 
