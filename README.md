@@ -53,7 +53,7 @@ The rules about saved changes are checked again on each change, and one that bre
 - All that the page shows, including the nim-sums that it writes out, and its sentences and count of mistakes for each player. So are the names in a reply.
 - That no other route shows a student someone else's match, or a newcomer anything of the circle. Scenes are played twice with different secrets, and what's sent to a free student, a playing one, a newcomer and a visitor has to be the same. Timing isn't compared.
 - That a challenge is for the game that its sender saw, and is shown, replaced and withdrawn when it should be.
-- Pairing and rounds, and the computer's choice of move when it can't win.
+- Pairing and rounds, signing in, and the computer's choice of move when it can't win.
 - Lost replies, crashes and restarts.
 - Races between moves, endings and reviews, and between challenges and rounds. `--thorough` tries about 200 orders of each.
 

@@ -7,7 +7,7 @@ limits src/main.stet
   may read $BACKUP_SENT
   // `including` lets an operator link a subfolder to another disk, which they name in MORE_DATA.
   may edit ($DATA or data) including $MORE_DATA
-  // Only a request says which board a move was sent from. Code that called the route could make that up.
+  // Only a request can say which board a move was sent from, so no code may call this route.
   nobody may use src/matches.move
 
 // The sites that the page may load from or send to. It checks each address against this as it runs (stet doc NEEDS, Pages).

@@ -60,8 +60,7 @@ view RoundScreen(edit game: Text = "") at "/room/round" in Shell {
       <div class="card stack">
         <h2>"Pairs"</h2>
         if @suggestion is some(found) {
-          // It starts over only for the leader's own choice. Any other change stops their next
-          // press.
+          // Only the leader's own choice starts this over. Any other change stops a press.
           <Pairs key={@game} listed={listed} suggestion={found}/>
         }
       </div>
