@@ -2,20 +2,17 @@
 
 ## Open questions
 
-- **May a player open an old review during a new match?** The brief only hides a match's own analysis. But an old review of the same game gives the new one away, so we hide all analysis from anyone who is playing. A screen that's offline when the match starts can't know, and keeps the review that it was showing.
-- **May a leader see the analysis of a match that's still on?** We say no, since a leader's screen is often on a projector. But a leader who isn't playing can still type its heaps into a new game and ask who wins, and anyone who isn't playing can try them in a retry of an old match with the same rule.
-- **May a leader call off their own match?** They can, from the Room, and so can avoid a loss. The alternative is to leave that to another leader, which a circle may not have.
-- **Should disabling a player end their match?** It doesn't, since they may be enabled again. Their opponent is still playing, and so sees no reviews, until they resign or a leader calls it off.
-- **May students play a game that has been removed?** A rematch uses the old match's heaps and rule, even if a leader has since changed or removed that game. The alternative is to refuse it.
-- **Who may join?** Students are often children, so anyone who signs up waits until a leader lets them in. One server is one circle.
+- **May a leader who is playing press Reveal, or take a question down?** The ticket says that any leader can reveal, and only stops a player from seeing, answering and asking. So the server lets them, and tells them nothing by it, though their own screen doesn't offer it.
 
 ## Rules that always hold
 
 Who may do what:
 
-- Someone who is waiting to be let in sees nothing of the circle, and can't play.
-- A student sees the games, the names of the circle's members and which of them are playing, and their own challenges, matches and reviews. They never see anyone else's.
+- One server is one circle. Anyone who signs up waits until a leader lets them in.
+- Someone who is waiting to be let in sees nothing of the circle, and can't play or answer.
+- A student sees the games, the names of the circle's members and which of them are playing, and their own challenges, matches and reviews. They never see anyone else's, though a question shows them a position from one, with no names.
 - A leader can also define games, pair people off, watch any match, call one off, read any review, and let people in. A leader may play too.
+- Only a leader can see a round's page, or ask, reveal or take down a question. Only a student can answer one.
 - An admin is a leader who can also give out roles.
 
 Playing:
@@ -34,8 +31,20 @@ Analysis:
 
 - A move is marked as a mistake if, and only if, it turned a winning position into a losing one. A move from a position that was already lost is never a mistake.
 - Each mistake is shown beside a legal move that would have won.
-- Nobody sees the analysis of a match before it ends.
-- Nobody is sent any analysis while they're playing: no review, no count of mistakes and no game's values. Their page also hides what it was sent earlier.
+- Nobody sees the analysis of a match before it ends, not even a leader.
+- Nobody is sent any analysis while they're playing: no review, even of an old match, no count of mistakes, no game's values, no round's list and no question. Their page also hides what it was sent earlier. They can't ask or answer a question.
+
+Rounds and questions:
+
+- A round keeps the game and the matches that it began with. Challenges and rematches belong to no round.
+- A round has no list until all of its matches have ended. The list then counts exactly the mistakes that their reviews mark, and names nobody.
+- Boards with the same heaps in any order, ignoring empty heaps, are one position. Taking the same number from equal heaps is one move.
+- Only a listed position can be asked, and it's asked under its round's rule.
+- At most one question is up. It comes down when a leader takes it down, asks another or starts a round. Its answers are then dropped, unless it was revealed.
+- An answer, a Reveal or a take-down for a question that's no longer up is refused, and changes nothing.
+- An answer is one legal move. Each student has at most one to a question. It never changes, and none is added after Reveal.
+- Until a question is revealed, it tells nobody whether an answer wins, or what anyone else answered. No student is ever sent who gave another answer.
+- An answer is called winning exactly when it leaves a losing position.
 
 ## Other rules
 
@@ -44,10 +53,24 @@ Analysis:
 - Each person has at most one challenge out. A new one replaces it, and it's withdrawn when they start a match.
 - Disabling someone withdraws the challenges from them and to them, and leaves them out of a round.
 - A challenge lapses after an hour. Until then it's for the game as it was when it was sent.
-- A match that's called off has no winner. Its moves can still be reviewed, and count toward progress.
+- A rematch uses the old match's heaps and rule, even if that game has since been changed or removed.
+- Disabling a player doesn't end their match. Their opponent is still playing until they resign or a leader calls it off.
+- A leader can call off any match, even their own.
+- A match that's called off has no winner. Its moves can still be reviewed, and count toward progress and its round's list.
+- A screen that's offline when a match starts keeps the analysis that it was showing.
+- Someone who isn't playing can try a live match's heaps in a retry of an old match with the same rule, and a leader can ask who wins a new game that has them.
 - A retry against the computer isn't saved, and doesn't count toward progress.
 - "Kept the win" is the share of someone's moves from winning positions that weren't mistakes, rounded down.
 - A round's suggested pairs try to avoid earlier opponents, and to even out who moves first. They may repeat a pair even when some other arrangement wouldn't. If the number is odd, whoever has played most in the last 12 hours sits out.
-- If any match of a round can't start, none does.
+- If any match of a round can't start, none does. That, or a round with no pairs, isn't kept and leaves the question up.
+- Rounds from before they were kept have no page.
+- A round's list has the most mistakes first, then the fewest counters, then the smaller heap at the first place where two positions differ. It shows ten, and the rest on request. Winning moves stay folded until a leader opens them.
+- A leader who is playing still sees a round's matches, but not its list or its results.
+- Asking or revealing a question takes each student who isn't playing to it. They can leave, and a notice leads back. A leader, or someone whose match has just ended, only gets the notice.
+- While a question is open, a student sees their own answer, and a leader how many there are.
+- Reveal shows each move that was chosen or that wins. Winning moves come first, then the most chosen, then the smaller heap, then the smaller take. A second Reveal changes nothing.
+- Revealed results stay on the round's page, newest first, with who chose what folded away. Asking a position again is a new question.
+- An answer stands if its student then starts a match, is disabled or gets another role.
+- Answers don't count toward progress, and a question doesn't lock anyone's reviews.
 - If two leaders decide on the same newcomer, the first decision stands. Someone who was turned away can be enabled under People, and is then waiting again.
 - Students can't change their names. A leader can rename themselves or a student, and an admin anyone.
