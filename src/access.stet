@@ -155,6 +155,18 @@ pub fn State.challenge_to_answer(
   fail calls.not_found("That challenge is no longer open.")
 }
 
+// ## Rounds
+// Only leaders see a round.
+
+// Each comes with its id, newest first.
+pub fn State.all_rounds(self, _leader: Staff) -> List<(Text, Round)> {
+  @rounds.all().reversed().to_list()
+}
+
+pub fn State.round(self, _leader: Staff, id: Str) -> Round {
+  @rounds.get(id) else fail calls.not_found("There's no such round.")
+}
+
 // ## Analysis
 // All analysis starts from a game's Grundy values, and this is the only way to get those. Someone
 // who is playing gets none, since any other match or game might be just like theirs.

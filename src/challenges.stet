@@ -114,7 +114,7 @@ export mutation accept(user: User, edit db: State, edit tx: Tx, sender: Text, id
     (accepted.to, sender)
   }
 
-  matches.start(edit db, edit tx, accepted.game, first, second)
+  _ = matches.start(edit db, edit tx, accepted.game, first, second)
 }
 
 export mutation decline(user: User, edit db: State, edit tx: Tx, sender: Text, id: Text) {

@@ -140,13 +140,15 @@ export mutation call_off(leader: Staff, edit db: State, id: Text) {
   db.put_match(id, db.match_for(Viewer.of_leader(leader), id).called_off())
 }
 
-pub fn start(edit db: State, edit tx: Tx, game: Game, first: Str, second: Str) {
+// Returns the match's id.
+pub fn start(edit db: State, edit tx: Tx, game: Game, first: Str, second: Str) -> Text {
   check_is_free(db, tx, first)
   check_is_free(db, tx, second)
   id = tx.new_id()
   db.add_match(id, Match(game, first, second, tx.now))
   db.remove_challenge(first)
   db.remove_challenge(second)
+  id
 }
 
 // Whether this person has been let in, can sign in, and isn't playing.

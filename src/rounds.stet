@@ -1,6 +1,8 @@
 // A round is a set of matches that a leader starts together.
 import calls { Seen }
+import fields
 import server/backend { Now, Staff, Tx }
+import ../share/game { Game }
 import ../share/shown_match { Player, ShownMatch }
 import ./account
 import ./games { ListedGame }
@@ -8,7 +10,7 @@ import ./matches { player }
 import ./pairing { Pair }
 import ./referee { Match }
 import ./roles
-import ./state { State, Viewer, database }
+import ./state { Round, State, Viewer, database }
 
 // Matches that began longer ago than this belong to an earlier meeting of the circle.
 const longest_meeting = 12h
@@ -55,7 +57,38 @@ export mutation start(
   pairs: List<Pair>,
 ) {
   game = games.as_seen(db, Viewer.of_leader(leader), seen)
+  if pairs.is_empty() { return }
+  var match_ids = List<Text>()
   for pair in pairs {
-    matches.start(edit db, edit tx, game, pair.first, pair.second)
+    match_ids.push(matches.start(edit db, edit tx, game, pair.first, pair.second))
+  }
+
+  db.add_round(tx.new_id(), Round { game, started_at: tx.now, match_ids })
+}
+
+pub data ListedRound { key id: Text, game: Text, started_at: Moment, match_count: Int }
+
+pub ListedRound is fields.Fields
+
+// Newest first.
+export query list(leader: Staff, db: State) -> List<ListedRound> {
+  db.all_rounds(leader).map(((id, round)) => ListedRound {
+    id,
+    game: round.game.name,
+    started_at: round.started_at,
+    match_count: round.match_ids.size,
+  })
+}
+
+pub data ShownRound { game: Game, started_at: Moment, matches: List<ShownMatch> }
+
+export query get(leader: Staff, db: State, id: Text) -> ShownRound {
+  (round, viewer) = (db.round(leader, id), Viewer.of_leader(leader))
+  ShownRound {
+    game: round.game,
+    started_at: round.started_at,
+    matches: round.match_ids.map(
+      match_id => matches.shown(db, viewer, match_id, db.match_for(viewer, match_id))
+    ),
   }
 }

@@ -1,10 +1,12 @@
 import calls { Edit, Seen }
 import test_tabs { css }
-import server/scenarios { becomes_true, wait }
+import server/scenarios { becomes_true, kill, wait }
 import ../share/game { Game }
 import ../share/wording
 import ./circle { Circle, student }
 import ./main { play }
+import ./pebbles { Pebbles, resign, start_round }
+import ./challenges
 
 with scenarios
 
@@ -86,4 +88,71 @@ test "if a round's game changes unasked, the leader is stopped once" with test_t
 fn listed_as(club: Circle, name: Str) -> ListedGame {
   all_games = club.leader.send(Server.games.list())
   copy (all_games.first_where(listed => listed.game.name == name) else panic("it's listed"))
+}
+
+// ## Kept rounds
+
+test "a round's page follows its matches, and is only for leaders" with test_tabs {
+  play(() => {
+    room = Pebbles.nearly_over()
+    tab = room.leader.open_tab("/room")
+    tab.click("Pebbles")
+    expect tab.address() == room.address()
+    expect tab.texts(css(".round-matches small"))
+      == ["ann won. ben had no move left.", "dee won. cal had no move left.", "Still on"]
+    expect tab.texts(css(".round-matches a")) == ["Review", "Review", "Watch"]
+    expect room.ann.client.send(Server.rounds.get(room.round_id)) fails e and e.kind is :forbidden
+
+    resign(room.eve)
+    expect becomes_true(3s, () => tab.is_visible("fay won. eve resigned."))
+    expect room.ann.client.send(Server.rounds.get(room.round_id)) fails e and e.kind is :forbidden
+    expect not room.ann.client.open_tab(room.address()).screen().contains("Pebbles")
+    tab.click("Review eve vs. fay")
+    expect tab.texts(css("h1")) == ["eve vs. fay"]
+  })
+}
+
+test "the room lists rounds newest first, each with the game as it was" with test_tabs {
+  play(() => {
+    club = Circle()
+    tab = club.leader.open_tab("/room")
+    expect tab.is_visible("Each round that you start is kept here, to talk over afterward.")
+    club.leader.send(Server.matches.call_off(club.match_after([])))
+    spires = Game { name: "Spires", heaps: [9], takes: [3] }
+    _ = club.leader.send(Server.games.update(club.listed.id, Edit.of(club.listed.game, spires)))
+    listed = listed_as(club, "Spires")
+    _ = start_round(club.leader, listed, [(club.bo, club.ann), (student("cy"), student("di"))])
+    club.leader.send(Server.games.remove(Seen.of(listed)))
+    kill()
+    scenarios.start([])
+
+    tab.reload()
+    expect tab.texts(css(".row-link")) == ["Spires", "Towers"]
+    expect club.leader.send(Server.rounds.list()).map(round => round.match_count) == [2, 1]
+    tab.click("Towers")
+    expect tab.has_text(css("hgroup"), "Heaps of 4 and 5. Take 1 or 2.")
+    expect tab.has_text(css(".round-matches li"), "Called off.")
+  })
+}
+
+test "a challenge, a rematch, a refused start and an empty one make no round" {
+  play(() => {
+    (club, cy, di) = (Circle(), student("cy"), student("di"))
+    club.bo.client.send(
+      Server.challenges.accept(club.ann.id, club.challenge(club.ann, club.bo, :first))
+    )
+    expect start_round(club.leader, club.listed, [(cy, di), (club.ann, club.bo)]) fails e
+      and e.kind is :invalid
+    club.leader.send(Server.rounds.start(Seen.of(club.listed), []))
+    expect club.leader.send(Server.rounds.list()).is_empty()
+
+    id = club.pair(cy, di)
+    resign(cy)
+    cy.client.send(Server.challenges.rematch(id))
+    di.client.send(
+      Server.challenges.accept(cy.id, di.client.send(Server.challenges.mine()).received[0].id)
+    )
+    [only] = club.leader.send(Server.rounds.list()) else panic("there's one round")
+    expect club.leader.send(Server.rounds.get(only.id)).matches.map(shown => shown.id) == [id]
+  })
 }

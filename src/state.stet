@@ -57,6 +57,9 @@ pub fn Challenge.is_open(self, now: Moment) -> Bool {
   not @is_declined and not @has_lapsed(now)
 }
 
+// Matches that a leader started together. Like them, it has its own copy of its game.
+pub data Round { game: Game, started_at: Moment, match_ids: List<Text> }
+
 // A table that isn't `pub` can only be read through access.stet.
 pub type State {
   // By user id. Show these to others, and not email addresses.
@@ -64,6 +67,7 @@ pub type State {
   pub games: store.Table<Text, Game> = store.Table(),                               // by id
   matches: store.Table<Text, Match, store.InMemory, MatchIndexes> = store.Table(),  // by id
   challenges: store.Table<Text, Challenge> = store.Table(),                         // by sender
+  rounds: store.Table<Text, Round> = store.Table(),                                 // by id
 }
 
 pub State is store.Tables
@@ -89,7 +93,7 @@ pub State is saved_state.Stored {
   // This runs after every change, whichever mutation, job or sign-up made it. If a rule is broken,
   // nothing is saved. Those that say `keeps_rule` are also proved for every mutation.
   fn rules(before: State, after: State, edit tx: saved_state.Tx) {
-    State { names, games, matches, challenges } = after
+    State { names, games, matches, challenges, rounds } = after
     is_leader = tx.role >= Role.leader.rank()
 
     only_own_first_name = names.all_changes(
@@ -185,11 +189,16 @@ pub State is saved_state.Stored {
     kept_challenges =
       tx.keeps_rule("nobody can send a challenge in someone else's name", only_own_challenges)
     proved require kept_challenges
+
+    rounds_stay = rounds.all_changes(before.rounds, (_, was, _) => was is none and is_leader)
+    kept_rounds = tx.keeps_rule("only a leader adds a round, and it never changes", rounds_stay)
+    proved require kept_rounds
   }
 }
 
 pub fn State.put_match(edit self, id: Str, take saved: Match) { @matches.put(id, saved) }
 pub fn State.add_match(edit self, id: Str, take saved: Match) { @matches.insert(id, saved) }
+pub fn State.add_round(edit self, id: Str, take round: Round) { @rounds.insert(id, round) }
 
 pub fn State.put_challenge(edit self, sender: Str, take sent: Challenge) {
   @challenges.put(sender, sent)

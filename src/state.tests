@@ -153,3 +153,22 @@ test "someone who is waiting can't play" {
   expect is_allowed("ann", role.rank(), current => current.put_challenge("ann", challenge_to("bo")))
     == is_in
 }
+
+test "only a leader adds a round, and it never changes" {
+  (role, round) =
+    (each(Role.all), Round { game: towers(), started_at: Moment.epoch(), match_ids: ["1"] })
+  var before = State {}
+  before.add_round("old", round)
+  expect is_allowed_from(before, "lee", role, current => current.add_round("new", round))
+    == (role is :leader | :admin)
+  changed = Round { ..round, match_ids: ["1", "2"] }
+  expect not is_allowed_from(before, "lee", role, current => current.rounds.put("old", changed))
+  expect not is_allowed_from(before, "lee", role, current => current.rounds.remove("old"))
+}
+
+fn is_allowed_from(before: State, user_id: Str, role: Role, make_edit: fn(edit State)) -> Bool {
+  var after = copy before, tx = saved_state.fake_tx(user_id, Moment.epoch(), role.rank())
+  make_edit(edit after)
+  saved_state.run_rules(before, after, edit tx)
+  tx.broken_rule is none
+}

@@ -1,8 +1,11 @@
-// Every board that's in play. It has no analysis, so a leader can put it on a projector.
+// Every board that's in play, and the rounds so far. It has no analysis, so a leader can put it on a
+// projector.
 import icons { Icon }
+import locale
+import extra/data_table { DataTable }
 import widgets/relative_time { RelativeTime }
 import ../../share/shown_match { ShownMatch }
-import ../../src/rounds
+import ../../src/rounds { ListedRound }
 import ./board { Thumbnail }
 import ./match_screen { CallOffButton }
 import ./match_words
@@ -10,6 +13,7 @@ import ./shell { Shell }
 
 view RoomScreen() at "/room" in Shell {
   live in_play = await Server.rounds.in_play()
+  live all_rounds = await Server.rounds.list()
 
   <title>"The room"</title>
   <header>
@@ -25,6 +29,33 @@ view RoomScreen() at "/room" in Shell {
   <ul class="cards" tabindex="-1">
     for shown in @in_play { <LiveCard shown={shown}/> }
   </ul>
+  <section>
+    <h2>"Rounds"</h2>
+    <RoundList all_rounds={@all_rounds}/>
+  </section>
+}
+
+view RoundList(all_rounds: List<ListedRound>) {
+  live columns = [
+    data_table.column("game", "Game"),
+    data_table.column("started_at", "Started"),
+    data_table.column("match_count", "Matches"),
+  ]
+  live table = data_table.table(all_rounds, row => row.id, @columns)
+
+  if all_rounds.is_empty() {
+    <p class="muted">"Each round that you start is kept here, to talk over afterward."</p>
+    return
+  }
+  <DataTable table={@table} label="Rounds">
+    view cell(row, field) {
+      match field {
+        "game" => <a class="row-link" href="/room/rounds/{row.id}">{row.game}</a>
+        "started_at" => "{locale.date_time(row.started_at)}"
+        else => "{@table.cell_text(row, field)}"
+      }
+    }
+  </DataTable>
 }
 
 view LiveCard(shown: ShownMatch) {

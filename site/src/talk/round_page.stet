@@ -1,0 +1,40 @@
+// A round's own page, from which a leader talks it over with the room.
+import locale
+import /share/shown_match { ShownMatch }
+import /share/wording
+import /src/rounds
+import ../match_words
+import ../shell { Shell }
+
+view RoundPage(id: Text) at "/room/rounds/{id}" in Shell {
+  live round = await Server.rounds.get(id)
+
+  <title>"A round of {@round.game.name}"</title>
+  <hgroup>
+    <h1>"A round of {@round.game.name}"</h1>
+    <p>"{wording.setup(@round.game)} Started {locale.date_time(@round.started_at)}."</p>
+  </hgroup>
+  <section>
+    <h2>"Matches"</h2>
+    <ul class="list round-matches">
+      for shown in @round.matches { <MatchRow shown={shown}/> }
+    </ul>
+  </section>
+}
+
+view MatchRow(shown: ShownMatch) {
+  live players = match_words.players(shown)
+
+  <li>
+    if shown.outcome is some(ending) {
+      <div>
+        {@players}
+        <small>"{match_words.standing(shown)}. {match_words.how_it_ended(shown, ending)}"</small>
+      </div>
+      <a class="button" href="/matches/{shown.id}/review" aria-label="Review {@players}">"Review"</a>
+    } else {
+      <div>{@players}<small>"Still on"</small></div>
+      <a class="button" href="/matches/{shown.id}" aria-label="Watch {@players}">"Watch"</a>
+    }
+  </li>
+}

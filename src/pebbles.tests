@@ -1,0 +1,69 @@
+// A round for scenes to talk over.
+import calls { Seen }
+import server/scenarios { TestClient }
+import ../share/game { Game }
+import ./account { signed_in }
+import ./challenges
+import ./circle { Student, student }
+import ./games { ListedGame }
+import ./matches
+import ./pairing { Pair }
+import ./rounds
+
+pub fn add_game(leader: TestClient, game: Game) -> ListedGame {
+  ListedGame { id: leader.send(Server.games.add(game)), game }
+}
+
+// Returns the round's id.
+pub fn start_round(leader: TestClient, listed: ListedGame, pairs: [(Student, Student)]) -> Text {
+  ids = pairs.map(((first, second)) => Pair { first: first.id, second: second.id })
+  leader.send(Server.rounds.start(Seen.of(listed), ids))
+  copy leader.send(Server.rounds.list())[0].id
+}
+
+// Makes the moves that leave each of these boards in turn.
+pub fn play_through(first: Student, second: Student, boards: [List<Int>]) {
+  id = first.match_id()
+  for made, board in boards {
+    mover = if made % 2 == 0 { first.client } else { second.client }
+    heaps = mover.send(Server.matches.get(id)).heaps
+    heap = List.filled_by(board.size, i => i).first_where(i => heaps[i] != board[i])
+      else panic("each move changes a heap")
+    mover.send(Server.matches.move(id, made, heap, heaps[heap] - board[heap]))
+  }
+}
+
+pub fn resign(player: Student) { player.client.send(Server.matches.resign(player.match_id())) }
+
+pub data Pebbles {
+  leader: TestClient,
+  listed: ListedGame,
+  round_id: Text,
+  ann: Student,
+  ben: Student,
+  cal: Student,
+  dee: Student,
+  eve: Student,
+  fay: Student,
+}
+
+// Two of its three matches have ended, and Eve is about to resign.
+pub fn Pebbles.nearly_over() -> Pebbles {
+  leader = signed_in("admin")
+  listed = add_game(leader, Game { name: "Pebbles", heaps: [3, 4], takes: [1, 2] })
+  (ann, ben, cal) = (student("ann"), student("ben"), student("cal"))
+  (dee, eve, fay) = (student("dee"), student("eve"), student("fay"))
+  round_id = start_round(leader, listed, [(ann, ben), (cal, dee), (eve, fay)])
+  play_through(ann, ben, [[2, 4], [2, 2], [0, 2], [0, 1], [0, 0]])
+  play_through(cal, dee, [[3, 2], [1, 2], [0, 2], [0, 0]])
+  play_through(eve, fay, [[3, 3], [2, 3], [2, 1], [1, 1]])
+  Pebbles { leader, listed, round_id, ann, ben, cal, dee, eve, fay }
+}
+
+pub fn Pebbles.address(self) -> Text { "/room/rounds/{@round_id}" }
+
+// Starts a match that's in no round. The challenger moves first.
+pub fn Pebbles.challenge(self, from: Student, to: Student) {
+  id = from.client.send(Server.challenges.send(Seen.of(@listed), to.id, :first))
+  to.client.send(Server.challenges.accept(from.id, id))
+}
