@@ -60,6 +60,12 @@ pub fn Pebbles.nearly_over() -> Pebbles {
   Pebbles { leader, listed, round_id, ann, ben, cal, dee, eve, fay }
 }
 
+pub fn Pebbles.new() -> Pebbles {
+  room = Pebbles.nearly_over()
+  resign(room.eve)
+  room
+}
+
 pub fn Pebbles.address(self) -> Text { "/room/rounds/{@round_id}" }
 
 // Starts a match that's in no round. The challenger moves first.

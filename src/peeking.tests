@@ -60,6 +60,7 @@ test "Back shows a player no screen that the server would refuse them" with test
 
     refused = closed_screens(tabs)
     expect refused.any(address => address.contains("/retry/"))  // The links led all the way.
+    expect refused.any(address => address.contains("/rounds/"))
     expect not shown_at_once.any(address => refused.has(address))
     expect closed_offline == refused
   })

@@ -10,6 +10,7 @@ import ./matches { player }
 import ./pairing { Pair }
 import ./referee { Match }
 import ./roles
+import ./slips { Slip }
 import ./state { Round, State, Viewer, database }
 
 // Matches that began longer ago than this belong to an earlier meeting of the circle.
@@ -80,15 +81,17 @@ export query list(leader: Staff, db: State) -> List<ListedRound> {
   })
 }
 
-pub data ShownRound { game: Game, started_at: Moment, matches: List<ShownMatch> }
+// `slips` is none until all the matches have ended, and for a leader who is playing.
+pub data ShownRound { game: Game, started_at: Moment, matches: List<ShownMatch>, slips: List<Slip>? }
 
 export query get(leader: Staff, db: State, id: Text) -> ShownRound {
   (round, viewer) = (db.round(leader, id), Viewer.of_leader(leader))
+  its_matches = round.match_ids.map(match_id => matches.shown(db, viewer, match_id, db.match_for(viewer, match_id)))
+  may_talk = its_matches.all(shown => shown.outcome is not none) and not db.is_playing(viewer.id)
   ShownRound {
     game: round.game,
     started_at: round.started_at,
-    matches: round.match_ids.map(
-      match_id => matches.shown(db, viewer, match_id, db.match_for(viewer, match_id))
-    ),
+    matches: its_matches,
+    slips: if may_talk { slips.in_round(db, viewer, round) } else { none },
   }
 }

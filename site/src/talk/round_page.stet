@@ -2,18 +2,33 @@
 import locale
 import /share/shown_match { ShownMatch }
 import /share/wording
+import /src/matches
 import /src/rounds
+import ../analysis_layout { NoPeeking }
 import ../match_words
 import ../shell { Shell }
+import ./slip_list { SlipList }
 
 view RoundPage(id: Text) at "/room/rounds/{id}" in Shell {
   live round = await Server.rounds.get(id)
+  live current = await Server.matches.current()
 
   <title>"A round of {@round.game.name}"</title>
   <hgroup>
     <h1>"A round of {@round.game.name}"</h1>
     <p>"{wording.setup(@round.game)} Started {locale.date_time(@round.started_at)}."</p>
   </hgroup>
+  // This does AnalysisLayout's job for one part of the screen, since the matches aren't analysis.
+  if @current is not none {
+    <NoPeeking/>
+  } else if @round.slips is some(all_slips) {
+    <section>
+      <h2>"Where the room slipped"</h2>
+      <SlipList all_slips={all_slips}/>
+    </section>
+  } else {
+    <p class="alert">"Once every match has ended, this page shows where the room slipped."</p>
+  }
   <section>
     <h2>"Matches"</h2>
     <ul class="list round-matches">

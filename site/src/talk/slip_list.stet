@@ -1,0 +1,40 @@
+// Where the room slipped. A leader projects this, so it names nobody and folds the answers away.
+import /share/wording
+import /src/slips { Slip }
+import ../board { Thumbnail }
+
+const shown_at_first = 10
+
+pub view SlipList(all_slips: List<Slip>) {
+  var shows_all = false
+  live count = if @shows_all { all_slips.size } else { min(shown_at_first, all_slips.size) }
+
+  if all_slips.is_empty() { <p class="empty">"This round had no mistakes."</p> }
+  <ol class="cards slips">
+    for slip in all_slips[..@count] key wording.position(slip.heaps) { <SlipCard slip={slip}/> }
+  </ol>
+  if all_slips.size > shown_at_first {
+    <button aria-expanded={@shows_all} on.click={@shows_all = not @shows_all}>
+      if @shows_all { "Show the first {shown_at_first}" } else { "Show all {all_slips.size} positions" }
+    </button>
+  }
+}
+
+view SlipCard(slip: Slip) {
+  live name = wording.position(slip.heaps)
+  live wins = slip.winning_moves.map(move => wording.move_by_size(slip.heaps, move))
+
+  <li class="card">
+    <Thumbnail heaps={slip.heaps}/>
+    <div>
+      <h3>{@name}</h3>
+      <p class="rule">
+        "{slip.mistakes.with_noun("mistake", "mistakes")} in {slip.moves.with_noun("move", "moves")}"
+      </p>
+      <details>
+        <summary aria-label="Winning moves from {@name}">"Winning moves"</summary>
+        <p>"Take {wording.series(@wins, "or")}."</p>
+      </details>
+    </div>
+  </li>
+}

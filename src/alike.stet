@@ -1,0 +1,13 @@
+// Which boards count as one position, and which moves as one move, when a round is talked over.
+import ../share/game { Heap }
+import ../share/position { Move }
+
+// The heaps that aren't empty, smallest first.
+pub fn position_of(board: [Heap]) -> List<Heap> { board.filter(size => size > 0).sorted() }
+
+// Of the moves that take one number from equal heaps, the first stands for them all.
+pub fn is_first_of_its_kind(heaps: [Heap], move: Move) -> Bool {
+  not heaps[..move.heap].has(heaps[move.heap])
+}
+
+expect position_of([3, 0, 10, 2, 3]) == [2, 3, 3, 10]
