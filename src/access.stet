@@ -167,6 +167,29 @@ pub fn State.round(self, _leader: Staff, id: Str) -> Round {
   @rounds.get(id) else fail calls.not_found("There's no such round.")
 }
 
+// ## Questions
+// A question is analysis, so it's seen by every member who isn't playing. These give all of its
+// answers, and a route has to choose what to send.
+
+pub fn State.question_for(self, viewer: Viewer) -> (Text, Question)? {
+  if @is_playing(viewer.id) { return none }
+  id = try @question_up
+  (id, try @questions.get(id))
+}
+
+pub fn State.question_to_answer(self, viewer: Viewer, tx: saved_state.Tx, id: Str) -> Question {
+  if viewer.is_leader { fail calls.forbidden("Leaders don't answer.") }
+  @check_is_not_playing(tx.user_id)
+  @question_if_up(id)
+}
+
+pub fn State.question_to_lead(self, _leader: Staff, id: Str) -> Question { @question_if_up(id) }
+
+fn State.question_if_up(self, id: Str) -> Question {
+  if @question_up == id and @questions.get(id) is some(asked) { return asked }
+  fail calls.not_found("That question is no longer up.")
+}
+
 // ## Analysis
 // All analysis starts from a game's Grundy values, and this is the only way to get those. Someone
 // who is playing gets none, since any other match or game might be just like theirs.
@@ -174,11 +197,14 @@ pub fn State.round(self, _leader: Staff, id: Str) -> Round {
 pub fn State.values_for(self, viewer: Viewer, takes: [Take]) -> Values {
   claim succeeds == not @has_match_on(viewer.id)
 
-  if @is_playing(viewer.id) {
+  @check_is_not_playing(viewer.id)
+  Values(takes)
+}
+
+fn State.check_is_not_playing(self, person: Str) {
+  if @is_playing(person) {
     fail calls.forbidden(wording.no_peeking).with_code("playing")
   }
-
-  Values(takes)
 }
 
 pub spec fn State.may_review(self, user: User, id: Str) -> Bool {

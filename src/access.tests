@@ -12,6 +12,8 @@ import ./challenges
 import ./reviews { seesaw }
 import ./progress
 import ./games
+import ./questions
+import ./rounds
 
 // This fails if a user can see or change what's another's, or use what's only for staff. It finds
 // each export by itself. What the circle is meant to share is listed here.
@@ -22,6 +24,9 @@ test "each route keeps users apart" with scenarios {
     :shared("/_calls/reset/*"),
     :shared("/_calls/games/list"),
     :shared("/_calls/challenges/opponents"),
+    // Every student gets the question that's up, and may answer it.
+    :shared_reply("/_calls/questions/current"),
+    :shared_input("/_calls/questions/answer", "id"),
     // A retry's reply depends only on a game's rule and what was sent. Its `id` is still tested.
     :shared_reply("/_calls/reviews/reply"),
     // A password may be any text, even one that happens to be an id.
@@ -148,6 +153,7 @@ const only_for_leaders: List<Text> = [
   "/_calls/matches/call_off",
   "/_calls/people/*",
   "/_calls/progress/everyone",
+  "/_calls/questions/* except /_calls/questions/current /_calls/questions/answer",
   "/_calls/rounds/*",
 ]
 
@@ -175,7 +181,9 @@ fn set_up_users(name: Str) -> Customer {
   late_id = admin.send(Server.people.invite("late-{name}", "late-{name}@example.com", :student))
   admin.send(Server.people.withdraw(late_id))
   finish_two_matches(club)
+  round_id = admin.send(Server.rounds.list())[0].id
   _ = club.pair(third, fourth)
+  ask_twice(club, round_id)
   _ = club.challenge(club.bo, club.ann, :first)
   Customer {
     people: [club.ann.client, club.bo.client, third.client, fourth.client],
@@ -202,6 +210,14 @@ fn finish_two_matches(club: Circle) {
   bo.client.send(Server.challenges.decline(ann.id, club.challenge(ann, bo, :second)))
   bo.client.send(Server.challenges.accept(ann.id, club.challenge(ann, bo, :first)))
   club.leader.send(Server.matches.call_off(ann.match_id()))
+}
+
+// The second question stays open, with one answer.
+fn ask_twice(club: Circle, round_id: Str) {
+  first_id = club.leader.send(Server.questions.ask(round_id, [4, 5]))
+  club.leader.send(Server.questions.take_down(first_id))
+  second_id = club.leader.send(Server.questions.ask(round_id, [4, 5]))
+  club.bo.client.send(Server.questions.answer(second_id, 0, 1))
 }
 
 test "no request breaks a rule or panics" (seed: request_search.Seed) with scenarios {

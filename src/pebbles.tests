@@ -1,13 +1,14 @@
 // A round for scenes to talk over.
 import calls { Seen }
 import server/scenarios { TestClient }
-import ../share/game { Game }
+import ../share/game { Game, Heap }
 import ./account { signed_in }
 import ./challenges
 import ./circle { Student, student }
 import ./games { ListedGame }
 import ./matches
 import ./pairing { Pair }
+import ./questions
 import ./rounds
 
 pub fn add_game(leader: TestClient, game: Game) -> ListedGame {
@@ -72,4 +73,18 @@ pub fn Pebbles.address(self) -> Text { "/room/rounds/{@round_id}" }
 pub fn Pebbles.challenge(self, from: Student, to: Student) {
   id = from.client.send(Server.challenges.send(Seen.of(@listed), to.id, :first))
   to.client.send(Server.challenges.accept(from.id, id))
+}
+
+// Returns the question's id.
+pub fn Pebbles.ask(self, heaps: List<Heap>) -> Text {
+  @leader.send(Server.questions.ask(@round_id, heaps))
+}
+
+// Only a leader is told this.
+pub fn Pebbles.answer_count(self) -> Int? {
+  @leader.send(Server.questions.current())?.for_leaders?.answer_count
+}
+
+pub fn answer(by: Student, id: Str, heap: Int, count: Int) {
+  by.client.send(Server.questions.answer(id, heap, count))
 }

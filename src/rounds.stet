@@ -65,6 +65,7 @@ export mutation start(
   }
 
   db.add_round(tx.new_id(), Round { game, started_at: tx.now, match_ids })
+  db.take_question_down()
 }
 
 pub data ListedRound { key id: Text, game: Text, started_at: Moment, match_count: Int }

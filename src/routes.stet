@@ -8,6 +8,7 @@ import ./games
 import ./matches
 import ./people
 import ./progress
+import ./questions
 import ./reset
 import ./reviews
 import ./rounds
@@ -28,6 +29,7 @@ pub fn add(edit router: backend.Router) {
   matches.add_routes(edit router)
   people.add_routes(edit router)
   progress.add_routes(edit router)
+  questions.add_routes(edit router)
   reset.add_routes(edit router)
   reviews.add_routes(edit router)
   rounds.add_routes(edit router)

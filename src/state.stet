@@ -9,9 +9,11 @@ import server/saved_state
 import server/store
 import ../share/game { Game, Take }
 import ../share/outcome { Seat }
+import ../share/position { Move, Position }
 import ../share/wording
 import ./grundy { Values }
 import ./match_rules
+import ./question_rules
 import ./referee { Match }
 import ./roles { Role }
 
@@ -60,6 +62,9 @@ pub fn Challenge.is_open(self, now: Moment) -> Bool {
 // Matches that a leader started together. Like them, it has its own copy of its game.
 pub data Round { game: Game, started_at: Moment, match_ids: List<Text> }
 
+// One of a round's positions, which has been put to the room. `answers` is by student id.
+pub data Question { round_id: Text, position: Position, answers: Map<Text, Move> = Map() }
+
 // A table that isn't `pub` can only be read through access.stet.
 pub type State {
   // By user id. Show these to others, and not email addresses.
@@ -68,6 +73,8 @@ pub type State {
   matches: store.Table<Text, Match, store.InMemory, MatchIndexes> = store.Table(),  // by id
   challenges: store.Table<Text, Challenge> = store.Table(),                         // by sender
   rounds: store.Table<Text, Round> = store.Table(),                                 // by id
+  questions: store.Table<Text, Question> = store.Table(),                           // by id
+  question_up: Text? = none,                                                        // its id
 }
 
 pub State is store.Tables
@@ -93,7 +100,7 @@ pub State is saved_state.Stored {
   // This runs after every change, whichever mutation, job or sign-up made it. If a rule is broken,
   // nothing is saved. Those that say `keeps_rule` are also proved for every mutation.
   fn rules(before: State, after: State, edit tx: saved_state.Tx) {
-    State { names, games, matches, challenges, rounds } = after
+    State { names, games, matches, challenges, rounds, questions, question_up } = after
     is_leader = tx.role >= Role.leader.rank()
 
     only_own_first_name = names.all_changes(
@@ -193,6 +200,51 @@ pub State is saved_state.Stored {
     rounds_stay = rounds.all_changes(before.rounds, (_, was, _) => was is none and is_leader)
     kept_rounds = tx.keeps_rule("only a leader adds a round, and it never changes", rounds_stay)
     proved require kept_rounds
+
+    only_answers_change = question_up == before.question_up
+      and questions.all_changes(
+        before.questions,
+        (_, was, now) => was is not none and now is not none,
+      )
+    kept_leading = tx.keeps_rule(
+      "only a leader asks a question or takes one down",
+      only_answers_change or is_leader,
+    )
+    proved require kept_leading
+
+    positions_stay = questions.all_changes(
+      before.questions,
+      (_, was, now) => question_rules.keeps_its_position(was, now),
+    )
+    kept_positions = tx.keeps_rule("a question keeps its round and its position", positions_stay)
+    proved require kept_positions
+
+    is_free_student =
+      tx.role >= Role.student.rank() and not is_leader and not before.is_playing(tx.user_id)
+    answers_are_fair = questions.all_changes(before.questions, (id, was, now) => {
+      may_answer = is_free_student and before.question_up == id
+      question_rules.is_answered_fairly(was, now, tx.user_id, may_answer)
+    })
+
+    kept_answers = tx.keeps_rule(
+      "a free student answers the question that's up, with one legal move that never changes",
+      answers_are_fair,
+    )
+    proved require kept_answers
+
+    none_is_left = questions.all_changes(
+      before.questions,
+      (id, _, now) => now is none or question_up == id,
+    )
+      and (before.question_up == question_up
+        or not (before.question_up is some(last) and questions.has(last)))
+    kept_dropping = tx.keeps_rule("a question that comes down is dropped", none_is_left)
+    proved require kept_dropping
+
+    no_round_starts = rounds.all_changes(before.rounds, (_, _, _) => false)
+    kept_quiet =
+      tx.keeps_rule("a round starts with no question up", no_round_starts or question_up is none)
+    proved require kept_quiet
   }
 }
 
@@ -211,4 +263,18 @@ pub fn State.remove_challenges_with(edit self, person: Str) {
   for (sender, sent) in @challenges.all().to_list() {
     if sender == person or sent.to == person { @challenges.remove(sender) }
   }
+}
+
+pub fn State.put_question(edit self, id: Str, take asked: Question) { @questions.put(id, asked) }
+
+// It takes the place of any question that was up.
+pub fn State.put_question_up(edit self, id: Str, take asked: Question) {
+  @take_question_down()
+  @questions.insert(id, asked)
+  @question_up = Text(id)
+}
+
+pub fn State.take_question_down(edit self) {
+  id = @question_up.take() else return
+  @questions.remove(id)
 }

@@ -172,3 +172,86 @@ fn is_allowed_from(before: State, user_id: Str, role: Role, make_edit: fn(edit S
   saved_state.run_rules(before, after, edit tx)
   tx.broken_rule is none
 }
+
+// ## Questions
+
+const one_from_a = Move { heap: 0, count: 1 }
+const two_from_a = Move { heap: 0, count: 2 }
+
+fn question_with(answers: [(Text, Move)]) -> Question {
+  Question { round_id: "1", position: towers().start(), answers: Map.of(answers, answer => answer) }
+}
+
+// The question "q" is up, and Cy has answered it. Ann and Bo are playing.
+fn with_question() -> State {
+  var current = State {}
+  current.add_match("1", new_match())
+  current.put_question_up("q", question_with([("cy", one_from_a)]))
+  current
+}
+
+fn may_save_question(user_id: Str, role: Role, asked: Question) -> Bool {
+  is_allowed_from(with_question(), user_id, role, current => current.put_question("q", asked))
+}
+
+test "only a leader asks a question or takes one down" {
+  role = each(Role.all)
+  expect is_allowed_from(
+    with_question(),
+    "di",
+    role,
+    current => current.put_question_up("new", question_with([])),
+  ) == (role is :leader | :admin)
+  expect is_allowed_from(with_question(), "di", role, current => current.take_question_down())
+    == (role is :leader | :admin)
+}
+
+test "a question keeps its round and its position" {
+  asked = question_with([("cy", one_from_a)])
+  expect not may_save_question("lee", :admin, Question { ..asked, round_id: "2" })
+  expect not may_save_question("lee", :admin, Question {
+    ..asked,
+    position: new_match().position(),
+  })
+}
+
+test "a free student answers the question that's up, with one legal move that never changes" {
+  role = each(Role.all)
+  cys = (Text("cy"), one_from_a)
+  expect may_save_question("di", role, question_with([cys, ("di", two_from_a)]))
+    == (role is :student)
+  expect not may_save_question("di", role, question_with([cys, ("ed", two_from_a)]))
+  expect not may_save_question("di", role, question_with([cys, ("di", Move { heap: 1, count: 3 })]))
+  expect not may_save_question("ann", role, question_with([cys, ("ann", two_from_a)]))
+  expect not may_save_question("cy", role, question_with([("cy", two_from_a)]))
+  expect not may_save_question("cy", role, question_with([]))
+  expect not is_allowed_from(
+    with_question(),
+    "cy",
+    role,
+    current => current.put_question_up("new", question_with([cys])),
+  )
+}
+
+test "a question that comes down is dropped" {
+  expect not is_allowed_from(with_question(), "lee", :leader, current => {
+    current.question_up = none
+  })
+
+  expect not is_allowed_from(
+    with_question(),
+    "lee",
+    :leader,
+    current => current.put_question("new", question_with([])),
+  )
+}
+
+test "a round starts with no question up" {
+  round = Round { game: towers(), started_at: Moment.epoch(), match_ids: ["1"] }
+  expect not is_allowed_from(
+    with_question(),
+    "lee",
+    :leader,
+    current => current.add_round("new", round),
+  )
+}

@@ -1,0 +1,75 @@
+// A leader puts one of a round's positions to the whole room.
+import calls
+import server/backend { Staff, Tx, User }
+import ../share/game { Heap, Take }
+import ../share/position { Move, Position }
+import ./referee
+import ./slips
+import ./state { Question, State, Viewer }
+
+// What only a leader is sent of a question.
+pub data ForLeaders { round_id: Text, answer_count: Int }
+
+pub data ShownQuestion {
+  key id: Text,
+  heaps: List<Heap>,
+  takes: List<Take>,
+  my_answer: Move?,
+  for_leaders: ForLeaders?,
+}
+
+// The question that's up. Someone who is playing isn't told that there is one.
+export query current(user: User, db: State) -> ShownQuestion? {
+  viewer = Viewer(user)
+  (id, asked) = try db.question_for(viewer)
+  ShownQuestion {
+    id,
+    heaps: asked.position.heaps,
+    takes: asked.position.takes,
+    my_answer: if viewer.is_leader { none } else { asked.answers.get(viewer.id) },
+    for_leaders: if viewer.is_leader {
+      ForLeaders { round_id: asked.round_id, answer_count: asked.answers.size }
+    } else {
+      none
+    },
+  }
+}
+
+// Returns the question's id. `heaps` is a position as the round's list has it.
+export mutation ask(
+  leader: Staff,
+  edit db: State,
+  edit tx: Tx,
+  round_id: Text,
+  heaps: List<Heap>,
+) -> Text {
+  round = db.round(leader, round_id)
+  if not slips.in_round(db, Viewer.of_leader(leader), round).any(slip => slip.heaps == heaps) {
+    fail calls.invalid("That position isn't on this round's list.")
+  }
+
+  id = tx.new_id()
+  db.put_question_up(id, Question {
+    round_id,
+    position: Position { heaps, takes: round.game.takes },
+  })
+
+  id
+}
+
+export mutation answer(user: User, edit db: State, edit tx: Tx, id: Text, heap: Int, count: Int) {
+  var asked = db.question_to_answer(Viewer(user), tx, id)
+  if asked.answers.has(tx.user_id) {
+    fail calls.invalid("You've already answered, and your first answer stands.")
+  }
+
+  referee.check_allowed(asked.position, Move { heap, count })
+  asked.answers[tx.user_id] = Move { heap, count }
+  db.put_question(id, asked)
+}
+
+// The id keeps a screen that's behind from taking down a newer question.
+export mutation take_down(leader: Staff, edit db: State, id: Text) {
+  _ = db.question_to_lead(leader, id)
+  db.take_question_down()
+}

@@ -1,0 +1,123 @@
+// These scenes call the server directly, as anyone could.
+import calls { Seen }
+import server/scenarios { kill }
+import ./account { joined }
+import ./circle { Student, student }
+import ./main { play }
+import ./pebbles { Pebbles, answer, resign, start_round }
+import ./people { invited }
+import ./questions
+import ./reviews
+import ./rounds
+import ./games
+
+with scenarios
+
+fn question_of(person: Student) -> ShownQuestion? { person.client.send(Server.questions.current()) }
+
+test "only a position on a round's list can be asked" {
+  play(() => {
+    room = Pebbles.nearly_over()
+    expect room.ask([2, 3]) fails e and e.kind is :forbidden
+    resign(room.eve)
+
+    // The round passed through the first two with no mistake, and never reached the third.
+    unlisted: List<List<Heap>> = [[2, 4], [3, 3], [1, 4], []]
+    for heaps in unlisted { expect room.ask(heaps) fails e and e.kind is :invalid }
+
+    expect room.ann.client.send(Server.questions.ask(room.round_id, [2, 3])) fails e
+      and e.kind is :forbidden
+    expect question_of(room.ann) is none
+  })
+}
+
+test "a student's first legal answer stands, through a restart" {
+  play(() => {
+    (room, gus) = (Pebbles(), student("gus"))
+    room.leader.send(Server.games.remove(Seen.of(room.listed)))
+    id = room.ask([2, 3])
+    answer(room.ann, id, 0, 2)
+    answer(gus, id, 0, 2)
+    for (heap, count) in [(1, 3), (1, 0), (1, -1), (2, 1), (-1, 1), (0, Int.max_value())] {
+      expect answer(room.ben, id, heap, count) fails e
+        and e.message == "Take 1 or 2 from one heap that has that many."
+    }
+
+    answer(room.ben, id, 1, 2)
+    expect answer(room.ben, id, 1, 1) fails e and e.message.contains("already answered")
+    expect room.leader.send(Server.questions.answer(id, 0, 2)) fails e and e.kind is :forbidden
+    kill()
+    scenarios.start([])
+
+    expect room.answer_count() == 3
+    expect question_of(room.ben) == ShownQuestion {
+      id,
+      heaps: [2, 3],
+      takes: [1, 2],
+      my_answer: Move { heap: 1, count: 2 },
+      for_leaders: none,
+    }
+
+    expect question_of(room.cal)?.my_answer is none
+  })
+}
+
+test "what's meant for a question that has been replaced is refused" {
+  play(() => {
+    (room, (lee, _)) = (Pebbles(), invited("lee", :leader))
+    old_id = room.ask([3, 4])
+    answer(room.dee, old_id, 1, 1)
+    next: List<Heap> = each([1, 2], [3, 4])
+    new_id = lee.send(Server.questions.ask(room.round_id, next))
+    expect answer(room.eve, old_id, 0, 1) fails e and e.message == "That question is no longer up."
+    expect room.leader.send(Server.questions.take_down(old_id)) fails e and e.kind is :not_found
+    expect question_of(room.dee) is some(shown) and shown.id == new_id and shown.my_answer is none
+    expect room.answer_count() == 0
+
+    answer(room.dee, new_id, 0, 1)
+    room.leader.send(Server.questions.take_down(new_id))
+    expect question_of(room.dee) is none
+    expect answer(room.eve, new_id, 0, 1) fails e and e.kind is :not_found
+  })
+}
+
+test "someone who is playing or waiting gets nothing of a question" {
+  play(() => {
+    (room, newcomer, (client, lee_id)) = (Pebbles(), joined("hal"), invited("lee", :leader))
+    (id, lee) = (room.ask([1, 2]), Student { client, id: lee_id })
+    room.challenge(room.dee, room.cal)
+    room.challenge(lee, room.ann)
+    for player in [room.cal, room.dee, room.ann] {
+      expect question_of(player) is none
+      expect answer(player, id, 0, 1) fails e and e.code == "playing"
+    }
+
+    expect question_of(lee) is none
+    expect client.send(Server.questions.ask(room.round_id, [2, 3])) fails e and e.code == "playing"
+    expect newcomer.send(Server.questions.current()) fails e and e.code == "waiting"
+    expect newcomer.send(Server.questions.answer(id, 0, 1)) fails e and e.code == "waiting"
+
+    match_id = room.cal.match_id()
+    resign(room.cal)
+    _ = room.cal.client.send(Server.reviews.get(match_id))  // A question doesn't lock this.
+    answer(room.cal, id, 0, 1)
+    answer(room.dee, id, 1, 1)
+    expect room.answer_count() == 2
+  })
+}
+
+test "a new round takes the question down for everyone, but only if it starts" {
+  play(() => {
+    (room, gus) = (Pebbles(), student("gus"))
+    id = room.ask([1, 2])
+    expect start_round(room.leader, room.listed, [(room.ann, room.ann)]) fails e
+      and e.kind is :invalid
+    room.leader.send(Server.rounds.start(Seen.of(room.listed), []))
+    expect question_of(gus)?.id == id
+
+    _ = start_round(room.leader, room.listed, [(room.ann, room.ben)])
+    resign(room.ann)
+    expect question_of(gus) is none and question_of(room.ann) is none
+    expect answer(gus, id, 0, 1) fails e and e.kind is :not_found
+  })
+}
