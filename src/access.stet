@@ -169,7 +169,7 @@ pub fn State.round(self, _leader: Staff, id: Str) -> Round {
 
 // ## Questions
 // A question is analysis, so it's seen by every member who isn't playing. These give all of its
-// answers, and a route has to choose what to send.
+// answers, so a route has to choose what it sends.
 
 pub fn State.question_for(self, viewer: Viewer) -> (Text, Question)? {
   if @is_playing(viewer.id) { return none }
@@ -184,6 +184,11 @@ pub fn State.question_to_answer(self, viewer: Viewer, tx: saved_state.Tx, id: St
 }
 
 pub fn State.question_to_lead(self, _leader: Staff, id: Str) -> Question { @question_if_up(id) }
+
+// Newest first.
+pub fn State.revealed_questions(self, _leader: Staff, round_id: Str) -> List<(Text, Question)> {
+  @questions.all_with_key(it => it.revealed_in, round_id).reversed().to_list()
+}
 
 fn State.question_if_up(self, id: Str) -> Question {
   if @question_up == id and @questions.get(id) is some(asked) { return asked }

@@ -215,6 +215,8 @@ fn finish_two_matches(club: Circle) {
 // The second question stays open, with one answer.
 fn ask_twice(club: Circle, round_id: Str) {
   first_id = club.leader.send(Server.questions.ask(round_id, [4, 5]))
+  club.ann.client.send(Server.questions.answer(first_id, 1, 1))
+  club.leader.send(Server.questions.reveal_answers(first_id))
   club.leader.send(Server.questions.take_down(first_id))
   second_id = club.leader.send(Server.questions.ask(round_id, [4, 5]))
   club.bo.client.send(Server.questions.answer(second_id, 0, 1))

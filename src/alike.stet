@@ -5,7 +5,12 @@ import ../share/position { Move }
 // The heaps that aren't empty, smallest first.
 pub fn position_of(board: [Heap]) -> List<Heap> { board.filter(size => size > 0).sorted() }
 
-// Of the moves that take one number from equal heaps, the first stands for them all.
+// Taking the same number from equal heaps is one move.
+pub fn is_same_move(heaps: [Heap], a: Move, b: Move) -> Bool {
+  a.count == b.count and heaps[a.heap] == heaps[b.heap]
+}
+
+// Of such moves, the one from the first of those heaps stands for them all.
 pub fn is_first_of_its_kind(heaps: [Heap], move: Move) -> Bool {
   not heaps[..move.heap].has(heaps[move.heap])
 }

@@ -88,3 +88,5 @@ pub fn Pebbles.answer_count(self) -> Int? {
 pub fn answer(by: Student, id: Str, heap: Int, count: Int) {
   by.client.send(Server.questions.answer(id, heap, count))
 }
+
+pub fn Pebbles.reveal_answers(self, id: Str) { @leader.send(Server.questions.reveal_answers(id)) }

@@ -4,34 +4,51 @@ import server/backend { Staff, Tx, User }
 import ../share/game { Heap, Take }
 import ../share/position { Move, Position }
 import ./referee
+import ./results { Line }
 import ./slips
 import ./state { Question, State, Viewer }
 
 // What only a leader is sent of a question.
 pub data ForLeaders { round_id: Text, answer_count: Int }
 
+// `my_answer_wins` is none for someone who gave no answer.
+pub data Results { lines: List<Line>, my_answer_wins: Bool? }
+
+// It has nobody's name, since students get it and leaders project it. `results` is none until
+// Reveal.
 pub data ShownQuestion {
   key id: Text,
   heaps: List<Heap>,
   takes: List<Take>,
   my_answer: Move?,
   for_leaders: ForLeaders?,
+  results: Results?,
 }
 
 // The question that's up. Someone who is playing isn't told that there is one.
 export query current(user: User, db: State) -> ShownQuestion? {
   viewer = Viewer(user)
   (id, asked) = try db.question_for(viewer)
+  my_answer = if viewer.is_leader { none } else { asked.answers.get(viewer.id) }
   ShownQuestion {
     id,
     heaps: asked.position.heaps,
     takes: asked.position.takes,
-    my_answer: if viewer.is_leader { none } else { asked.answers.get(viewer.id) },
+    my_answer,
     for_leaders: if viewer.is_leader {
       ForLeaders { round_id: asked.round_id, answer_count: asked.answers.size }
     } else {
       none
     },
+    results: if asked.is_revealed { results_for(db, viewer, asked, my_answer) } else { none },
+  }
+}
+
+fn results_for(db: State, viewer: Viewer, asked: Question, my_answer: Move?) -> Results {
+  values = db.values_for(viewer, asked.position.takes)
+  Results {
+    lines: results.lines(values, asked.position, asked.answers.values()),
+    my_answer_wins: my_answer.map(move => results.wins(values, asked.position, move)),
   }
 }
 
@@ -59,6 +76,10 @@ export mutation ask(
 
 export mutation answer(user: User, edit db: State, edit tx: Tx, id: Text, heap: Int, count: Int) {
   var asked = db.question_to_answer(Viewer(user), tx, id)
+  if asked.is_revealed {
+    fail calls.invalid("The answers have been revealed, so it's too late.")
+  }
+
   if asked.answers.has(tx.user_id) {
     fail calls.invalid("You've already answered, and your first answer stands.")
   }
@@ -68,7 +89,12 @@ export mutation answer(user: User, edit db: State, edit tx: Tx, id: Text, heap: 
   db.put_question(id, asked)
 }
 
-// The id keeps a screen that's behind from taking down a newer question.
+// In these two, the id keeps a screen that's behind from ending a newer question.
+export mutation reveal_answers(leader: Staff, edit db: State, id: Text) {
+  asked = db.question_to_lead(leader, id)
+  if not asked.is_revealed { db.put_question(id, Question { ..asked, is_revealed: true }) }
+}
+
 export mutation take_down(leader: Staff, edit db: State, id: Text) {
   _ = db.question_to_lead(leader, id)
   db.take_question_down()

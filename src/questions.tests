@@ -6,7 +6,9 @@ import ./circle { Student, student }
 import ./main { play }
 import ./pebbles { Pebbles, answer, resign, start_round }
 import ./people { invited }
+import ./progress
 import ./questions
+import ./results { PastQuestion }
 import ./reviews
 import ./rounds
 import ./games
@@ -14,6 +16,14 @@ import ./games
 with scenarios
 
 fn question_of(person: Student) -> ShownQuestion? { person.client.send(Server.questions.current()) }
+
+fn past_questions(room: Pebbles) -> List<PastQuestion> {
+  room.leader.send(Server.rounds.get(room.round_id)).talk?.questions else panic("the round is over")
+}
+
+fn line(heap: Int, count: Int, wins: Bool, chosen: Int) -> Line {
+  Line { move: Move { heap, count }, wins, chosen }
+}
 
 test "only a position on a round's list can be asked" {
   play(() => {
@@ -56,6 +66,7 @@ test "a student's first legal answer stands, through a restart" {
       takes: [1, 2],
       my_answer: Move { heap: 1, count: 2 },
       for_leaders: none,
+      results: none,
     }
 
     expect question_of(room.cal)?.my_answer is none
@@ -70,14 +81,16 @@ test "what's meant for a question that has been replaced is refused" {
     next: List<Heap> = each([1, 2], [3, 4])
     new_id = lee.send(Server.questions.ask(room.round_id, next))
     expect answer(room.eve, old_id, 0, 1) fails e and e.message == "That question is no longer up."
+    expect room.reveal_answers(old_id) fails e and e.kind is :not_found
     expect room.leader.send(Server.questions.take_down(old_id)) fails e and e.kind is :not_found
     expect question_of(room.dee) is some(shown) and shown.id == new_id and shown.my_answer is none
-    expect room.answer_count() == 0
+    expect room.answer_count() == 0 and question_of(room.dee)?.results is none
 
     answer(room.dee, new_id, 0, 1)
     room.leader.send(Server.questions.take_down(new_id))
     expect question_of(room.dee) is none
     expect answer(room.eve, new_id, 0, 1) fails e and e.kind is :not_found
+    expect past_questions(room).is_empty()
   })
 }
 
@@ -119,5 +132,47 @@ test "a new round takes the question down for everyone, but only if it starts" {
     resign(room.ann)
     expect question_of(gus) is none and question_of(room.ann) is none
     expect answer(gus, id, 0, 1) fails e and e.kind is :not_found
+  })
+}
+
+test "Reveal ends the answering, and its results stay with the round" {
+  play(() => {
+    (room, gus, (lee, _)) = (Pebbles(), student("gus"), invited("lee", :leader))
+    progress_before = room.leader.send(Server.progress.everyone())
+    id = room.ask([2, 3])
+    answer(room.ann, id, 0, 2)
+    answer(gus, id, 0, 2)
+    answer(room.ben, id, 1, 2)
+    expect past_questions(room).is_empty()
+    expect room.ann.client.send(Server.questions.reveal_answers(id)) fails e
+      and e.kind is :forbidden
+
+    lee.send(Server.questions.reveal_answers(id))
+    room.reveal_answers(id)  // This changes nothing.
+    expect answer(room.cal, id, 0, 2) fails e and e.message.contains("too late")
+    lines = [line(0, 2, true, 2), line(1, 1, true, 0), line(1, 2, false, 1)].list()
+    expect question_of(room.ben)?.results == Results { lines, my_answer_wins: false }
+    expect question_of(gus)?.results == Results { lines, my_answer_wins: true }
+    expect question_of(room.cal)?.results == Results { lines, my_answer_wins: none }
+    expect room.leader.send(Server.progress.everyone()) == progress_before
+
+    // The same position is then asked twice more, and only the last of those is revealed.
+    answer(room.ben, room.ask([2, 3]), 0, 1)
+    last_id = room.ask([2, 3])
+    answer(room.ben, last_id, 1, 1)
+    room.reveal_answers(last_id)
+    room.leader.send(Server.questions.take_down(last_id))
+    expect room.reveal_answers(last_id) fails e and e.kind is :not_found
+    next_round = start_round(room.leader, room.listed, [(room.ann, room.ben)])
+    resign(room.ann)
+    kill()
+    scenarios.start([])
+
+    expect past_questions(room).map(past => past.id) == [last_id, id]
+    expect past_questions(room)[0].lines.map(named => named.names.join(",")) == ["ben", ""]
+    expect past_questions(room)[1].lines.map(named => named.line) == lines
+    expect past_questions(room)[1].lines.map(named => named.names.join(","))
+      == ["ann,gus", "", "ben"]
+    expect past_questions(Pebbles { ..room, round_id: next_round }).is_empty()
   })
 }

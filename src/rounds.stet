@@ -9,6 +9,7 @@ import ./games { ListedGame }
 import ./matches { player }
 import ./pairing { Pair }
 import ./referee { Match }
+import ./results { PastQuestion }
 import ./roles
 import ./slips { Slip }
 import ./state { Round, State, Viewer, database }
@@ -82,8 +83,11 @@ export query list(leader: Staff, db: State) -> List<ListedRound> {
   })
 }
 
-// `slips` is none until all the matches have ended, and for a leader who is playing.
-pub data ShownRound { game: Game, started_at: Moment, matches: List<ShownMatch>, slips: List<Slip>? }
+// A round's analysis. Its questions are those that have been revealed, newest first.
+pub data Talk { slips: List<Slip>, questions: List<PastQuestion> }
+
+// `talk` is none until all the matches have ended, and for a leader who is playing.
+pub data ShownRound { game: Game, started_at: Moment, matches: List<ShownMatch>, talk: Talk? }
 
 export query get(leader: Staff, db: State, id: Text) -> ShownRound {
   (round, viewer) = (db.round(leader, id), Viewer.of_leader(leader))
@@ -93,6 +97,15 @@ export query get(leader: Staff, db: State, id: Text) -> ShownRound {
     game: round.game,
     started_at: round.started_at,
     matches: its_matches,
-    slips: if may_talk { slips.in_round(db, viewer, round) } else { none },
+    talk: if may_talk { talk_about(db, leader, id, round) } else { none },
+  }
+}
+
+fn talk_about(db: State, leader: Staff, id: Str, round: Round) -> Talk {
+  viewer = Viewer.of_leader(leader)
+  values = db.values_for(viewer, round.game.takes)
+  Talk {
+    slips: slips.in_round(db, viewer, round),
+    questions: db.revealed_questions(leader, id).map(((question_id, asked)) => results.with_names(db, values, question_id, asked)),
   }
 }

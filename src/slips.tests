@@ -83,7 +83,7 @@ test "the list comes when the last match ends, names nobody, and folds its answe
   play(() => {
     room = Pebbles.nearly_over()
     tab = room.leader.open_tab(room.address())
-    expect room.leader.send(Server.rounds.get(room.round_id)).slips is none
+    expect room.leader.send(Server.rounds.get(room.round_id)).talk is none
     expect tab.count(css(".slips")) == 0
 
     resign(room.eve)
@@ -157,7 +157,7 @@ test "a leader who is playing gets a round's matches, but not its list" with sce
     (room, (client, id)) = (Pebbles(), invited("lee", :leader))
     lee = Student { client, id }
     room.challenge(lee, room.ann)
-    expect client.send(Server.rounds.get(room.round_id)).slips is none
+    expect client.send(Server.rounds.get(room.round_id)).talk is none
     tab = client.open_tab(room.address())
     expect tab.is_visible("No peeking") and tab.count(css(".round-matches li")) == 3
 

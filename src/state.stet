@@ -63,18 +63,31 @@ pub fn Challenge.is_open(self, now: Moment) -> Bool {
 pub data Round { game: Game, started_at: Moment, match_ids: List<Text> }
 
 // One of a round's positions, which has been put to the room. `answers` is by student id.
-pub data Question { round_id: Text, position: Position, answers: Map<Text, Move> = Map() }
+pub data Question {
+  round_id: Text,
+  position: Position,
+  answers: Map<Text, Move> = Map(),
+  is_revealed: Bool = false,
+}
+
+pub data QuestionIndexes { revealed_in: store.Index<Text> }
+
+pub QuestionIndexes is store.Indexes<Text, Question> {
+  fn add_keys(edit self, _id: Text, asked: Question) {
+    if asked.is_revealed { @revealed_in.add(asked.round_id) }
+  }
+}
 
 // A table that isn't `pub` can only be read through access.stet.
 pub type State {
   // By user id. Show these to others, and not email addresses.
   pub names: store.Table<Text, UserName> = store.Table(),
-  pub games: store.Table<Text, Game> = store.Table(),                               // by id
+  pub games: store.Table<Text, Game> = store.Table(),  // by id
   matches: store.Table<Text, Match, store.InMemory, MatchIndexes> = store.Table(),  // by id
-  challenges: store.Table<Text, Challenge> = store.Table(),                         // by sender
-  rounds: store.Table<Text, Round> = store.Table(),                                 // by id
-  questions: store.Table<Text, Question> = store.Table(),                           // by id
-  question_up: Text? = none,                                                        // its id
+  challenges: store.Table<Text, Challenge> = store.Table(),  // by sender
+  rounds: store.Table<Text, Round> = store.Table(),  // by id
+  questions: store.Table<Text, Question, store.InMemory, QuestionIndexes> = store.Table(),  // by id
+  question_up: Text? = none,  // its id
 }
 
 pub State is store.Tables
@@ -204,10 +217,10 @@ pub State is saved_state.Stored {
     only_answers_change = question_up == before.question_up
       and questions.all_changes(
         before.questions,
-        (_, was, now) => was is not none and now is not none,
+        (_, was, now) => was?.is_revealed == now?.is_revealed,
       )
     kept_leading = tx.keeps_rule(
-      "only a leader asks a question or takes one down",
+      "only a leader asks, reveals or takes down a question",
       only_answers_change or is_leader,
     )
     proved require kept_leading
@@ -232,13 +245,20 @@ pub State is saved_state.Stored {
     )
     proved require kept_answers
 
-    none_is_left = questions.all_changes(
+    reveals_stay = questions.all_old_rows(before.questions, was => not was.is_revealed)
+    kept_reveals = tx.keeps_rule("a question that has been revealed never changes", reveals_stay)
+    proved require kept_reveals
+
+    none_is_left_open = questions.all_changes(
       before.questions,
       (id, _, now) => now is none or question_up == id,
     )
       and (before.question_up == question_up
-        or not (before.question_up is some(last) and questions.has(last)))
-    kept_dropping = tx.keeps_rule("a question that comes down is dropped", none_is_left)
+        or not (before.question_up is some(last) and questions.get(last)?.is_revealed == false))
+    kept_dropping = tx.keeps_rule(
+      "a question that comes down is dropped, unless it was revealed",
+      none_is_left_open,
+    )
     proved require kept_dropping
 
     no_round_starts = rounds.all_changes(before.rounds, (_, _, _) => false)
@@ -274,7 +294,8 @@ pub fn State.put_question_up(edit self, id: Str, take asked: Question) {
   @question_up = Text(id)
 }
 
+// Its answers are only kept if it was revealed.
 pub fn State.take_question_down(edit self) {
   id = @question_up.take() else return
-  @questions.remove(id)
+  if @questions.get(id)?.is_revealed == false { @questions.remove(id) }
 }

@@ -190,12 +190,17 @@ fn with_question() -> State {
   current
 }
 
+fn revealed() -> Question {
+  Question { ..question_with([("cy", one_from_a)]), is_revealed: true }
+}
+
 fn may_save_question(user_id: Str, role: Role, asked: Question) -> Bool {
   is_allowed_from(with_question(), user_id, role, current => current.put_question("q", asked))
 }
 
-test "only a leader asks a question or takes one down" {
+test "only a leader asks, reveals or takes down a question" {
   role = each(Role.all)
+  expect may_save_question("di", role, revealed()) == (role is :leader | :admin)
   expect is_allowed_from(
     with_question(),
     "di",
@@ -233,7 +238,18 @@ test "a free student answers the question that's up, with one legal move that ne
   )
 }
 
-test "a question that comes down is dropped" {
+test "a question that has been revealed never changes" {
+  var before = with_question(), late = revealed()
+  before.put_question("q", revealed())
+  late.answers["di"] = two_from_a
+  expect not is_allowed_from(before, "di", :student, current => current.put_question("q", late))
+  reopened = Question { ..revealed(), is_revealed: false }
+  expect not is_allowed_from(before, "lee", :admin, current => current.put_question("q", reopened))
+  expect not is_allowed_from(before, "lee", :admin, current => current.questions.remove("q"))
+  expect is_allowed_from(before, "lee", :admin, current => current.take_question_down())
+}
+
+test "a question that comes down is dropped, unless it was revealed" {
   expect not is_allowed_from(with_question(), "lee", :leader, current => {
     current.question_up = none
   })

@@ -21,10 +21,10 @@ view RoundPage(id: Text) at "/room/rounds/{id}" in Shell {
   // This does AnalysisLayout's job for one part of the screen, since the matches aren't analysis.
   if @current is not none {
     <NoPeeking/>
-  } else if @round.slips is some(all_slips) {
+  } else if @round.talk is some(talk) {
     <section>
       <h2>"Where the room slipped"</h2>
-      <SlipList all_slips={all_slips}/>
+      <SlipList all_slips={talk.slips}/>
     </section>
   } else {
     <p class="alert">"Once every match has ended, this page shows where the room slipped."</p>
