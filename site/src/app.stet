@@ -17,6 +17,7 @@ import ./review/screen
 import ./room_screen
 import ./round_screen
 import ./sign_in { Welcome, WaitingRoom }
+import ./talk/question_screen
 import ./talk/round_page
 
 const config = site.Config {}

@@ -24,7 +24,7 @@ view RoundPage(id: Text) at "/room/rounds/{id}" in Shell {
   } else if @round.talk is some(talk) {
     <section>
       <h2>"Where the room slipped"</h2>
-      <SlipList all_slips={talk.slips}/>
+      <SlipList round_id={id} all_slips={talk.slips}/>
     </section>
   } else {
     <p class="alert">"Once every match has ended, this page shows where the room slipped."</p>

@@ -1,17 +1,19 @@
 // Where the room slipped. A leader projects this, so it names nobody and folds the answers away.
+import router
 import /share/wording
+import /src/questions
 import /src/slips { Slip }
 import ../board { Thumbnail }
 
 const shown_at_first = 10
 
-pub view SlipList(all_slips: List<Slip>) {
+pub view SlipList(round_id: Text, all_slips: List<Slip>) {
   var shows_all = false
   live count = if @shows_all { all_slips.size } else { min(shown_at_first, all_slips.size) }
 
   if all_slips.is_empty() { <p class="empty">"This round had no mistakes."</p> }
   <ol class="cards slips">
-    for slip in all_slips[..@count] key wording.position(slip.heaps) { <SlipCard slip={slip}/> }
+    for slip in all_slips[..@count] key wording.position(slip.heaps) { <SlipCard round_id={round_id} slip={slip}/> }
   </ol>
   if all_slips.size > shown_at_first {
     <button aria-expanded={@shows_all} on.click={@shows_all = not @shows_all}>
@@ -20,9 +22,14 @@ pub view SlipList(all_slips: List<Slip>) {
   }
 }
 
-view SlipCard(slip: Slip) {
+view SlipCard(round_id: Text, slip: Slip) {
   live name = wording.position(slip.heaps)
   live wins = slip.winning_moves.map(move => wording.move_by_size(slip.heaps, move))
+
+  fn ask() {
+    _ = await Server.questions.ask(round_id, slip.heaps)
+    router.push("/question")
+  }
 
   <li class="card">
     <Thumbnail heaps={slip.heaps}/>
@@ -36,5 +43,6 @@ view SlipCard(slip: Slip) {
         <p>"Take {wording.series(@wins, "or")}."</p>
       </details>
     </div>
+    <button aria-label="Ask the room about {@name}" on.click={await ask()}>"Ask the room"</button>
   </li>
 }

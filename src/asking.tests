@@ -1,0 +1,101 @@
+// A leader and the students go through questions on the page.
+import test_tabs { BrowserTab, css }
+import server/scenarios { becomes_true, wait }
+import ../share/game { Game }
+import ./account { signed_in }
+import ./circle { student }
+import ./main { play }
+import ./matches
+import ./pebbles { Pebbles, add_game, answer, play_through, start_round }
+import ./people { invited }
+import ./playing { take_counters }
+import ./questions
+
+with scenarios
+
+fn results_on(tab: BrowserTab) -> List<Text> { tab.texts(css(".results li > p")) }
+
+test "a leader asks a position, watches the answers come in, and reveals them" with test_tabs {
+  play(() => {
+    (room, gus) = (Pebbles(), student("gus"))
+    front = room.leader.open_tab(room.address())
+    front.click("Ask the room about (2, 3)")
+    expect front.is_visible("What would you play from (2, 3)?") and front.is_visible("0 answers")
+    expect front.count(css("button.counter")) == 0
+
+    [ann, ben, cal, late] = [room.ann, room.ben, room.cal, gus].map(
+      it => it.client.open_tab("/question")
+    ) else panic("there are four")
+    take_counters(ann, "2 from heap A")
+    take_counters(late, "2 from heap A")
+    take_counters(ben, "2 from heap B")
+    expect becomes_true(3s, () => front.is_visible("3 answers"))
+    ben.reload()
+    expect ben.is_visible("Your answer is in") and ben.is_visible("You took 2 from the 3.")
+    expect ben.count(css("button.counter")) == 0
+      and ben.count(css(".heap:nth-child(2) .marked")) == 2
+    expect not front.screen().contains(" from the ") and front.count(css(".marked")) == 0
+
+    front.click("Reveal")
+    wait(3s)
+    for tab in [front, ann, ben, cal] {
+      expect results_on(tab) == [
+        "2 from the 2 wins, chosen by 2",
+        "1 from the 3 wins, chosen by 0",
+        "2 from the 3 loses, chosen by 1",
+      ]
+      expect not tab.screen().contains("gus")
+    }
+
+    expect ann.is_visible("Your move wins") and ben.is_visible("Your move loses")
+    expect cal.is_visible("You didn't answer this one") and cal.count(css("button.counter")) == 0
+
+    front.click("Take it down")
+    expect front.address() == room.address()
+    expect becomes_true(3s, () => ben.is_visible("There's no question up"))
+  })
+}
+
+test "taking the same number from equal heaps is one move" with test_tabs {
+  play(() => {
+    (leader, ann, ben) = (signed_in("admin"), student("ann"), student("ben"))
+    listed = add_game(leader, Game { name: "Twins", heaps: [2, 2, 1], takes: [1, 2] })
+    id = start_round(leader, listed, [(ann, ben)])
+    play_through(ann, ben, [[0, 2, 1]])
+    leader.send(Server.matches.call_off(ann.match_id()))
+    front = leader.open_tab("/room/rounds/{id}")
+    expect front.texts(css(".slips .rule")) == ["1 mistake in 1 move"]
+    front.click("Ask the room about (1, 2, 2)")
+    take_counters(ann.client.open_tab("/question"), "1 from heap B")
+    take_counters(ben.client.open_tab("/question"), "1 from heap C")
+    front.click("Reveal")
+    expect results_on(front) == ["1 from the 1 wins, chosen by 0", "1 from a 2 loses, chosen by 2"]
+  })
+}
+
+test "an answer or a Reveal that arrives after the next question is refused, and they're told"
+    with test_tabs {
+  play(() => {
+    (room, (lee, _)) = (Pebbles(), invited("lee", :leader))
+    answer(room.dee, room.ask([3, 4]), 1, 1)
+    (front, eve, fay) = (
+      room.leader.open_tab("/question"),
+      room.eve.client.open_tab("/question"),
+      room.fay.client.open_tab("/question"),
+    )
+    fay.click("Pick 1 from heap A")
+    eve.set_network(:late_request(5s))
+    take_counters(eve, "1 from heap A")
+    front.set_network(:late_request(5s))
+    front.click("Reveal")
+    _ = lee.send(Server.questions.ask(room.round_id, [1, 2]))
+    for tab in [eve, front] {
+      expect becomes_true(20s, () => tab.has_text(css("body"), "That question is no longer up."))
+    }
+
+    wait(10s)  // The page has sent each again, and the first copies are still on their way.
+    expect room.answer_count() == 0 and lee.send(Server.questions.current())?.results is none
+    expect fay.is_visible("What would you play from (1, 2)?")
+    expect fay.is_disabled("Pick a numbered counter")
+  })
+}
