@@ -10,13 +10,14 @@ pub type UserName = state.UserName
 
 pub fn name_of(db: State, user_id: Str) -> UserName { db.names.get(user_id) else "Unknown" }
 
-pub data Me { id: Text, name: Text, is_leader: Bool, is_admin: Bool }
+pub data Me { id: Text, name: Text, is_waiting: Bool, is_leader: Bool, is_admin: Bool }
 
 // This is all that someone may see while they wait to be let in.
 export query me(user: User, db: State) -> Me {
   Me {
     id: user.id,
     name: name_of(db, user.id),
+    is_waiting: user.role < Role.student.rank(),
     is_leader: user.role >= Role.leader.rank(),
     is_admin: user.role >= Role.admin.rank(),
   }

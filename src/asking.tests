@@ -1,12 +1,14 @@
 // A leader and the students go through questions on the page.
+import calls { Seen }
 import test_tabs { BrowserTab, css }
 import server/scenarios { becomes_true, wait }
 import ../share/game { Game }
-import ./account { signed_in }
+import ./account { joined, signed_in }
+import ./challenges
 import ./circle { student }
 import ./main { play }
 import ./matches
-import ./pebbles { Pebbles, add_game, answer, play_through, start_round }
+import ./pebbles { Pebbles, add_game, answer, play_through, resign, start_round }
 import ./people { invited }
 import ./playing { take_counters }
 import ./questions
@@ -97,5 +99,97 @@ test "an answer or a Reveal that arrives after the next question is refused, and
     expect room.answer_count() == 0 and lee.send(Server.questions.current())?.results is none
     expect fay.is_visible("What would you play from (1, 2)?")
     expect fay.is_disabled("Pick a numbered counter")
+  })
+}
+
+test "a question and its results come to a student on any screen, and they can leave it"
+    with test_tabs {
+  play(() => {
+    (room, gus, newcomer) = (Pebbles(), student("gus"), joined("hal"))
+    tabs = [
+      gus.client.open_tab("/"),
+      room.ann.client.open_tab("/matches"),
+      room.ben.client.open_tab("/account"),
+    ]
+
+    front = room.leader.open_tab("/games/new")
+    outside = [
+      newcomer.open_tab("/"), newcomer.open_tab("/account"), newcomer.open_tab("/question"),
+    ]
+    shown_outside = outside.map(tab => tab.screen())
+    id = room.ask([2, 3])
+    wait(4s)
+    expect tabs.all(tab => tab.is_visible("What would you play from (2, 3)?"))
+    expect front.address() == "/games/new" and front.is_visible("Go to the question")
+    expect outside.map(tab => tab.screen()) == shown_outside
+
+    ann = tabs[1]
+    ann.back()
+    ann.click("Pebbles")
+    answer(gus, id, 0, 1)
+    wait(4s)
+    expect ann.is_visible("Who held the win") and ann.is_visible("Go to the question")
+
+    room.reveal_answers(id)
+    wait(4s)
+    expect tabs.all(tab => results_on(tab).size == 3) and front.is_visible("See the results")
+  })
+}
+
+test "a question leaves a player's screen until their match ends, and a round takes it down"
+    with test_tabs {
+  play(() => {
+    (room, gus) = (Pebbles(), student("gus"))
+    (cal, dee, idle) =
+      (room.cal.client.open_tab("/"), room.dee.client.open_tab("/"), gus.client.open_tab("/"))
+    _ = room.ask([1, 2])
+    _ = room.dee.client.send(Server.challenges.send(Seen.of(room.listed), room.cal.id, :first))
+    wait(4s)
+    expect [cal, dee].all(tab => tab.is_visible("What would you play from (1, 2)?"))
+    cal.click("Accept dee's challenge")
+    wait(4s)
+    for tab in [cal, dee] {
+      expect tab.is_visible("Resign") and not tab.screen().contains("the question")
+      tab.set_network(:offline)
+      tab.back()
+      expect not tab.screen().contains("(1, 2)")
+      wait(40s)
+      expect tab.is_visible("No peeking") and not tab.screen().contains("the question")
+      tab.set_network(:ok)
+      wait(10s)
+      tab.click("Back to your match")
+    }
+
+    cal.click("Resign")
+    cal.click("Yes, resign")
+    wait(4s)
+    expect cal.is_visible("dee won") and dee.is_visible("You won")
+    for tab in [cal, dee] {
+      tab.click("Go to the question")
+      take_counters(tab, "1 from heap B")
+    }
+
+    expect room.answer_count() == 2
+    _ = start_round(room.leader, room.listed, [(room.ann, room.ben)])
+    wait(4s)
+    expect [cal, dee, idle].all(tab => tab.is_visible("There's no question up"))
+  })
+}
+
+test "Back from the account screen doesn't bring a question into a match" with test_tabs {
+  play(() => {
+    room = Pebbles()
+    _ = room.ask([1, 2])
+    tab = room.dee.client.open_tab("/question")
+    tab.click("Your account")
+    expect tab.is_visible("Go to the question")
+    room.challenge(room.dee, room.cal)
+    wait(4s)
+    expect not tab.is_visible("Go to the question")
+    tab.set_network(:offline)
+    tab.back()
+    expect not tab.screen().contains("(1, 2)")
+    wait(40s)
+    expect not tab.screen().contains("(1, 2)")
   })
 }

@@ -1,11 +1,15 @@
 // A user's own account.
 import ../../src/account
+import ../../src/questions
 import ./layout { Field }
+import ./notices { QuestionNotice }
 import ./shell { Frame }
 
 view AccountScreen() at "/account" in Frame {
+  live me = await Server.account.me()
   var is_changed = false
 
+  if not @me.is_waiting { <QuestionForMembers/> }
   <title>"Your account"</title>
   <h1>"Your account"</h1>
   <form
@@ -36,4 +40,13 @@ view AccountScreen() at "/account" in Frame {
       if @is_changed { "Your password has been changed." }
     </p>
   </form>
+}
+
+// Shell does this on the other screens. This one is outside it, since a newcomer can use it too.
+view QuestionForMembers() {
+  live loading = Server.questions.current()
+
+  <div class="notices">
+    if @loading is some(question) { <QuestionNotice key={1} question={question}/> }
+  </div>
 }

@@ -3,6 +3,7 @@ import router
 import ../../share/shown_match { ShownMatch }
 import ../../share/wording
 import ../../src/challenges { Offer, Offers }
+import ../../src/questions { ShownQuestion }
 import ./match_words
 
 // Takes a player to their match as it starts, and leads them back if they wander off.
@@ -21,6 +22,35 @@ pub view MatchNotice(current: ShownMatch?) {
     <div class="notice" role="status">
       <p>"You're playing {shown.game.name}. " <strong>"{match_words.standing(shown)}."</strong></p>
       <a class="button primary" href="/matches/{shown.id}">"Back to your match"</a>
+    </div>
+  }
+}
+
+// Takes a student to a question as it's asked or revealed, and leads anyone back who wanders off.
+pub view QuestionNotice(question: ShownQuestion?) {
+  live stage = question.map(shown => (shown.id, shown.results is none))
+  var known_stage = @stage
+  live is_there = router.segments() == ["question"]
+
+  task open_new_question {
+    restart on @stage
+
+    if question is some(shown) and shown.for_leaders is none and @known_stage != @stage and not @is_there {
+      router.push("/question")
+    }
+
+    @known_stage = @stage
+  }
+
+  if question is some(shown) and not @is_there {
+    <div class="notice" role="status">
+      if shown.results is none {
+        <p>"There's a question for the room."</p>
+        <a class="button primary" href="/question">"Go to the question"</a>
+      } else {
+        <p>"The room's answers have been revealed."</p>
+        <a class="button" href="/question">"See the results"</a>
+      }
     </div>
   }
 }

@@ -8,8 +8,9 @@ import widgets/tooltips
 import ../../src/account
 import ../../src/challenges
 import ../../src/matches
+import ../../src/questions
 import ./layout { Layout }
-import ./notices { ChallengeNotices, MatchNotice }
+import ./notices { ChallengeNotices, MatchNotice, QuestionNotice }
 
 // Anyone who is signed in can use this, even while they wait to be let in.
 pub view Frame(children: view()) in Layout {
@@ -56,10 +57,14 @@ pub view Frame(children: view()) in Layout {
 pub view Shell(children: view()) in Frame {
   live current = await Server.matches.current()
   live offers = await Server.challenges.mine()
+  live question = await Server.questions.current()
 
   <div class="notices">
     <MatchNotice key={1} current={@current}/>
-    if @current is none { <ChallengeNotices offers={@offers}/> }
+    if @current is none {
+      <QuestionNotice key={1} question={@question}/>
+      <ChallengeNotices offers={@offers}/>
+    }
   </div>
   children()
 }
