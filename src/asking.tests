@@ -58,6 +58,34 @@ test "a leader asks a position, watches the answers come in, and reveals them" w
   })
 }
 
+test "a round's page keeps revealed results, with who chose what folded away" with test_tabs {
+  play(() => {
+    (room, gus) = (Pebbles(), student("gus"))
+    id = room.ask([2, 3])
+    answer(gus, id, 0, 2)
+    answer(room.ann, id, 0, 2)
+    answer(room.ben, id, 1, 2)
+    front = room.leader.open_tab(room.address())
+    expect front.count(css(".past-questions")) == 0
+    room.reveal_answers(id)
+    answer(room.dee, room.ask([3, 4]), 1, 1)
+    _ = room.ask([1, 2])
+    wait(4s)
+
+    expect front.texts(css(".past-questions h3")) == ["(2, 3)"]
+    expect results_on(front) == [
+      "2 from the 2 wins, chosen by 2",
+      "1 from the 3 wins, chosen by 0",
+      "2 from the 3 loses, chosen by 1",
+    ]
+    expect front.texts(css(".past-questions details p")).is_empty()
+    front.click("Who chose 2 from the 2")
+    expect front.texts(css(".past-questions details p")) == ["ann and gus"]
+    front.click("Who chose 2 from the 3")
+    expect front.texts(css(".past-questions details p")) == ["ann and gus", "ben"]
+  })
+}
+
 test "taking the same number from equal heaps is one move" with test_tabs {
   play(() => {
     (leader, ann, ben) = (signed_in("admin"), student("ann"), student("ben"))

@@ -7,6 +7,7 @@ import /src/rounds
 import ../analysis_layout { NoPeeking }
 import ../match_words
 import ../shell { Shell }
+import ./result_list { PastQuestionCard }
 import ./slip_list { SlipList }
 
 view RoundPage(id: Text) at "/room/rounds/{id}" in Shell {
@@ -26,6 +27,14 @@ view RoundPage(id: Text) at "/room/rounds/{id}" in Shell {
       <h2>"Where the room slipped"</h2>
       <SlipList round_id={id} all_slips={talk.slips}/>
     </section>
+    if not talk.questions.is_empty() {
+      <section>
+        <h2>"What the room answered"</h2>
+        <ol class="cards past-questions">
+          for past in talk.questions { <PastQuestionCard past={past}/> }
+        </ol>
+      </section>
+    }
   } else {
     <p class="alert">"Once every match has ended, this page shows where the room slipped."</p>
   }
