@@ -24,6 +24,8 @@ view QuestionScreen() at "/question" in AnalysisLayout {
 
 // `shown` is what was last drawn, so the server is told which question they really saw.
 view QuestionView(shown: ShownQuestion) {
+  live may_answer = shown.for_leaders is none and shown.my_answer is none and shown.results is none
+
   <hgroup>
     <h1>"What would you play from {wording.position(shown.heaps)}?"</h1>
     <p>
@@ -32,9 +34,9 @@ view QuestionView(shown: ShownQuestion) {
       " from one heap. Whoever can't move loses."
     </p>
   </hgroup>
-  <div class="with-sidebar" class.projected={shown.for_leaders is not none}>
+  <div class="with-sidebar" class.projected={shown.for_leaders is not none} class.answering={@may_answer}>
     <div tabindex="-1">
-      if shown.for_leaders is none and shown.my_answer is none and shown.results is none {
+      if @may_answer {
         <MovePicker
           start={shown.heaps}
           current={Position { heaps: shown.heaps, takes: shown.takes }}

@@ -1,0 +1,1 @@
+h1, .round-matches { overflow-wrap: anywhere }

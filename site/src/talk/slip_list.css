@@ -1,0 +1,1 @@
+h3 { font-size: 1.25rem }
