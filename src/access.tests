@@ -6,6 +6,7 @@ import server/two_worlds
 import ./account { UserName, joined, signed_in }
 import ./circle { Circle, Student, add_towers, student }
 import ./main { play }
+import ./pebbles { Pebbles, answer }
 import ./people { invited }
 import ./matches
 import ./challenges
@@ -105,9 +106,99 @@ test "someone who is waiting can't tell anything about the circle" with scenario
       _ = club.leader.send(Server.people.invite("di", "di@example.com", :student))
       _ = add_towers(club.leader)
       _ = club.challenge(cy, club.ann, :first)
-      open_twice(club, 0)
+      reply = open_twice(club, 0)
+      _ = club.leader.send(Server.questions.ask(club.leader.send(Server.rounds.list())[1].id, [
+        4, 5,
+      ]))
+      reply
     })
   })
+}
+
+test "until Reveal, nobody else can tell what a student answered" with scenarios {
+  set_time_limit(5m)
+  two_worlds.run(play, worlds => {
+    room = Pebbles()
+    id = room.ask([2, 3])
+    answer(room.ben, id, 0, 2)
+    _ = worlds.secretly_either(
+      owner: room.ann.client,
+      outsiders: [room.ben.client, room.cal.client],
+      () => room.ann.client.post_call(Server.questions.answer(id, 0, 2)),  // This wins.
+      () => room.ann.client.post_call(Server.questions.answer(id, 1, 2)),
+    )
+
+    retry_own_matches(room)
+  })
+}
+
+// The test above can't have a leader as an outsider, since it would press Reveal.
+test "until Reveal, a leader is sent the same whatever was answered" with scenarios {
+  play(() => {
+    room = Pebbles()
+    sent = [0, 1].map(heap => {
+      id = room.ask([2, 3])
+      answer(room.ann, id, heap, 2)
+      asks = [
+        room.leader.new_call(Server.questions.current()),
+        room.leader.new_call(Server.rounds.get(room.round_id)),
+        room.leader.new_call(Server.rounds.list()),
+        room.leader.new_call(Server.progress.everyone()),
+      ]
+      asks.map(ask => ask.send().body.replace(id, "ID"))
+    })
+
+    expect sent[0] == sent[1] and sent[0][0].contains("answer_count")
+  })
+}
+
+test "even after Reveal, a student can't tell who gave which answer" with scenarios {
+  set_time_limit(5m)
+  two_worlds.run(play, worlds => {
+    room = Pebbles()
+    id = room.ask([2, 3])
+    answer(room.ben, id, 0, 2)
+    _ = worlds.secretly_either(
+      owner: room.leader,
+      outsiders: [room.ben.client, room.cal.client],
+      () => answer_and_reveal(room, id, room.ann, room.dee),
+      () => answer_and_reveal(room, id, room.eve, room.ann),
+    )
+
+    retry_own_matches(room)
+  })
+}
+
+// two_worlds can't find this query's arguments by itself.
+fn retry_own_matches(room: Pebbles) {
+  for outsider in [room.ben.client, room.cal.client] {
+    id = outsider.send(Server.progress.history(none)).past[0].id
+    _ = outsider.send(Server.reviews.reply(id, [2, 3], 0, 2))
+  }
+}
+
+fn answer_and_reveal(room: Pebbles, id: Str, right: Student, wrong: Student) -> Reply {
+  answer(right, id, 0, 2)
+  answer(wrong, id, 1, 2)
+  room.leader.post_call(Server.questions.reveal_answers(id))
+}
+
+test "a student who is playing can't tell which question is up, or how it went" with scenarios {
+  set_time_limit(5m)
+  two_worlds.run(
+    play,
+    worlds => {
+      room = Pebbles()
+      room.challenge(room.ben, room.cal)
+      _ = worlds.secretly_either(
+        owner: room.leader,
+        outsiders: [room.ben.client],
+        () => answer_and_reveal(room, room.ask([2, 3]), room.ann, room.dee),
+        () => room.leader.post_call(Server.questions.ask(room.round_id, [3, 4])),
+      )
+    },
+    except: ["POST /_calls/matches/resign"],  // That ends their match, so they get the question.
+  )
 }
 
 // A player can see the moves that any analysis follows from, so no two worlds differ in that alone.
@@ -115,6 +206,7 @@ test "a player gets one refusal for all analysis, even if they're a leader" with
   play(() => {
     (club, (client, id)) = (Circle(), invited("lee", :leader))
     (others_id, lee) = (club.match_after(seesaw), Student { client, id })
+    round_id = client.send(Server.rounds.list())[0].id
     own_id = club.pair(lee, club.bo)
     client.send(Server.matches.resign(own_id))
     asks = [
@@ -126,6 +218,7 @@ test "a player gets one refusal for all analysis, even if they're a leader" with
       client.new_call(Server.progress.history(club.ann.id)),
       client.new_call(Server.progress.everyone()),
       client.new_call(Server.games.solve([4, 5], [1, 2])),
+      client.new_call(Server.questions.ask(round_id, [3, 4])),
     ]
 
     (first, second) = each((lee, club.ann), (club.ann, lee))
@@ -133,6 +226,9 @@ test "a player gets one refusal for all analysis, even if they're a leader" with
     replies = asks.map(ask => ask.send())
     expect replies[0].status() == 403 and replies[0].text_at("code") == "playing"
     expect replies.all(reply => reply.body == replies[0].body)
+
+    // They aren't even told that a position isn't on the list.
+    expect client.post_call(Server.questions.ask(round_id, [3, 3])).body == replies[0].body
     club.leader.send(Server.matches.call_off(new_id))
     expect asks.all(ask => ask.send().status() == 200)
   })
