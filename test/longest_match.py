@@ -1,5 +1,5 @@
 #!/usr/bin/env python3
-"""Plays the longest possible match on the built server, and checks its review against Nim's theory."""
+"""Plays the longest possible match on the built server, and checks its analysis against Nim's theory."""
 import functools
 import json
 import operator
@@ -64,10 +64,11 @@ def play():
     leader.call("rounds/start", seen=seen, pairs=[{"first": first, "second": second}])
     match_id = leader.call("matches/current")["id"]
 
-    expected = []
+    expected, positions = [], []
     for made in range(100):
         heap = made % 5
         players[made % 2].call("matches/move", id=match_id, moves_seen=made, heap=heap, count=1)
+        positions.append(sorted(size for size in heaps if size))
         was_winning = nim_sum(heaps) != 0
         heaps[heap] -= 1
         expected.append(was_winning and nim_sum(heaps) != 0)
@@ -75,6 +76,23 @@ def play():
     steps = players[1].call("reviews/get", id=match_id)["steps"]
     assert [step["verdict"] == "mistake" for step in steps] == expected
     assert all(step["winning_moves"] for step in steps if step["verdict"] == "mistake")
+    talk_it_over(*players, [position for position, slipped in zip(positions, expected) if slipped])
+
+
+def talk_it_over(leader, student, slipped_in):
+    round_id = leader.call("rounds/list")[0]["id"]
+    slips = leader.call("rounds/get", id=round_id)["talk"]["slips"]
+    assert [slip["heaps"] for slip in slips] == sorted(slipped_in, key=sum)
+    assert all(slip["mistakes"] == slip["moves"] == 1 for slip in slips)
+
+    heaps = slips[-1]["heaps"]
+    question_id = leader.call("questions/ask", round_id=round_id, heaps=heaps)
+    student.call("questions/answer", id=question_id, heap=4, count=1)
+    leader.call("questions/reveal_answers", id=question_id)
+    results = student.call("questions/current")["results"]
+    lines = [(heaps[it["move"]["heap"]], it["move"]["count"], it["wins"], it["chosen"]) for it in results["lines"]]
+    assert heaps == [20] * 5 and lines == [(20, 20, True, 0), (20, 1, False, 1)]
+    assert results["my_answer_wins"] is False
 
 
 if __name__ == "__main__":
