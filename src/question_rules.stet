@@ -1,5 +1,5 @@
-// What State.rules asks of each question that's saved. These only judge a change, and are kept apart
-// from the routes, which make it.
+// What State.rules asks of each question that's saved. These only judge a change, and are kept
+// apart from the routes, which make it.
 import ./state { Question }
 
 pub fn keeps_its_position(was: Question?, now: Question?) -> Bool {

@@ -91,7 +91,9 @@ pub data ShownRound { game: Game, started_at: Moment, matches: List<ShownMatch>,
 
 export query get(leader: Staff, db: State, id: Text) -> ShownRound {
   (round, viewer) = (db.round(leader, id), Viewer.of_leader(leader))
-  its_matches = round.match_ids.map(match_id => matches.shown(db, viewer, match_id, db.match_for(viewer, match_id)))
+  its_matches = round.match_ids.map(
+    match_id => matches.shown(db, viewer, match_id, db.match_for(viewer, match_id))
+  )
   may_talk = its_matches.all(shown => shown.outcome is not none) and not db.is_playing(viewer.id)
   ShownRound {
     game: round.game,
@@ -106,6 +108,7 @@ fn talk_about(db: State, leader: Staff, id: Str, round: Round) -> Talk {
   values = db.values_for(viewer, round.game.takes)
   Talk {
     slips: slips.in_round(db, viewer, round),
-    questions: db.revealed_questions(leader, id).map(((question_id, asked)) => results.with_names(db, values, question_id, asked)),
+    questions: db.revealed_questions(leader, id)
+      .map(((question_id, asked)) => results.with_names(db, values, question_id, asked)),
   }
 }

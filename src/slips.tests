@@ -8,7 +8,6 @@ import ./circle { Student, student }
 import ./games
 import ./grundy { SmallHeap, SmallTake, can_force_a_win }
 import ./main { play }
-import ./matches
 import ./pebbles { Pebbles, add_game, play_through, resign, start_round }
 import ./people { invited }
 import ./rounds

@@ -35,7 +35,10 @@ pub view QuestionNotice(question: ShownQuestion?) {
   task open_new_question {
     restart on @stage
 
-    if question is some(shown) and shown.for_leaders is none and @known_stage != @stage and not @is_there {
+    if question is some(shown)
+        and shown.for_leaders is none
+        and @known_stage != @stage
+        and not @is_there {
       router.push("/question")
     }
 

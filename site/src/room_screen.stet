@@ -1,5 +1,5 @@
-// Every board that's in play, and the rounds so far. It has no analysis, so a leader can put it on a
-// projector.
+// Every board that's in play, and the rounds so far. It has no analysis, so a leader can put it on
+// a projector.
 import icons { Icon }
 import locale
 import extra/data_table { DataTable }

@@ -34,7 +34,11 @@ view QuestionView(shown: ShownQuestion) {
       " from one heap. Whoever can't move loses."
     </p>
   </hgroup>
-  <div class="with-sidebar" class.projected={shown.for_leaders is not none} class.answering={@may_answer}>
+  <div
+    class="with-sidebar"
+    class.projected={shown.for_leaders is not none}
+    class.answering={@may_answer}
+  >
     <div tabindex="-1">
       if @may_answer {
         <MovePicker
@@ -50,7 +54,9 @@ view QuestionView(shown: ShownQuestion) {
     </div>
     <div class="card stack status-card">
       if shown.for_leaders is some(leading) {
-        <h2 class="headline" role="status">{leading.answer_count.with_noun("answer", "answers")}</h2>
+        <h2 class="headline" role="status">
+          {leading.answer_count.with_noun("answer", "answers")}
+        </h2>
       } else {
         <div role="status"><OwnAnswer shown={shown}/></div>
       }
@@ -91,5 +97,7 @@ view LeaderButtons(id: Text, round_id: Text, is_open: Bool) {
     <a class="button" href="/room/rounds/{round_id}">"Back to the round"</a>
     <button class="ghost" on.click={await take_down()}>"Take it down"</button>
   </div>
-  if is_open { <small class="muted">"If it comes down before Reveal, its answers are dropped."</small> }
+  if is_open {
+    <small class="muted">"If it comes down before Reveal, its answers are dropped."</small>
+  }
 }

@@ -45,7 +45,11 @@ view ResultLine(heaps: [Heap], line: Line) {
   <p>
     <strong>{wording.move_by_size(heaps, line.move)}</strong>
     " "
-    if line.wins { <strong class="success">"wins"</strong> } else { <strong class="danger">"loses"</strong> }
+    if line.wins {
+      <strong class="success">"wins"</strong>
+    } else {
+      <strong class="danger">"loses"</strong>
+    }
     ", chosen by {line.chosen}"
   </p>
 }

@@ -19,6 +19,7 @@ view RoundPage(id: Text) at "/room/rounds/{id}" in Shell {
     <h1>"A round of {@round.game.name}"</h1>
     <p>"{wording.setup(@round.game)} Started {locale.date_time(@round.started_at)}."</p>
   </hgroup>
+
   // This does AnalysisLayout's job for one part of the screen, since the matches aren't analysis.
   if @current is not none {
     <NoPeeking/>
@@ -55,7 +56,9 @@ view MatchRow(shown: ShownMatch) {
         {@players}
         <small>"{match_words.standing(shown)}. {match_words.how_it_ended(shown, ending)}"</small>
       </div>
-      <a class="button" href="/matches/{shown.id}/review" aria-label="Review {@players}">"Review"</a>
+      <a class="button" href="/matches/{shown.id}/review" aria-label="Review {@players}">
+        "Review"
+      </a>
     } else {
       <div>{@players}<small>"Still on"</small></div>
       <a class="button" href="/matches/{shown.id}" aria-label="Watch {@players}">"Watch"</a>

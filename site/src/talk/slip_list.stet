@@ -13,11 +13,17 @@ pub view SlipList(round_id: Text, all_slips: List<Slip>) {
 
   if all_slips.is_empty() { <p class="empty">"This round had no mistakes."</p> }
   <ol class="cards slips">
-    for slip in all_slips[..@count] key wording.position(slip.heaps) { <SlipCard round_id={round_id} slip={slip}/> }
+    for slip in all_slips[..@count] key wording.position(slip.heaps) {
+      <SlipCard round_id={round_id} slip={slip}/>
+    }
   </ol>
   if all_slips.size > shown_at_first {
     <button aria-expanded={@shows_all} on.click={@shows_all = not @shows_all}>
-      if @shows_all { "Show the first {shown_at_first}" } else { "Show all {all_slips.size} positions" }
+      if @shows_all {
+        "Show the first {shown_at_first}"
+      } else {
+        "Show all {all_slips.size} positions"
+      }
     </button>
   }
 }
