@@ -171,6 +171,21 @@ pub fn State.round(self, _leader: Staff, id: Str) -> Round {
 // A question is analysis, so it's seen by every member who isn't playing. These give all of its
 // answers, so a route has to choose what it sends.
 
+pub spec fn State.saved_question(self, id: Str) -> Question? { @questions.row(id) }
+
+pub spec fn State.is_up(self, id: Str) -> Bool {
+  @question_up == id and @questions.row(id) is not none
+}
+
+pub spec fn State.has_no_question_up(self) -> Bool {
+  every id: Text { not @is_up(id) }
+}
+
+pub spec fn State.changed_only_question(self, before: State, id: Str) -> Bool {
+  @questions.differs_only_at(before.questions, id)
+    and identical(self, State { ..before, questions: @questions })
+}
+
 pub fn State.question_for(self, viewer: Viewer) -> (Text, Question)? {
   if @is_playing(viewer.id) { return none }
   id = try @question_up

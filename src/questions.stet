@@ -2,9 +2,11 @@
 import calls
 import server/backend { Staff, Tx, User }
 import ../share/game { Heap, Take }
-import ../share/position { Move, Position }
+import ../share/position { Move, Position, is_legal }
+import ./analysis
 import ./referee
 import ./results { Line }
+import ./roles { Role }
 import ./slips
 import ./state { Question, State, Viewer }
 
@@ -27,6 +29,13 @@ pub data ShownQuestion {
 
 // The question that's up. Someone who is playing isn't told that there is one.
 export query current(user: User, db: State) -> ShownQuestion? {
+  claim succeeds == (user.role >= Role.student.rank())
+  claim if succeeds {
+    (result is none) == (db.has_no_question_up() or db.has_match_on(user.id))
+  }
+
+  claim if succeeds and result is some(sent) { db.is_up(sent.id) and shows(sent, db, user) }
+
   viewer = Viewer(user)
   (id, asked) = try db.question_for(viewer)
   my_answer = if viewer.is_leader { none } else { asked.answers.get(viewer.id) }
@@ -42,6 +51,29 @@ export query current(user: User, db: State) -> ShownQuestion? {
     },
     results: if asked.is_revealed { results_for(db, viewer, asked, my_answer) } else { none },
   }
+}
+
+// This fixes every field, so until Reveal none can depend on what anyone else chose, or on what
+// wins.
+spec fn shows(sent: ShownQuestion, db: State, user: User) -> Bool {
+  // A new field won't compile until it's listed here.
+  ShownQuestion { id, heaps, takes, my_answer, for_leaders, results: revealed } = sent
+  asked = db.saved_question(id) else return false
+  is_leader = user.role >= Role.leader.rank()
+  heaps == asked.position.heaps
+    and takes == asked.position.takes
+    and my_answer == (if is_leader { none } else { asked.answers.get(user.id) })
+    and match for_leaders {
+      none => not is_leader
+      some(ForLeaders { round_id, answer_count }) =>
+        is_leader and round_id == asked.round_id and answer_count == asked.answers.size
+    }
+    and match revealed {
+      none => not asked.is_revealed
+      some(Results { lines, my_answer_wins }) => asked.is_revealed
+        and results.are_right(takes, heaps, asked.answers.values(), lines)
+        and my_answer_wins == my_answer.map(move => analysis.is_winning_move(takes, heaps, move))
+    }
 }
 
 fn results_for(db: State, viewer: Viewer, asked: Question, my_answer: Move?) -> Results {
@@ -75,6 +107,27 @@ export mutation ask(
 }
 
 export mutation answer(user: User, edit db: State, edit tx: Tx, id: Text, heap: Int, count: Int) {
+  spec was = (old db).saved_question(id)
+
+  // An answer is accepted just when it's a free student's first, legal, and for the open question.
+  claim succeeds
+    == (Role.student.rank() <= user.role < Role.leader.rank()
+      and not (old db).has_match_on(tx.user_id)
+      and (old db).is_up(id)
+      and was is some(before)
+      and not before.is_revealed
+      and not before.answers.has(tx.user_id)
+      and is_legal(before.position.takes, before.position.heaps, Move { heap, count }))
+
+  // It's that move that is saved, and a refusal saves nothing.
+  claim if succeeds {
+    db.changed_only_question(old db, id)
+      and db.saved_question(id) is some(after)
+      and after.answers.get(tx.user_id) == Move { heap, count }
+  } else {
+    identical(db, old db)
+  }
+
   var asked = db.question_to_answer(Viewer(user), tx, id)
   if asked.is_revealed {
     fail calls.invalid("The answers have been revealed, so it's too late.")
@@ -91,11 +144,21 @@ export mutation answer(user: User, edit db: State, edit tx: Tx, id: Text, heap: 
 
 // In these two, the id keeps a screen that's behind from ending a newer question.
 export mutation reveal_answers(leader: Staff, edit db: State, id: Text) {
+  claim succeeds == (old db).is_up(id)
+  claim if succeeds {
+    db.changed_only_question(old db, id) and db.saved_question(id)?.is_revealed == true
+  } else {
+    identical(db, old db)
+  }
+
   asked = db.question_to_lead(leader, id)
   if not asked.is_revealed { db.put_question(id, Question { ..asked, is_revealed: true }) }
 }
 
 export mutation take_down(leader: Staff, edit db: State, id: Text) {
+  claim succeeds == (old db).is_up(id)
+  claim if succeeds { db.has_no_question_up() } else { identical(db, old db) }
+
   _ = db.question_to_lead(leader, id)
   db.take_question_down()
 }

@@ -35,8 +35,8 @@ fn among(values: Values, steps: [Step]) -> List<Slip> {
   var slips = List<Slip>()
   for heaps, tally in tallies {
     if tally.mistakes == 0 { continue }
-    winning_moves = values.winning_moves(Position { heaps, takes: copy values.takes })
-      .filter(move => alike.is_first_of_its_kind(heaps, move))
+    faced = Position { heaps, takes: copy values.takes }
+    winning_moves = alike.distinct_moves(heaps, values.winning_moves(faced))
     slips.push(Slip { heaps, mistakes: tally.mistakes, moves: tally.moves, winning_moves })
   }
 

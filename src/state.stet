@@ -289,8 +289,8 @@ pub fn State.put_question(edit self, id: Str, take asked: Question) { @questions
 
 // It takes the place of any question that was up.
 pub fn State.put_question_up(edit self, id: Str, take asked: Question) {
-  @take_question_down()
   @questions.insert(id, asked)
+  @take_question_down()
   @question_up = Text(id)
 }
 

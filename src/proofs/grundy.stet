@@ -66,3 +66,15 @@ proof fn sprague_grundy(takes: [Take], by_size: [u8], heaps: [Heap]) {
     prove can_reach(takes, by_size, chosen, by_size[chosen] ^ sum)
   }
 }
+
+// It makes no difference which of two equal heaps a move is made in.
+pub proof fn equal_heaps_are_alike(values: Values, heaps: [Heap], a: Int, b: Int, size: Heap) {
+  require 0 <= a < heaps.size and 0 <= b < heaps.size and heaps[a] == heaps[b]
+  claim is_winning(values.takes, heaps.with_item_at(a, size))
+    == is_winning(values.takes, heaps.with_item_at(b, size))
+
+  sprague_grundy(values.takes, values.by_size, heaps.with_item_at(a, size))
+  sprague_grundy(values.takes, values.by_size, heaps.with_item_at(b, size))
+  xor_after_move(values.by_size, heaps, a, size)
+  xor_after_move(values.by_size, heaps, b, size)
+}
