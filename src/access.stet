@@ -158,6 +158,14 @@ pub fn State.challenge_to_answer(
 // ## Rounds
 // Only leaders see a round.
 
+pub spec fn State.saved_round(self, id: Str) -> Round? { @rounds.row(id) }
+
+pub spec fn State.is_over(self, round: Round) -> Bool {
+  every id in round.match_ids {
+    @matches.row(id) is some(saved) and saved.outcome is not none
+  }
+}
+
 // Each comes with its id, newest first.
 pub fn State.all_rounds(self, _leader: Staff) -> List<(Text, Round)> {
   @rounds.all().reversed().to_list()

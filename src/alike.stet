@@ -3,7 +3,16 @@ import ../share/game { Heap }
 import ../share/position { Move }
 
 // The heaps that aren't empty, smallest first.
-pub fn position_of(board: [Heap]) -> List<Heap> { board.filter(size => size > 0).sorted() }
+pub fn position_of(board: [Heap]) -> List<Heap> {
+  claim every heaps: List<Heap> { is_position_of(heaps, board) == (heaps == result) }
+
+  board.filter(size => size > 0).sorted()
+}
+
+pub spec fn is_position_of(heaps: [Heap], board: [Heap]) -> Bool {
+  is_permutation(heaps, board.filter(size => size > 0))
+    and every i in 1..heaps.size { heaps[i - 1] <= heaps[i] }
+}
 
 // Taking the same number from equal heaps is one move.
 pub fn is_same_move(heaps: [Heap], a: Move, b: Move) -> Bool {

@@ -92,6 +92,25 @@ export mutation ask(
   round_id: Text,
   heaps: List<Heap>,
 ) -> Text {
+  spec listed_in = (old db).saved_round(round_id)
+
+  // A leader who isn't playing can ask just the positions where a finished round had a mistake.
+  claim succeeds
+    == (listed_in is some(kept)
+      and (old db).is_over(kept)
+      and not (old db).has_match_on(leader.id)
+      and slips.made_in_round(old db, kept.match_ids, heaps, true) > 0)
+  claim if succeeds {
+    db.is_up(result)
+      and listed_in is some(kept)
+      and db.saved_question(result) is some(asked)
+      and asked.round_id == round_id
+      and asked.position.heaps == heaps
+      and asked.position.takes == kept.game.takes
+      and asked.answers.is_empty()
+      and not asked.is_revealed
+  }
+
   round = db.round(leader, round_id)
   if not slips.in_round(db, Viewer.of_leader(leader), round).any(slip => slip.heaps == heaps) {
     fail calls.invalid("That position isn't on this round's list.")

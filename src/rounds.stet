@@ -90,6 +90,17 @@ pub data Talk { slips: List<Slip>, questions: List<PastQuestion> }
 pub data ShownRound { game: Game, started_at: Moment, matches: List<ShownMatch>, talk: Talk? }
 
 export query get(leader: Staff, db: State, id: Text) -> ShownRound {
+  claim if succeeds {
+    db.saved_round(id) is some(kept)
+      and result.game == kept.game
+      and (result.talk is not none) == (db.is_over(kept) and not db.has_match_on(leader.id))
+      and (if result.talk is some(talk) { slips.is_list_for(db, kept, talk.slips) })
+  }
+
+  claim succeeds
+    == (db.saved_round(id) is some(kept)
+      and every match_id in kept.match_ids { db.saved_match(match_id) is not none })
+
   (round, viewer) = (db.round(leader, id), Viewer.of_leader(leader))
   its_matches = round.match_ids.map(
     match_id => matches.shown(db, viewer, match_id, db.match_for(viewer, match_id))

@@ -289,8 +289,10 @@ pub fn State.put_question(edit self, id: Str, take asked: Question) { @questions
 
 // It takes the place of any question that was up.
 pub fn State.put_question_up(edit self, id: Str, take asked: Question) {
-  @questions.insert(id, asked)
+  require not @questions.has(id)
+
   @take_question_down()
+  @questions.insert(id, asked)
   @question_up = Text(id)
 }
 

@@ -78,3 +78,40 @@ pub proof fn equal_heaps_are_alike(values: Values, heaps: [Heap], a: Int, b: Int
   xor_after_move(values.by_size, heaps, a, size)
   xor_after_move(values.by_size, heaps, b, size)
 }
+
+// Who wins doesn't depend on the order of the heaps, or on those that are empty.
+pub proof fn tidying_keeps_the_winner(values: Values, tidied: [Heap], board: [Heap]) {
+  require is_permutation(tidied, board.filter(size => size > 0))
+  claim is_winning(values.takes, tidied) == is_winning(values.takes, board)
+
+  sprague_grundy(values.takes, values.by_size, tidied)
+  sprague_grundy(values.takes, values.by_size, board)
+  prove not can_reach(values.takes, values.by_size, 0, 0)
+  xor_ignores_empty_heaps(values.by_size, board)
+  xor_ignores_order(values.by_size, tidied, board.filter(size => size > 0))
+}
+
+proof fn xor_ignores_empty_heaps(by_size: [u8], heaps: [Heap]) {
+  require by_size.size > max_counters and by_size[0] == 0
+  claim xor_of(by_size, heaps.filter(size => size > 0)) == xor_of(by_size, heaps)
+
+  if heaps.size > 0 { xor_ignores_empty_heaps(by_size, heaps[..heaps.size - 1]) }
+}
+
+// One swap gives both lists the same last heap.
+proof fn xor_ignores_order(by_size: [u8], a: [Heap], b: [Heap]) {
+  require by_size.size > max_counters and is_permutation(a, b)
+  claim xor_of(by_size, a) == xor_of(by_size, b)
+  decreases a.size
+
+  permutation_size(a, b)
+  last = a.size - 1
+  if last >= 0 and b.find(a[last]) is some(at) {
+    xor_after_move(by_size, b, at, b[last])
+    xor_after_move(by_size, b.with_item_at(at, b[last]), last, b[at])
+    permutation_swapped(b, at, last)
+    prove b.swapped(at, last) == b.with_item_at(at, b[last]).with_item_at(last, b[at])
+    prove xor_of(by_size, b.swapped(at, last)) == xor_of(by_size, b)
+    xor_ignores_order(by_size, a[..last], b.swapped(at, last)[..last])
+  }
+}
