@@ -128,7 +128,7 @@ test "until Reveal, nobody else can tell what a student answered" with scenarios
       () => room.ann.client.post_call(Server.questions.answer(id, 1, 2)),
     )
 
-    retry_own_matches(room)
+    make_hard_calls(room)
   })
 }
 
@@ -165,15 +165,16 @@ test "even after Reveal, a student can't tell who gave which answer" with scenar
       () => answer_and_reveal(room, id, room.eve, room.ann),
     )
 
-    retry_own_matches(room)
+    make_hard_calls(room)
   })
 }
 
-// two_worlds can't find this query's arguments by itself.
-fn retry_own_matches(room: Pebbles) {
+// two_worlds can't find these calls' arguments by itself.
+fn make_hard_calls(room: Pebbles) {
   for outsider in [room.ben.client, room.cal.client] {
     id = outsider.send(Server.progress.history(none)).past[0].id
     _ = outsider.send(Server.reviews.reply(id, [2, 3], 0, 2))
+    _ = outsider.send(Server.challenges.send(Seen.of(room.listed), room.fay.id, :first))
   }
 }
 
