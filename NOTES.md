@@ -2,7 +2,7 @@
 
 ## Open questions
 
-- **May a leader who is playing press Reveal, or take a question down?** The ticket says that any leader can reveal, and only stops a player from seeing, answering and asking. So the server lets them, and tells them nothing by it, though their own screen doesn't offer it.
+- **Should an answer count while its question is still open?** The ticket doesn't say, so both numbers wait for Reveal. Winning answers has to, or it would tell a student or a leader whether an answer wins. Answers waits with it, since otherwise a winning answer would look like a losing one, and the number would fall if the question were dropped.
 
 ## Rules that always hold
 
@@ -32,7 +32,7 @@ Analysis:
 - A move is marked as a mistake if, and only if, it turned a winning position into a losing one. A move from a position that was already lost is never a mistake.
 - Each mistake is shown beside a legal move that would have won.
 - Nobody sees the analysis of a match before it ends, not even a leader.
-- Nobody is sent any analysis while they're playing: no review, even of an old match, no count of mistakes, no game's values, no round's list and no question. Their page also hides what it was sent earlier. They can't ask or answer a question.
+- Nobody is sent any analysis while they're playing: no review, even of an old match, no count of mistakes or of answers, no game's values, no round's list and no question. Their page also hides what it was sent earlier. They can't ask or answer a question.
 
 Rounds and questions:
 
@@ -45,6 +45,12 @@ Rounds and questions:
 - An answer is one legal move. Each student has at most one to a question. It never changes, and none is added after Reveal.
 - Until a question is revealed, it tells nobody whether an answer wins, or what anyone else answered. No student is ever sent who gave another answer.
 - An answer is called winning exactly when it leaves a losing position.
+
+Progress:
+
+- An answer counts once at most, for the person who gave it, and as winning only if it leaves a losing position.
+- A student is sent nobody's numbers but their own.
+- No answer changes a number that comes from matches. Those are matches, wins, winning positions, mistakes and "Kept the win".
 
 ## Other rules
 
@@ -71,6 +77,10 @@ Rounds and questions:
 - Reveal shows each move that was chosen or that wins. Winning moves come first, then the most chosen, then the smaller heap, then the smaller take. A second Reveal changes nothing.
 - Revealed results stay on the round's page, newest first, with who chose what folded away. Asking a position again is a new question.
 - An answer stands if its student then starts a match, is disabled or gets another role.
-- Answers don't count toward progress, and a question doesn't lock anyone's reviews.
+- A leader who is playing may press Reveal, or take a question down. It tells them nothing, and their own screen doesn't offer it.
+- A question doesn't lock anyone's reviews.
+- "Answers" is the number of revealed questions that someone answered, over all rounds. "Winning answers" is how many of those answers win, each under its own round's rule. Dropped answers count for nothing.
+- People keep their numbers when they're renamed, disabled or given another role, and when a game is changed or removed.
+- Progress has a row for everyone with a finished match or an answer that counts. Someone with neither has no row, and no totals on their Matches page.
 - If two leaders decide on the same newcomer, the first decision stands. Someone who was turned away can be enabled under People, and is then waiting again.
 - Students can't change their names. A leader can rename themselves or a student, and an admin anyone.
