@@ -213,6 +213,24 @@ pub fn State.revealed_questions(self, _leader: Staff, round_id: Str) -> List<(Te
   @questions.all_with_key(it => it.revealed_in, round_id).reversed().to_list()
 }
 
+// What this person faced and chose, in each question that has been revealed. An open one is left
+// out, since counting it would tell whether their answer wins.
+pub fn State.revealed_answers(self, viewer: Viewer, person: Str) -> List<(Position, Move)> {
+  if person != viewer.id and not viewer.is_leader {
+    fail calls.forbidden("Only a leader can see someone else's answers.")
+  }
+
+  var theirs = List<(Position, Move)>()
+  for row in @questions.all() {
+    asked = row.value()
+    if asked.is_revealed and asked.answers.get(person) is some(move) {
+      theirs.push((asked.position, move))
+    }
+  }
+
+  theirs
+}
+
 fn State.question_if_up(self, id: Str) -> Question {
   if @question_up == id and @questions.get(id) is some(asked) { return asked }
   fail calls.not_found("That question is no longer up.")

@@ -1,5 +1,6 @@
 // Each person's past matches, and how often they've held on to a winning position. That says more
-// than their wins do, since a game's start may be lost however well it's played.
+// than their wins do, since a game's start may be lost however well it's played. Their answers to
+// questions are counted beside that.
 part proofs/progress
 
 import fields
@@ -12,6 +13,7 @@ import ./account
 import ./analysis
 import ./grundy { Values }
 import ./referee { Match }
+import ./results
 import ./roles { Role }
 import ./state { State, Viewer }
 
@@ -39,6 +41,8 @@ pub data Totals {
   chances: Int,
   mistakes: Int,
   percent_kept: Int?,
+  answers: Int,
+  winning_answers: Int,
 }
 
 pub Totals is fields.Fields
@@ -62,7 +66,7 @@ export query history(user: User, db: State, person: Text?) -> History {
   history_of(db, Viewer(user), person else user.id)
 }
 
-// Everyone who has finished a match.
+// Everyone who has finished a match, or answered a question that has been revealed.
 export query everyone(leader: Staff, db: State) -> List<Totals> {
   claim if succeeds {
     every totals in result { are_totals_of(db, totals.id, totals) }
@@ -80,7 +84,7 @@ export query everyone(leader: Staff, db: State) -> List<Totals> {
 
   all_totals =
     db.names.all().keys().map(person => history_of(db, Viewer.of_leader(leader), person).totals)
-  all_totals.filter(totals => totals.played > 0)
+  all_totals.filter(totals => totals.played > 0 or totals.answers > 0)
 }
 
 fn history_of(db: State, viewer: Viewer, person: Str) -> History {
@@ -100,7 +104,14 @@ fn history_of(db: State, viewer: Viewer, person: Str) -> History {
     past.push(past_match(db, viewer, person, id))
   }
 
-  History { totals: add_up(person, account.name_of(db, person), past), past }
+  answers_won = judge_answers(db, viewer, person)
+  History { totals: add_up(person, account.name_of(db, person), past, answers_won), past }
+}
+
+// Whether each of their answers wins. That's analysis, so it's refused to someone who is playing.
+fn judge_answers(db: State, viewer: Viewer, person: Str) -> List<Bool> {
+  db.revealed_answers(viewer, person)
+    .map(((faced, move)) => results.wins(db.values_for(viewer, faced.takes), faced, move))
 }
 
 fn past_match(db: State, viewer: Viewer, person: Str, id: Str) -> PastMatch {
@@ -145,7 +156,7 @@ fn ending_for(seat: Seat, saved: Match) -> Ending {
   if winner == seat { :won } else { :lost }
 }
 
-fn add_up(id: Str, name: Str, past: [PastMatch]) -> Totals {
+fn add_up(id: Str, name: Str, past: [PastMatch], answers_won: [Bool]) -> Totals {
   proved require every row in past { 0 <= row.mistakes <= row.chances }
   claim result.id == id and adds_up(result, past)
 
@@ -158,5 +169,7 @@ fn add_up(id: Str, name: Str, past: [PastMatch]) -> Totals {
     chances,
     mistakes,
     percent_kept: if chances == 0 { none } else { (chances - mistakes) * 100 / chances },
+    answers: answers_won.size,
+    winning_answers: answers_won.count(wins => wins),
   }
 }

@@ -17,7 +17,7 @@ fn play_three_matches(club: Circle) {
   club.leader.send(Server.matches.call_off(club.match_after(seesaw[..1])))
 }
 
-fn column(tab: BrowserTab, number: Int) -> List<Text> {
+pub fn column(tab: BrowserTab, number: Int) -> List<Text> {
   tab.texts(css("tbody tr > :nth-child({number})"))
 }
 
@@ -26,7 +26,8 @@ test "a student's history has their own results and mistakes, newest first" with
     club = Circle()
     play_three_matches(club)
     tab = club.ann.client.open_tab("/matches")
-    expect tab.texts(css(".stats dd")) == ["3", "1", "2", "60%", "in 3 of 5 winning positions"]
+    expect tab.texts(css(".stats dd"))
+      == ["3", "1", "2", "60%", "in 3 of 5 winning positions", "0", "0"]
     expect column(tab, 2) == ["bo", "bo", "bo"]
     expect column(tab, 3) == ["Called off", "Won", "Lost"]
     expect column(tab, 5) == ["1", "1", "3"] and column(tab, 6) == ["0", "0", "2"]

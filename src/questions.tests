@@ -6,7 +6,7 @@ import ./circle { Student, student }
 import ./main { play }
 import ./pebbles { Pebbles, answer, resign, start_round }
 import ./people { invited }
-import ./progress
+import ./progress { Totals }
 import ./questions
 import ./results { PastQuestion }
 import ./reviews
@@ -154,7 +154,10 @@ test "Reveal ends the answering, and its results stay with the round" {
     expect question_of(room.ben)?.results == Results { lines, my_answer_wins: false }
     expect question_of(gus)?.results == Results { lines, my_answer_wins: true }
     expect question_of(room.cal)?.results == Results { lines, my_answer_wins: none }
-    expect room.leader.send(Server.progress.everyone()) == progress_before
+    progress_after = room.leader.send(Server.progress.everyone())
+      .filter(totals => totals.id != gus.id)
+      .map(totals => Totals { ..totals, answers: 0, winning_answers: 0 })
+    expect progress_after == progress_before  // Nothing that comes from matches has changed.
 
     // The same position is then asked twice more, and only the last of those is revealed.
     answer(room.ben, room.ask([2, 3]), 0, 1)

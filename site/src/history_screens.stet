@@ -31,11 +31,11 @@ view PastMatches(history: History) {
   ]
   live table = data_table.table(history.past, row => row.id, @columns, default_sort: "-started_at")
 
+  if history.totals.played > 0 or history.totals.answers > 0 { <Stats totals={history.totals}/> }
   if history.past.is_empty() {
     <p class="empty">"Once a match has ended, it's listed here with its review."</p>
     return
   }
-  <Stats totals={history.totals}/>
   <DataTable table={@table} label="Past matches">
     view cell(row, field) {
       match field {
@@ -62,6 +62,8 @@ view Stats(totals: Totals) {
         </dd>
       </div>
     }
+    <div><dt>"Answers"</dt><dd>{totals.answers}</dd></div>
+    <div><dt>"Winning answers"</dt><dd>{totals.winning_answers}</dd></div>
   </dl>
 }
 

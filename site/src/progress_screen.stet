@@ -12,6 +12,8 @@ view ProgressScreen() at "/progress" in AnalysisLayout {
     data_table.column("chances", "Winning positions"),
     data_table.column("mistakes", "Mistakes"),
     data_table.column("percent_kept", "Kept the win"),
+    data_table.column("answers", "Answers"),
+    data_table.column("winning_answers", "Winning answers"),
   ]
   live table = data_table.table(@everyone, row => row.id, @columns, default_sort: "name")
 
