@@ -222,13 +222,17 @@ pub fn State.revealed_answers(self, viewer: Viewer, person: Str) -> List<(Positi
 
   var theirs = List<(Position, Move)>()
   for row in @questions.all() {
-    asked = row.value()
-    if asked.is_revealed and asked.answers.get(person) is some(move) {
-      theirs.push((asked.position, move))
-    }
+    // `value` would copy everyone's answers, once for each person in Progress.
+    if row.read(asked => asked.revealed_answer(person)) is some(given) { theirs.push(given) }
   }
 
   theirs
+}
+
+fn Question.revealed_answer(self, person: Str) -> (Position, Move)? {
+  if not @is_revealed { return none }
+  move = try @answers.get(person)
+  (@position, move)
 }
 
 fn State.question_if_up(self, id: Str) -> Question {

@@ -110,8 +110,16 @@ fn history_of(db: State, viewer: Viewer, person: Str) -> History {
 
 // Whether each of their answers wins. That's analysis, so it's refused to someone who is playing.
 fn judge_answers(db: State, viewer: Viewer, person: Str) -> List<Bool> {
-  db.revealed_answers(viewer, person)
-    .map(((faced, move)) => results.wins(db.values_for(viewer, faced.takes), faced, move))
+  answers = db.revealed_answers(viewer, person)
+  (first_faced, _) = answers.first() else return []
+  var values = db.values_for(viewer, first_faced.takes), answers_won = List<Bool>()
+  for (faced, move) in answers {
+    // Working out the values is most of the cost, and a round's questions share their rule.
+    if values.takes != faced.takes { values = db.values_for(viewer, faced.takes) }
+    answers_won.push(results.wins(values, faced, move))
+  }
+
+  answers_won
 }
 
 fn past_match(db: State, viewer: Viewer, person: Str, id: Str) -> PastMatch {

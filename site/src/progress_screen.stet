@@ -22,7 +22,12 @@ view ProgressScreen() at "/progress" in AnalysisLayout {
     <h1>"Progress"</h1>
     <p>"A win can be luck, so look at how often someone who faced a winning position kept it."</p>
   </hgroup>
-  <DataTable table={@table} label="Progress" empty="Nobody has finished a match yet.">
+  <DataTable
+    table={@table}
+    class="progress"
+    label="Progress"
+    empty="Nobody has finished a match yet."
+  >
     view cell(row, field) {
       match field {
         "name" => <a class="row-link" href="/progress/{row.id}">{row.name}</a>
