@@ -144,6 +144,7 @@ test "until Reveal, a leader is sent the same whatever was answered" with scenar
         room.leader.new_call(Server.rounds.get(room.round_id)),
         room.leader.new_call(Server.rounds.list()),
         room.leader.new_call(Server.progress.everyone()),
+        room.leader.new_call(Server.progress.history(room.ann.id)),
       ]
       asks.map(ask => ask.send().body.replace(id, "ID"))
     })

@@ -7,7 +7,7 @@ import ./account { UserName }
 import ./circle { Student, student }
 import ./games
 import ./main { play }
-import ./pebbles { Pebbles, add_game, answer, play_through, start_round }
+import ./pebbles { Pebbles, add_game, answer, play_through, resign, start_round }
 import ./people
 import ./progress { column }
 import ./questions
@@ -133,5 +133,46 @@ test "a person's totals keep up without reloading" with test_tabs {
     for tab in tabs {
       expect totals_on(tab) == "Matches 0 Won 0 Mistakes 0 Answers 1 Winning answers 1"
     }
+  })
+}
+
+test "an answer changes nothing until Reveal, so the totals can't tell whether it wins" {
+  play(() => {
+    (room, gus) = (Pebbles(), student("gus"))
+    asks = [
+      room.ann.client.new_call(Server.progress.history(none)),
+      gus.client.new_call(Server.progress.history(none)),
+      room.leader.new_call(Server.progress.history(gus.id)),
+      room.leader.new_call(Server.progress.everyone()),
+    ]
+
+    before = asks.map(ask => ask.send().body)
+    (id, heap) = (room.ask([2, 3]), each(0, 1))  // Taking 2 wins only from the first.
+    answer(room.ann, id, heap, 2)
+    answer(gus, id, heap, 2)
+    expect asks.map(ask => ask.send().body) == before
+
+    // Asking another drops those answers, so its Reveal doesn't count them.
+    _ = talk_over(room, room.round_id, [])
+    expect asks.map(ask => ask.send().body) == before
+  })
+}
+
+test "someone in their first match isn't told how their answer did until it ends" with test_tabs {
+  play(() => {
+    (room, gus, hal) = (Pebbles(), student("gus"), student("hal"))
+    id = room.ask([2, 3])
+    answer(gus, id, 0, 2)
+    room.challenge(gus, hal)
+    room.reveal_answers(id)
+    expect gus.client.send(Server.progress.history(none)) fails e and e.code == "playing"
+    expect hal.client.send(Server.progress.history(none)).totals.answers == 0
+    expect totals_on(gus.client.open_tab("/matches")) == ""
+
+    // A leader who is free sees it at once.
+    expect room.leader.send(Server.progress.history(gus.id)).totals.winning_answers == 1
+    resign(hal)
+    expect totals_on(gus.client.open_tab("/matches"))
+      == "Matches 1 Won 1 Mistakes 0 Answers 1 Winning answers 1"
   })
 }

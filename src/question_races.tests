@@ -5,6 +5,7 @@ import tasks
 import server/scenarios
 import ./main { play }
 import ./pebbles { Pebbles, answer }
+import ./progress
 import ./questions
 import ./rounds
 
@@ -17,9 +18,20 @@ type SmallCount = Int where 1 <= it <= 3
 data Choice { heap: SmallIndex, count: SmallCount }
 
 type Ending = show_results | take_down | ask_another
-type Request = answer(student: Int, choice: Choice) | end(Ending) | count_answers | count_kept
 
-type Response = refused | done | counted(Int?) | kept(right: Int, wrong: Int)
+type Request =
+  | answer(student: Int, choice: Choice)
+  | end(Ending)
+  | count_answers
+  | count_kept
+  | read_progress
+
+type Response =
+  | refused
+  | done
+  | counted(Int?)
+  | kept(right: Int, wrong: Int)
+  | totals(List<(Int, Int)>)
 
 data Model { answers: Map<Int, Choice> = Map(), is_up: Bool = true, is_revealed: Bool = false }
 
@@ -39,6 +51,11 @@ fn Model.respond(edit self, request: Request) -> Response {
       right = @answers.count((_, choice) => (choice.heap, choice.count) is (0, 2) | (1, 1))
       return :kept(right, @answers.size - right)
     }
+    :read_progress => return :totals([0, 1].map(student => {
+      if not @is_revealed { return (0, 0) }
+      choice = @answers.get(student) else return (0, 0)
+      (1, if (choice.heap, choice.count) is (0, 2) | (1, 1) { 1 } else { 0 })
+    }))
   }
 
   :done
@@ -63,6 +80,13 @@ fn send(room: Pebbles, id: Str, request: Request) -> Response {
         lines = past.lines.map(named => named.line)
         right = lines.filter(line => line.wins).sum(line => line.chosen)
         return :kept(right, lines.sum(line => line.chosen) - right)
+      }
+      :read_progress => {
+        rows = room.leader.send(Server.progress.everyone())
+        return :totals([room.ann, room.ben].map(student => {
+          row = rows.first_where(row => row.id == student.id) else panic("they've played")
+          (row.answers, row.winning_answers)
+        }))
       }
     }
   } catch refusal {
@@ -92,13 +116,14 @@ test "answers from four screens, a Reveal and a take-down all fit one order" (
       requests: List<Request> = if i < 4 {
         [:answer(i % 2, choices[i]), :answer(i % 2, choices[i + 4])]
       } else {
-        [:count_answers, :end(endings[i - 4]), :count_kept]
+        [:count_answers, :end(endings[i - 4]), :count_kept, :read_progress]
       }
 
       requests.map(request => record(room, id, request))
     }))
 
-    records.push([record(room, id, :count_answers), record(room, id, :count_kept)])
+    last_reads: List<Request> = [:count_answers, :count_kept, :read_progress]
+    records.push(last_reads.map(request => record(room, id, request)))
     calls = concurrency_check.merge(records)
     expect calls.all(call => call.result is not none)
     expect concurrency_check.find_violation(
@@ -118,5 +143,7 @@ test "an answer is saved once, even if the server crashes or its disk fails" {
     _ = simulate(() => same_call.post_call(Server.questions.answer(id, 1, 2)))
     same_call.send(Server.questions.answer(id, 1, 2))
     expect room.answer_count() == 1
+    room.reveal_answers(id)
+    expect room.ann.client.send(Server.progress.history(none)).totals.answers == 1
   })
 }

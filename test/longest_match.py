@@ -94,6 +94,10 @@ def talk_it_over(leader, student, slipped_in):
     assert heaps == [20] * 5 and lines == [(20, 20, True, 0), (20, 1, False, 1)]
     assert results["my_answer_wins"] is False
 
+    totals = student.call("progress/history", person=None)["totals"]
+    assert (totals["played"], totals["answers"], totals["winning_answers"]) == (1, 1, 0)
+    assert totals in leader.call("progress/everyone")
+
 
 if __name__ == "__main__":
     settings = {"ADMIN_EMAIL": "admin@example.com", "ADMIN_PASSWORD": PASSWORD, "SMTP": "log"}
