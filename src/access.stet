@@ -181,6 +181,9 @@ pub fn State.round(self, _leader: Staff, id: Str) -> Round {
 
 pub spec fn State.saved_question(self, id: Str) -> Question? { @questions.row(id) }
 
+// Each comes with its id.
+pub spec fn State.saved_questions(self) -> [(Text, Question)] { @questions.entries() }
+
 pub spec fn State.is_up(self, id: Str) -> Bool {
   @question_up == id and @questions.row(id) is not none
 }
@@ -216,17 +219,28 @@ pub fn State.revealed_questions(self, _leader: Staff, round_id: Str) -> List<(Te
 // What this person faced and chose, in each question that has been revealed. An open one is left
 // out, since counting it would tell whether their answer wins.
 pub fn State.revealed_answers(self, viewer: Viewer, person: Str) -> List<(Position, Move)> {
+  claim succeeds == (viewer.is_leader or person == viewer.id)
+  claim if succeeds { result == answers_among(@questions.entries(), person) }
+
   if person != viewer.id and not viewer.is_leader {
     fail calls.forbidden("Only a leader can see someone else's answers.")
   }
 
   var theirs = List<(Position, Move)>()
-  for row in @questions.all() {
-    // `value` would copy everyone's answers, once for each person in Progress.
-    if row.read(asked => asked.revealed_answer(person)) is some(given) { theirs.push(given) }
+  for done, id in @questions.all().keys() {
+    invariant theirs == answers_among(@questions.entries()[..done], person)
+
+    // `get` would copy everyone's answers, once for each person in Progress.
+    if @questions.read(id, asked => asked.revealed_answer(person)) is some(some(given)) {
+      theirs.push(given)
+    }
   }
 
   theirs
+}
+
+pub spec fn answers_among(rows: [(Text, Question)], person: Str) -> [(Position, Move)] {
+  rows.filter_map(((_, asked)) => asked.revealed_answer(person))
 }
 
 fn Question.revealed_answer(self, person: Str) -> (Position, Move)? {

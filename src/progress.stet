@@ -15,7 +15,7 @@ import ./grundy { Values }
 import ./referee { Match }
 import ./results
 import ./roles { Role }
-import ./state { State, Viewer }
+import ./state { Question, State, Viewer }
 
 pub type Ending = won | lost | called_off
 
@@ -55,13 +55,23 @@ export query history(user: User, db: State, person: Text?) -> History {
   spec may_ask =
     user.role >= Role.leader.rank() or (user.role >= Role.student.rank() and whose == user.id)
 
-  // Someone who is playing is refused, unless there's no match to tell them about.
+  // Someone who is playing is refused, unless there's no match or answer to tell them about.
   claim succeeds
     == (may_ask
       and db.names.row(whose) is not none
-      and not (db.has_match_on(user.id) and has_played(db, whose)))
+      and not (db.has_match_on(user.id) and has_totals(db, whose)))
   claim if succeeds { is_history_of(db, whose, result) }
-  claim if succeeds and db.has_match_on(user.id) { result.past.is_empty() }
+  claim if succeeds and db.has_match_on(user.id) {
+    result.past.is_empty() and result.totals.answers == 0 and result.totals.winning_answers == 0
+  }
+
+  // Nobody is credited with more than the room was shown, and a student gets only their own totals.
+  spec revealed = db.saved_questions().count(((_, asked)) => asked.is_revealed)
+  claim if succeeds {
+    0 <= result.totals.winning_answers <= result.totals.answers <= revealed
+  }
+
+  claim if succeeds and user.role < Role.leader.rank() { result.totals.id == user.id }
 
   history_of(db, Viewer(user), person else user.id)
 }
@@ -75,7 +85,7 @@ export query everyone(leader: Staff, db: State) -> List<Totals> {
   claim if succeeds {
     every person: Text {
       result.any(totals => totals.id == person)
-        == (db.names.row(person) is not none and has_played(db, person))
+        == (db.names.row(person) is not none and has_totals(db, person))
     }
   }
 
@@ -91,7 +101,7 @@ fn history_of(db: State, viewer: Viewer, person: Str) -> History {
   claim succeeds
     == ((viewer.is_leader or person == viewer.id)
       and db.names.row(person) is not none
-      and not (db.has_match_on(viewer.id) and has_played(db, person)))
+      and not (db.has_match_on(viewer.id) and has_totals(db, person)))
   claim if succeeds { is_history_of(db, person, result) }
   claim if succeeds { (result.totals.played > 0) == has_played(db, person) }
 
@@ -110,10 +120,21 @@ fn history_of(db: State, viewer: Viewer, person: Str) -> History {
 
 // Whether each of their answers wins. That's analysis, so it's refused to someone who is playing.
 fn judge_answers(db: State, viewer: Viewer, person: Str) -> List<Bool> {
+  proved require viewer.is_leader or person == viewer.id
+  claim succeeds == not (db.has_match_on(viewer.id) and answer_count(db, person) > 0)
+  claim if succeeds {
+    result.size == answer_count(db, person)
+      and result.count(wins => wins) == winning_answer_count(db, person)
+  }
+
   answers = db.revealed_answers(viewer, person)
+  proof answers_are_all_there(db.saved_questions(), person)
   (first_faced, _) = answers.first() else return []
   var values = db.values_for(viewer, first_faced.takes), answers_won = List<Bool>()
-  for (faced, move) in answers {
+  for done, (faced, move) in answers {
+    invariant answers_won
+      == answers[..done].map(((at, chosen)) => analysis.is_winning_move(at.takes, at.heaps, chosen))
+
     // Working out the values is most of the cost, and a round's questions share their rule.
     if values.takes != faced.takes { values = db.values_for(viewer, faced.takes) }
     answers_won.push(results.wins(values, faced, move))
@@ -167,6 +188,8 @@ fn ending_for(seat: Seat, saved: Match) -> Ending {
 fn add_up(id: Str, name: Str, past: [PastMatch], answers_won: [Bool]) -> Totals {
   proved require every row in past { 0 <= row.mistakes <= row.chances }
   claim result.id == id and adds_up(result, past)
+  claim result.answers == answers_won.size
+    and result.winning_answers == answers_won.count(wins => wins)
 
   (chances, mistakes) = (past.sum(row => row.chances), past.sum(row => row.mistakes))
   Totals {

@@ -5,7 +5,26 @@ spec fn has_played(db: State, person: Str) -> Bool {
   any id: Text { db.has_ended_for(id, person) }
 }
 
-// It has one row for each match of theirs that has ended, and totals that add those up.
+spec fn has_totals(db: State, person: Str) -> Bool {
+  has_played(db, person) or answer_count(db, person) > 0
+}
+
+spec fn answer_count(db: State, person: Str) -> Int {
+  db.saved_questions().count(((_, asked)) => asked.is_revealed and asked.answers.has(person))
+}
+
+spec fn winning_answer_count(db: State, person: Str) -> Int {
+  db.saved_questions().count(((_, asked)) => is_revealed_win(asked, person))
+}
+
+spec fn is_revealed_win(asked: Question, person: Str) -> Bool {
+  asked.is_revealed
+    and asked.answers.get(person) is some(move)
+    and analysis.is_winning_move(asked.position.takes, asked.position.heaps, move)
+}
+
+// It has one row for each match of theirs that has ended, and totals that add those up. Questions
+// decide the two counts of answers, and no other number.
 spec fn is_history_of(db: State, person: Str, sent: History) -> Bool {
   (every id: Text {
     sent.past.any(row => row.id == id) == db.has_ended_for(id, person)
@@ -16,6 +35,8 @@ spec fn is_history_of(db: State, person: Str, sent: History) -> Bool {
     and (every row in sent.past { is_row_for(db, person, row) })
     and sent.totals.id == person
     and adds_up(sent.totals, sent.past)
+    and sent.totals.answers == answer_count(db, person)
+    and sent.totals.winning_answers == winning_answer_count(db, person)
 }
 
 spec fn are_totals_of(db: State, person: Str, totals: Totals) -> Bool {
@@ -55,6 +76,16 @@ spec fn adds_up(totals: Totals, past: [PastMatch]) -> Bool {
       none => totals.chances == 0
       some(percent) => percent * totals.chances <= kept * 100 < (percent + 1) * totals.chances
     }
+}
+
+// Listing someone's answers neither loses nor repeats any.
+proof fn answers_are_all_there(rows: [(Text, Question)], person: Str) {
+  spec theirs = state.answers_among(rows, person)
+  claim theirs.size == rows.count(((_, asked)) => asked.is_revealed and asked.answers.has(person))
+  claim theirs.count(((faced, move)) => analysis.is_winning_move(faced.takes, faced.heaps, move))
+    == rows.count(((_, asked)) => is_revealed_win(asked, person))
+
+  if rows.size > 0 { answers_are_all_there(rows[..rows.size - 1], person) }
 }
 
 // A match's counts are those of its review, though they're worked out in a quicker way.
