@@ -2,7 +2,7 @@
 
 Take-away games for a math circle. A leader defines a game by its heaps and by how many counters a move may take. Students challenge each other, or the leader pairs off the whole room, and whoever can't move loses. Afterward both step through the match. They see who held the win after each move, each mistake beside a winning move, and the Sprague-Grundy values that explain it. They can then retry a slip against the computer. A leader can also follow every board, and see how often each student keeps a winning position.
 
-Each round is kept under Room. Once its matches have ended, its page lists the positions where the room slipped. A leader can put any of them to every student as a question, and then reveal what the room chose.
+Each round is kept under Room. Once its matches have ended, its page lists the positions where the room slipped. A leader can put any of them to every student as a question, and then reveal what the room chose. From then on the answers count, in Progress and on each student's Matches page: how many they've given, and how many of those win.
 
     ADMIN_EMAIL=you@example.com ADMIN_PASSWORD=a-long-password stet run
 
@@ -20,16 +20,17 @@ Analysis:
 - **A review is of the match that was asked for, and is exact.** A move is a mistake if it turned a winning position into a losing one, already losing if there was no win to keep, and otherwise kept the win. Each step, and the last board, lists all the winning moves and no others, so a mistake always has one beside it. The Grundy values are the textbook's, and a leader's "who wins" is as exact.
 - **Who held the win is right,** and changes at the mistakes and nowhere else. That's proved of the function that the page draws it from.
 - **A retry is judged as a review is.** The computer answers with a legal move if it has one, and with a winning move if it has one.
-- **Matches and Progress add up.** A history lists each of that person's ended matches once, with the right result, and with the chances and mistakes that its review has. The totals are their sums, and the share kept is rounded down. Progress has those totals for everyone with a name who has finished a match.
+- **Matches and Progress add up.** A history lists each of that person's ended matches once, with the right result, and with the chances and mistakes that its review has. The totals are their sums, and the share kept is rounded down. Progress has those totals for everyone with a name who has finished a match or answered a revealed question, and for nobody else.
+- **Answers add up.** A person's Answers is the number of revealed questions that have an answer of theirs. Winning answers is how many of those leave a losing position, under that question's rule. An open question counts for nothing, and the other totals depend on matches alone.
 - **A round's list is exact.** It has each position in which the reviews of the round's matches mark a mistake, once and in order, with the number of those mistakes, the number of moves made from there, and its winning moves. Sorting a board's heaps and dropping the empty ones doesn't change who wins, so there's always a win to find (src/proofs/slips.stet).
 - **A revealed question's results are exact.** They have each move that was chosen or that wins, once and in order, with how many chose it. A move, or a student's own answer, is called winning exactly when it leaves a losing position, whichever of some equal heaps it's made in. That's proved of the question that's up, and of the function that a round's page gets earlier results from.
 
 Who is sent what:
 
 - **A review is sent exactly when** its match has ended, and the caller is one of its players or a leader, has been let in, and isn't playing. A retry also needs a legal move, on as many heaps as the match had.
-- **Someone who is playing is sent no review, retry, count of mistakes, game's values, round's list or question.** Playing means being in any saved match that hasn't ended. The compiler checks that no route can get Grundy values without that test, though it wouldn't notice a second solver.
+- **Someone who is playing is sent no review, retry, count of mistakes or of answers, game's values, round's list or question.** Playing means being in any saved match that hasn't ended. The compiler checks that no route can get Grundy values without that test, though it wouldn't notice a second solver.
 - **A board is sent exactly to** leaders, and to its players if they've been let in. It has the saved moves, and the heaps that they leave. A student who asks for the board, the review or a retry of someone else's match gets the same refusal whatever is in it, and whether or not it exists (src/proofs/privacy.stet).
-- **A student's current match, history and challenges are their own.**
+- **A student's current match, history, totals and challenges are their own.**
 - **A leader is sent a round's list exactly when** all its matches have ended and they aren't playing. The list has no names in it.
 - **The question that's up is sent exactly to** those who have been let in and aren't playing. Until Reveal it has only the position and the rule, with a student's own answer, or for a leader its round and the number of answers. It never has a name.
 
@@ -63,13 +64,14 @@ The rules about saved changes are checked again on each change, and one that bre
 `stet test --scripts` covers the rest:
 
 - All that the page shows, including the nim-sums that it writes out, and its sentences and count of mistakes for each player. So are the names in a reply.
-- That no other route shows a student someone else's match, or a newcomer anything of the circle. Scenes are played twice with different secrets, and what's sent to a free student, a playing one, a newcomer and a visitor has to be the same. Timing isn't compared.
+- That no other route shows a student someone else's match or totals, or a newcomer anything of the circle. Scenes are played twice with different secrets, and what's sent to a free student, a playing one, a newcomer and a visitor has to be the same. Timing isn't compared.
 - That a challenge is for the game that its sender saw, and is shown, replaced and withdrawn when it should be.
 - That a round is saved with just the matches that it started, and that only leaders get its page. So are the Room's list of rounds, and a round's earlier results with who chose what.
+- That people keep their totals when they're renamed, disabled or given another role.
 - That no other route tells anyone what was answered before Reveal, or a student who gave an answer.
 - Pairing, signing in, and the computer's choice of move when it can't win.
 - Lost replies, crashes and restarts.
-- Races between moves, endings and reviews, between challenges and rounds, and between answers, Reveal and take-downs. `--thorough` tries about 200 orders of each.
+- Races between moves, endings and reviews, between challenges and rounds, and between answers, Reveal, take-downs and Progress. `--thorough` tries about 200 orders of each.
 
 Nothing stops a student from working the values out, or from remembering or copying them. That's the point of the circle.
 
