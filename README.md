@@ -12,48 +12,56 @@ NOTES.md has the rules. To read the code, start with share/position.stet and src
 
 ## What's proved
 
-`stet prove` shows these for every input. Winning is defined by the game tree alone.
+`stet prove` shows these for every input. A position is *winning* if the player to move can force a win, and a move *wins* if it leaves the other player a position that isn't. Someone is *playing* while they're in a match that hasn't ended. A *member* is someone who has been let in, and isn't disabled.
 
 Analysis:
 
-- **The nim-sum is right.** It's 0 exactly when the player to move can't force a win. That's the Sprague-Grundy theorem for these games (src/proofs/grundy.stet).
-- **A review is of the match that was asked for, and is exact.** A move is a mistake if it turned a winning position into a losing one, already losing if there was no win to keep, and otherwise kept the win. Each step, and the last board, lists all the winning moves and no others, so a mistake always has one beside it. The Grundy values are the textbook's, and a leader's "who wins" is as exact.
-- **Who held the win is right,** and changes at the mistakes and nowhere else. That's proved of the function that the page draws it from.
-- **A retry is judged as a review is.** The computer answers with a legal move if it has one, and with a winning move if it has one.
-- **Matches and Progress add up.** A history lists each of that person's ended matches once, with the right result, and with the chances and mistakes that its review has. The totals are their sums, and the share kept is rounded down. Progress has those totals for everyone with a name who has finished a match or answered a revealed question, and for nobody else.
-- **Answers add up.** A person's Answers is the number of revealed questions that have an answer of theirs. Winning answers is how many of those leave a losing position, under that question's rule. An open question counts for nothing, and the other totals depend on matches alone.
-- **A round's list is exact.** It has each position in which the reviews of the round's matches mark a mistake, once and in order, with the number of those mistakes, the number of moves made from there, and its winning moves. Sorting a board's heaps and dropping the empty ones doesn't change who wins, so there's always a win to find (src/proofs/slips.stet).
-- **A revealed question's results are exact.** They have each move that was chosen or that wins, once and in order, with how many chose it. A move, or a student's own answer, is called winning exactly when it leaves a losing position, whichever of some equal heaps it's made in. That's proved of the question that's up, and of the function that a round's page gets earlier results from.
+- **The nim-sum is right.** It's 0 exactly when the position isn't winning. That's the Sprague-Grundy theorem for these games (src/proofs/grundy.stet). The Grundy values that people are sent are the textbook's.
+- **A review is exact,** and is of the match that was asked for. A move is a mistake exactly when it turned a winning position into a losing one. Any other move kept the win, or was already losing. Each board comes with all its winning moves and no others, so a mistake always has one beside it.
+- **"Who held the win" is right.** It changes at the mistakes, and nowhere else.
+- **"Show who wins" is right,** and has all the winning first moves.
+- **A retry is judged as a review is.** The computer makes a legal move if it has one, and a winning move if it has one.
+- **A round's list is exact.** It has each position where the round's reviews mark a mistake, once and in order. Each has the right count of mistakes and of moves made from there, and its winning moves under the round's rule. Sorting a board's heaps and dropping the empty ones doesn't change who wins.
+- **The results of the question that's up are exact.** They have each move that was chosen or that wins, once and in order, with how many chose it. A move, or a student's own answer, is called winning exactly when it wins.
+
+Totals:
+
+- **Matches add up.** A person's Matches page has each of their ended matches once, with the right result, and with the winning positions and mistakes that its review has. The totals are their sums, and "Kept the win" is rounded down. No answer changes them.
+- **Answers add up.** Answers is the number of revealed questions that the person answered. Winning answers is how many of those answers win, each under its own question's rule.
+- **Progress has those same totals** for everyone who has finished a match or answered a revealed question, and for nobody else.
 
 Who is sent what:
 
-- **A review is sent exactly when** its match has ended, and the caller is one of its players or a leader, has been let in, and isn't playing. A retry also needs a legal move, on as many heaps as the match had.
-- **Someone who is playing is sent no review, retry, count of mistakes or of answers, game's values, round's list or question.** Playing means being in any saved match that hasn't ended. The compiler checks that no route can get Grundy values without that test, though it wouldn't notice a second solver.
-- **A board is sent exactly to** leaders, and to its players if they've been let in. It has the saved moves, and the heaps that they leave. A student who asks for the board, the review or a retry of someone else's match gets the same refusal whatever is in it, and whether or not it exists (src/proofs/privacy.stet).
-- **A student's current match, history, totals and challenges are their own.**
-- **A leader is sent a round's list exactly when** all its matches have ended and they aren't playing. The list has no names in it.
-- **The question that's up is sent exactly to** those who have been let in and aren't playing. Until Reveal it has only the position and the rule, with a student's own answer, or for a leader its round and the number of answers. It never has a name.
+- **A match's board** goes to leaders, and to its players if they're members. It has the saved moves, and the heaps that they leave.
+- **Its review** goes to the same people, exactly when the match has ended and they aren't playing. So does the verdict on a legal move in a retry.
+- **Any other student gets the same refusal** for its board, review or retry, whatever is in the match, and whether or not it exists (src/proofs/privacy.stet).
+- **A student's current match, past matches, totals and challenges are their own.**
+- **A round's list** goes to a leader exactly when all its matches have ended and that leader isn't playing. It has no names.
+- **The question that's up** goes to exactly the members who aren't playing, and has no names. Until Reveal, a student gets only its position, its rule and their own answer. A leader gets its position, its rule, its round and the number of answers.
+- **Someone who is playing is sent no analysis:** no review, retry, count of mistakes or of answers, game's values, round's list or question. The compiler also checks that no route can use the solver without asking whether its caller is playing, though it wouldn't notice a second solver.
 
 Playing:
 
-- **The move route accepts a move exactly when** the match is on, the move was sent from the current board, it's the caller's turn, they've been let in, and the game allows it. It saves that move, and changes no other match. Resigning and calling off add no move. The compiler checks that only these three routes call the function that changes a match, and that no code on the server calls the move route itself.
-- **A challenge can be accepted exactly when** it's for the caller, hasn't been declined, is under an hour old, and both people are in the circle and free.
+- **A move is accepted exactly when** it's legal, it's from the member whose turn it is, the match is on, and it was sent from the current board. That move is saved, and no other match changes. The compiler checks that a match can only change by a move, by resigning or by being called off, and the last two add no move.
+- **A challenge can be accepted exactly when** it's for the caller, hasn't been declined, is under an hour old, and both people are members who aren't playing.
 - **No saved change breaks the rules of play.** Players take turns at legal moves, and take none back. Whoever can't move loses, and nobody else does unless they resign. A match keeps its game and its players, and never changes once it has ended. Nobody is in two at once.
-- **Only a leader changes a game or a name, or calls a match off.** A match is started by a leader or by accepting an open challenge, and nobody sends one in another's name. Someone who is waiting changes no match or challenge.
+- **Only a leader changes a game, renames someone or calls a match off.** A match is started by a leader or by accepting an open challenge, and nobody sends a challenge in another's name. Someone who is waiting to be let in changes no match or challenge.
 
-Questions:
+Rounds and questions:
 
+- **Only a leader adds a round,** and it never changes. It starts with no question up.
 - **A leader can ask a position exactly when** it's on a finished round's list and they aren't playing. It goes up under that round's rule, with no answers.
-- **An answer is accepted exactly when** it's a legal move, and the first from a student who isn't playing, and its question is up and hasn't been revealed. That move is what's saved. A leader's Reveal or take-down is accepted exactly when its question is up. If any of the three is refused, nothing changes.
-- **No saved change breaks the rules of a round or a question.** Only a leader adds a round, and it never changes. Only a leader asks, reveals or takes down a question. An answer is added only by its own student, and never changes. A revealed question never changes, and any other is dropped when it comes down. A round starts with no question up.
+- **An answer is accepted exactly when** its question is up and hasn't been revealed, it's a legal move, and it's from a student who isn't playing and hasn't yet answered. That move is saved as theirs, and never changes. A refused answer changes nothing.
+- **Only a leader asks, reveals or takes down a question.** Reveal and taking down are accepted exactly when that question is up, and otherwise change nothing. A revealed question never changes, and any other is dropped when it comes down.
 
 Where the proofs stop:
 
-- They take on trust the store's own workings, and the server library's word for who is calling and whether they're a leader.
-- They're about calls that return. That no request panics is only tested.
-- They're about the values that a route returns, and not how those are sent or drawn. That the page tells the server which board or question it showed is only tested, and so is that it hides an earlier review, list or question from someone who is playing.
-- They don't cover accounts. Who may let someone in, give them a role or disable them is only tested, and so is that nobody can start a match with someone who is waiting or disabled.
-- The rules about saved changes say nothing of rows that another release saved.
+- **The page.** The proofs cover what the server returns, and the function behind "Who held the win". What the page draws is only tested. So is that it tells the server which board, question or game it showed, and that it hides earlier analysis from someone who is playing.
+- **Starting a round.** That a round is saved with the chosen game, and with just the matches that it started in that game, is only tested. Its list and its questions rely on that.
+- **Accounts.** Who may let someone in, give them a role or disable them is only tested, and so is whom a leader may rename. So is that nobody can start a match with someone who is waiting or disabled.
+- **Looking an answer up.** Someone who isn't playing can still use a review or a retry to find the winning move in an open question, or in someone else's match.
+- **Panics and old data.** That no request panics is only tested. The rules about saved changes say nothing of data that another release saved.
+- **The libraries.** The proofs trust the store, and the server library's word for who is calling and what their role is.
 
 ## What's checked as it runs
 
@@ -66,7 +74,7 @@ The rules about saved changes are checked again on each change, and one that bre
 - All that the page shows, including the nim-sums that it writes out, and its sentences and count of mistakes for each player. So are the names in a reply.
 - That no other route shows a student someone else's match or totals, or a newcomer anything of the circle. Scenes are played twice with different secrets, and what's sent to a free student, a playing one, a newcomer and a visitor has to be the same. Timing isn't compared.
 - That a challenge is for the game that its sender saw, and is shown, replaced and withdrawn when it should be.
-- That a round is saved with just the matches that it started, and that only leaders get its page. So are the Room's list of rounds, and a round's earlier results with who chose what.
+- That only leaders get a round's page. So are the Room's boards and its list of rounds, and the results that a round's page keeps, with who chose what.
 - That people keep their totals when they're renamed, disabled or given another role.
 - That no other route tells anyone what was answered before Reveal, or a student who gave an answer.
 - Pairing, signing in, and the computer's choice of move when it can't win.
