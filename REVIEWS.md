@@ -37,3 +37,28 @@ NOTES.md allows each of these. I tried them, and each could hurt someone.
 - **Should an offline screen keep its analysis?** Ann left a review of Pebbles open on an offline screen, and played Pebbles on another. Forty seconds in, the first still showed a winning move for her board, and the second took her move.
 - **Should disabling a player end their match?** After Cal was disabled, Dee's board just said "cal to move", and she couldn't challenge anyone. Unless a leader calls it off, her only way out is to resign, which counts as a loss.
 - **Should a leader be able to call off their own match?** One did so from a lost position, and the student who held the win was left with "Called off".
+
+## 2027-01-08, a second review, of commit 4b6f016
+
+I found no new bug. The code hasn't changed since the review above, so its two bugs are still open. I looked where it didn't.
+
+### What I tried
+
+It was on the built server, with the page in Chromium, apart from a challenge's lapse, which was in a scene.
+
+- **What the page draws.** For 40 random matches (176 moves), the timeline, verdicts, nim-sums, values, first alternatives and players' summaries agreed with a separate search. I played 12 retries to the end, and tried move numbers in the address that are out of range.
+- **Accounts.** A leader re-invited and withdrew an invited admin, two admins removed each other at once, and withdrawn and disabled invitees used their links. Forty people joined and signed in at once from one address. Two students shared a browser, two shared a name, and one's session ended mid-match.
+- **Screens that are behind.** A picked move and an open "Resign" dialog met a new match. Matches ended under a question on a slow network, Back returned to a review during a match, a leader was demoted with Progress behind them, and a challenge lapsed on both screens. I also tried double clicks and taps, odd heap sizes, two edits that together leave no first move, and sorting, searching and paging the tables.
+- **The first screen's HTML.** It had no analysis for a visitor or a player, and nobody else's for a student. Markup in a name stayed text.
+- **Running it.** I upgraded from the release before rounds (576e706) in mid-match, and that release then refused the newer data. I tried a linked data folder, a missing one with DATA_THERE, a new ADMIN_EMAIL, and a mail relay that was down across a restart. A move that couldn't be written was refused, and not shown. "Ask the room" and "Start" each acted once when the reply was lost and the server was killed.
+- **Pairing and size.** Groups of 3 to 20 sat out in turn, and their pairs first repeated late. With 120 students and 130 rounds, pairs, Progress and a list of 3,078 positions each took the server under 0.1 s. A question reached 30 phone-sized tabs within a second.
+
+**Not tried:** `stet deploy docker` and out/backup, which README.md relies on, and the verifying part of `stet release --verify`. This copy of Stet lacks the tools for them.
+
+### For the owner to decide
+
+No rule forbids these, but each could hurt someone.
+
+- **Should a leader be warned before answers are dropped?** Three students had answered (2, 3). The leader pressed "Back to the round", and then "Ask the room" on that same position, and had 0 answers. Starting a round dropped three answers too. NOTES.md allows both, and the question's own screen mentions it, but neither button warns or asks. Those answers never reach Progress.
+- **Should disabling an admin end the invitations that they sent?** Lee invited a second address as an admin, and was then disabled. The link still worked, and that account signed in as an admin. So whoever removes an admin also has to withdraw their invitations under People, which README.md doesn't say.
+- **Should "Who is here?" last through a reload?** The leader took Eve out, and reloaded "Start a round". She was back, and paired with Dee. If nobody notices, Dee is left in a match with someone who has gone home.
