@@ -1,8 +1,9 @@
 // What becomes of an invitation when its sender is disabled or given a lower role.
+import tasks
 import server/scenarios { TestClient, anonymous, checkpoint, kill }
 import ./account { mailed_code, signed_in }
 import ./main { play }
-import ./people { invited }
+import ./people { id_of, invited }
 import ./reset
 import ./roles { Role }
 
@@ -62,5 +63,111 @@ test "a lower role withdraws the invitations that someone sent last, and a highe
     sam = invite(signed_in("lee"), "sam", :student)
     max.send(Server.people.set_role(lee_id, :admin))
     expect lets_in(sam) and not lets_in(pat)
+  })
+}
+
+// ## Any history
+
+type Sender = lee | max
+type Guest = kit | pat | sam
+
+type Step =
+  | invite(by: Sender, guest: Guest, role: Role)
+  | accept(Guest)
+  | withdraw(Guest)
+  | set_role(Sender, Role)
+  | disable(Sender)
+  | enable(Sender)
+
+data Link { sender: Sender, code: Text }
+
+// `out` has the links that should work, and `joined` those who have used theirs.
+data Model {
+  roles: [Role; 2] = [:admin, :admin],
+  is_disabled: [Bool; 2] = [false, false],
+  out: Map<Guest, Link> = Map(),
+  joined: Set<Guest> = Set(),
+  every_code: List<Text> = [],
+}
+
+// The first admin makes every change to an account. `ids` are Lee's and Max's.
+fn Model.take_step(edit self, admin: TestClient, ids: [Text], step: Step) {
+  match step {
+    :invite(by, guest, role) => {
+      if @is_disabled[Int(by)] { return }
+      code = invite(signed_in(by.name), guest.name, role) catch _ {
+        // Other tests say whom a lower role may invite. A refusal has to change nothing.
+        expect @roles[Int(by)] is not :admin or @joined.has(guest)
+        return
+      }
+
+      @every_code.push(code)
+      @out[guest] = Link { sender: by, code }
+    }
+    :accept(guest) => if @out.swap_remove(guest) is some(link) {
+      expect lets_in(link.code)
+      @joined.add(guest)
+    }
+    :withdraw(guest) => if @out.swap_remove(guest) is not none {
+      admin.send(Server.people.withdraw(id_of(admin, guest.name)))
+    }
+    :set_role(sender, role) => {
+      admin.send(Server.people.set_role(ids[Int(sender)], role))
+      was = replace(edit @roles[Int(sender)], role)
+      if Int(role) < Int(was) { @out.retain((_, link) => link.sender != sender) }
+    }
+    :disable(sender) => {
+      admin.send(Server.people.set_disabled(ids[Int(sender)], true))
+      @is_disabled[Int(sender)] = true
+      @out.retain((_, link) => link.sender != sender)
+    }
+    :enable(sender) => {
+      admin.send(Server.people.set_disabled(ids[Int(sender)], false))
+      @is_disabled[Int(sender)] = false
+    }
+  }
+}
+
+test "a link works just if its last sender has been neither disabled nor lowered since" (
+  first_roles: [Role; 3],
+  steps: [Step; 10],
+) {
+  set_time_limit(3m)
+  play(() => {
+    (admin, ids) = (signed_in("admin"), Sender.all.map(it => invited(it.name, :admin).1))
+    opening = Guest.all.map(it => Step.invite(Sender.all[Int(it) % 2], it, first_roles[Int(it)]))
+    var model = Model {}
+    for step in opening + steps {
+      model.take_step(admin, ids, step)
+      listed = names_under_people(admin)
+      expect Guest.all.filter(it => listed.has(it.name))
+        == Guest.all.filter(it => model.out.has(it) or model.joined.has(it))
+    }
+
+    for code in model.every_code {
+      expect lets_in(code) == model.out.any((_, link) => link.code == code)
+    }
+  })
+}
+
+test "an admin who invites and accepts just as they're removed leaves no invitation behind" {
+  set_time_limit(3m)
+  play(() => {
+    (admin, (lee, lee_id)) = (signed_in("admin"), invited("lee", :admin))
+    removal =
+      each(Server.people.set_disabled(lee_id, true), Server.people.set_role(lee_id, :student))
+    code = invite(lee, "kit", :admin)
+    (removed, _, has_joined) = simulate(
+      only: [],
+      () => tasks.all(
+        () => admin.post_call(removal),
+        () => lee.post_call(Server.people.invite("pat", "pat@example.com", :admin)),
+        () => lets_in(code),
+      ),
+    )
+
+    expect removed.status() == 200
+    expect names_under_people(admin).filter(name => name != "kit") == ["Admin", "lee"]
+    expect names_under_people(admin).has("kit") == has_joined
   })
 }
