@@ -14,6 +14,7 @@ Who may do what:
 - A leader can also define games, pair people off, watch any match, call one off, read any review, and let people in. A leader may play too.
 - Only a leader can see a round's page, or ask, reveal or take down a question. Only a student can answer one.
 - An admin is a leader who can also give out roles.
+- Once someone is disabled or given a lower role, no unused invitation of theirs lets anyone in. Each is withdrawn in the same step, and enabling or promoting them doesn't bring it back. An invitation belongs to whoever sent it last. README.md gives the two limits.
 
 Playing:
 
@@ -83,4 +84,5 @@ Progress:
 - People keep their numbers when they're renamed, disabled or given another role, and when a game is changed or removed.
 - Progress has a row for everyone with a finished match or an answer that counts. Someone with neither has no row, and no totals on their Matches page.
 - If two leaders decide on the same newcomer, the first decision stands. Someone who was turned away can be enabled under People, and is then waiting again.
+- An unused invitation is withdrawn with its sender's access even if another admin has since given its account a different role. Its row goes from People, and its address can be invited afresh.
 - Students can't change their names. A leader can rename themselves or a student, and an admin anyone.

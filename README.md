@@ -8,6 +8,11 @@ Each round is kept under Room. Once its matches have ended, its page lists the p
 
 Open http://127.0.0.1:8080, sign in with those, and press "Add the classics". Students sign up with a mailed code, which `stet run` prints instead, and you let them in under People. Admins give roles there, and can demote or disable each other. The server also starts with no settings, but then has no leader. The tests need Node 22.15 or later, and one script needs Python 3.
 
+Disabling someone, or giving them a lower role, withdraws every unused invitation that they sent. That has two limits, so look through People when you remove an admin:
+
+- **An account whose invitation has been used stays,** with its role. Disable it yourself if it shouldn't.
+- **An invitation from before senders were recorded stays,** since the server doesn't know whose it is. Withdraw it yourself, or send it again to make it yours.
+
 NOTES.md has the rules. To read the code, start with share/position.stet and src/referee.stet for play, src/grundy.stet and src/analysis.stet for the mathematics, src/slips.stet and src/questions.stet for talking a round over, and src/state.stet and src/access.stet for who may do and see what. The page is in site/src.
 
 ## What's proved
@@ -59,6 +64,7 @@ Where the proofs stop:
 - **The page.** The proofs cover what the server returns, and the function behind "Who held the win". What the page draws is only tested. So is that it tells the server which board, question or game it showed, and that it hides earlier analysis from someone who is playing.
 - **Starting a round.** That a round is saved with the chosen game, and with just the matches that it started in that game, is only tested. Its list and its questions rely on that.
 - **Accounts.** Who may let someone in, give them a role or disable them is only tested, and so is whom a leader may rename. So is that nobody can start a match with someone who is waiting or disabled.
+- **Invitations.** It's proved that none is recorded in someone else's name, and the compiler checks that only two functions disable someone or set a role. That those two withdraw the right invitations is only tested, against a model of drawn histories.
 - **Looking an answer up.** Someone who isn't playing can still use a review or a retry to find the winning move in an open question, or in someone else's match.
 - **Panics and old data.** That no request panics is only tested. The rules about saved changes say nothing of data that another release saved.
 - **The libraries.** The proofs trust the store, and the server library's word for who is calling and what their role is.
@@ -79,7 +85,7 @@ The rules about saved changes are checked again on each change, and one that bre
 - That no other route tells anyone what was answered before Reveal, or a student who gave an answer.
 - Pairing, signing in, and the computer's choice of move when it can't win.
 - Lost replies, crashes and restarts.
-- Races between moves, endings and reviews, between challenges and rounds, and between answers, Reveal, take-downs and Progress. `--thorough` tries about 200 orders of each.
+- Races between moves, endings and reviews, between challenges and rounds, between an admin's removal and their invitations, and between answers, Reveal, take-downs and Progress. `--thorough` tries about 200 orders of each.
 
 Nothing stops a student from working the values out, or from remembering or copying them. That's the point of the circle.
 
@@ -93,6 +99,6 @@ Stet's pages are experimental, and `stet doc KNOWN.pages` lists their known bugs
 For a hosting service, run `stet release --verify --target x86_64-linux-gnu` and then `stet deploy docker`, which adds a Dockerfile and out/backup. Ship everything in out/, and give it these settings. `stet doc DEPLOY BACKUPS` has the rest.
 - HOST=0.0.0.0 serves other machines, and PORT is 8080 by default. HOSTS lists the names that people call it by, separated by commas, such as notes.example.com or a router's nas.lan or nas.fritz.box. The server refuses any other, apart from an address or a local name such as localhost.
 - STET_BEHIND_PROXY=https says that a proxy in front of it handles TLS. With no proxy, as on a local network, set it to `none`. Passwords and cookies then travel unencrypted.
-- DATA is the folder that it saves in, which has to be on a disk that lasts. After the first start, set DATA_THERE=1, so that it won't start empty if that disk is missing. Back it up with `out/backup --from FOLDER --to NEW_FOLDER`, and never with cp. Do that before you upgrade from a release that didn't keep rounds, since that one refuses the newer data.
+- DATA is the folder that it saves in, which has to be on a disk that lasts. After the first start, set DATA_THERE=1, so that it won't start empty if that disk is missing. Back it up with `out/backup --from FOLDER --to NEW_FOLDER`, and never with cp. Do that before you upgrade from a release that didn't record who sent an invitation, since that one refuses the newer data.
 - ADMIN_EMAIL and ADMIN_PASSWORD add an admin. Use an address that's yours, since its mail can reset the password. If no admin can sign in, a new address adds another.
 - SMTP is the mail relay's HOST:PORT, and SMTP_LOGIN is user:password@HOST if it needs a login. MAIL_FROM is the sender's address, and SITE_URL is where a mail's links lead.

@@ -28,6 +28,11 @@ pub fn State.game(self, _viewer: Viewer, id: Str) -> Game {
   @games.get(id) else fail calls.not_found("That game has been removed.")
 }
 
+// The ids of those whose last invitation came from `sender`, whether or not they've used it.
+pub fn State.guests_of(self, _leader: Staff, sender: Str) -> List<Text> {
+  @invited_by.all().keys().filter(guest => @invited_by.get(guest) == sender)
+}
+
 // ## Matches
 // A match is seen by its two players, and by leaders.
 

@@ -66,6 +66,25 @@ test "a lower role withdraws the invitations that someone sent last, and a highe
   })
 }
 
+test "an invitation is withdrawn even if its account has been changed, and no reset revives it" {
+  play(() => {
+    (admin, (lee, lee_id)) = (signed_in("admin"), invited("lee", :admin))
+    code = invite(lee, "kit", :student)
+    kit_id = id_of(admin, "kit")
+    admin.send(
+      each(Server.people.set_role(kit_id, :admin), Server.people.set_disabled(kit_id, true))
+    )
+    admin.send(Server.people.set_role(lee_id, :student))
+    expect names_under_people(admin) == ["Admin", "lee"] and not lets_in(code)
+
+    since = checkpoint()
+    anonymous().send(Server.reset.send_link("kit@example.com"))
+    anonymous().send(Server.reset.send_link("admin@example.com"))
+    _ = mailed_code("admin", since)
+    expect since.outgoing_calls("MAIL kit@example.com").is_empty()
+  })
+}
+
 // ## Any history
 
 type Sender = lee | max

@@ -10,6 +10,7 @@ import server/compression
 import server/config
 import server/earlier_pages
 import server/http
+import server/members
 import server/saved_state
 import ./grundy
 import ./matches
@@ -24,6 +25,10 @@ claim never uses grundy.Values.new except [state.State.values_for]
 // Only these three routes change a match, and each claims what it does. So no other can save a move
 // without asking which board it was sent from, which `State.rules` has no way to see.
 claim never uses state.State.put_match except [matches.move, matches.resign, matches.call_off]
+
+// These two also withdraw the person's invitations, so no route may go around them.
+claim never uses members.set_role except [people.give_role]
+claim never uses members.disable except [people.disable]
 
 fn main() {
   system.private_file_modes()  // so that this machine's other users can't read what it saves

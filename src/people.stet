@@ -98,39 +98,39 @@ Invitation is backend.Change {
   fn save(self, staff: Staff, edit db: State, edit tx: Tx) -> Text {
     if @role is not :student { roles.check_at_least(staff.role, :admin) }
     member = password_reset.invite(edit tx, @email, members.as_staff(staff), database)
-    members.set_role(edit tx, member.id, @role.rank(), members.as_staff(staff), database)
+    give_role(staff, edit db, edit tx, member.id, @role)
     db.names.put(member.id, @name)
+    db.put_invitation(member.id, tx.user_id)
     member.id
   }
 }
 
 // Removes someone who hasn't accepted, which ends their link and frees their address.
 export mutation withdraw(staff: Staff, edit db: State, edit tx: Tx, id: Text) {
-  members.withdraw_invitation(edit tx, id, members.as_staff(staff), database)
-  db.names.remove(id)
+  withdraw_invitation(staff, edit db, edit tx, id)
 }
 
 // Makes a student of someone who is waiting. It does nothing if they've already been let in.
-export mutation let_in(staff: Staff, edit _db: State, edit tx: Tx, id: Text) {
+export mutation let_in(staff: Staff, edit db: State, edit tx: Tx, id: Text) {
   member = tx.members.get(id) else fail calls.not_found("There's no such account.")
   if roles.with_rank(member.role) is not :waiting { return }
   if member.disabled { fail calls.invalid("They've already been turned away.") }
-  members.set_role(edit tx, id, Role.student.rank(), members.as_staff(staff), database)
+  give_role(staff, edit db, edit tx, id, :student)
 }
 
 // Disables someone who is waiting, and not someone whom another leader has just let in.
-export mutation turn_away(staff: Staff, edit _db: State, edit tx: Tx, id: Text) {
+export mutation turn_away(staff: Staff, edit db: State, edit tx: Tx, id: Text) {
   member = tx.members.get(id) else fail calls.not_found("There's no such account.")
   if roles.with_rank(member.role) is not :waiting {
     fail calls.invalid("They've already been let in.")
   }
 
-  members.disable(edit tx, id, members.as_staff(staff), database)
+  disable(staff, edit db, edit tx, id)
 }
 
 export mutation set_role(staff: Staff, edit db: State, edit tx: Tx, id: Text, role: Role) {
   roles.check_at_least(staff.role, :admin)
-  members.set_role(edit tx, id, role.rank(), members.as_staff(staff), database)
+  give_role(staff, edit db, edit tx, id, role)
   if role is :waiting { db.remove_challenges_with(id) }
 }
 
@@ -143,9 +143,37 @@ export mutation set_disabled(
   is_disabled: Bool,
 ) {
   if is_disabled {
-    members.disable(edit tx, id, members.as_staff(staff), database)
+    disable(staff, edit db, edit tx, id)
     db.remove_challenges_with(id)
   } else {
     members.enable(edit tx, id, members.as_staff(staff), database)
   }
+}
+
+// ## Losing access
+// An unused invitation is a way back in for whoever sent it, since they chose its address.
+
+pub fn give_role(staff: Staff, edit db: State, edit tx: Tx, id: Str, role: Role) {
+  is_lower = tx.members.get(id) is some(member) and role.rank() < member.role
+  members.set_role(edit tx, id, role.rank(), members.as_staff(staff), database)
+  if is_lower { withdraw_invitations_from(staff, edit db, edit tx, id) }
+}
+
+pub fn disable(staff: Staff, edit db: State, edit tx: Tx, id: Str) {
+  members.disable(edit tx, id, members.as_staff(staff), database)
+  withdraw_invitations_from(staff, edit db, edit tx, id)
+}
+
+fn withdraw_invitations_from(staff: Staff, edit db: State, edit tx: Tx, sender: Str) {
+  for guest in db.guests_of(staff, sender) {
+    if tx.members.get(guest)?.invited == true {
+      withdraw_invitation(staff, edit db, edit tx, guest)
+    }
+  }
+}
+
+fn withdraw_invitation(staff: Staff, edit db: State, edit tx: Tx, guest: Str) {
+  members.withdraw_invitation(edit tx, guest, members.as_staff(staff), database)
+  db.names.remove(guest)
+  db.remove_invitation(guest)
 }

@@ -88,6 +88,10 @@ pub type State {
   rounds: store.Table<Text, Round> = store.Table(),  // by id
   questions: store.Table<Text, Question, store.InMemory, QuestionIndexes> = store.Table(),  // by id
   question_up: Text? = none,  // its id
+
+  // The id of whoever last sent an invitation, by the id of the account that it's for. It may have
+  // been used since.
+  invited_by: store.Table<Text, Text> = store.Table(),
 }
 
 pub State is store.Tables
@@ -113,7 +117,7 @@ pub State is saved_state.Stored {
   // This runs after every change, whichever mutation, job or sign-up made it. If a rule is broken,
   // nothing is saved. Those that say `keeps_rule` are also proved for every mutation.
   fn rules(before: State, after: State, edit tx: saved_state.Tx) {
-    State { names, games, matches, challenges, rounds, questions, question_up } = after
+    State { names, games, matches, challenges, rounds, questions, question_up, invited_by } = after
     is_leader = tx.role >= Role.leader.rank()
 
     only_own_first_name = names.all_changes(
@@ -265,6 +269,16 @@ pub State is saved_state.Stored {
     kept_quiet =
       tx.keeps_rule("a round starts with no question up", no_round_starts or question_up is none)
     proved require kept_quiet
+
+    only_own_invitations = invited_by.all_changes(
+      before.invited_by,
+      (_, _, sender) => is_leader and (sender is none or sender == tx.user_id),
+    )
+    kept_invitations = tx.keeps_rule(
+      "only a leader sends or withdraws an invitation, and none in someone else's name",
+      only_own_invitations,
+    )
+    proved require kept_invitations
   }
 }
 
@@ -284,6 +298,9 @@ pub fn State.remove_challenges_with(edit self, person: Str) {
     if sender == person or sent.to == person { @challenges.remove(sender) }
   }
 }
+
+pub fn State.put_invitation(edit self, guest: Str, sender: Str) { @invited_by.put(guest, sender) }
+pub fn State.remove_invitation(edit self, guest: Str) { @invited_by.remove(guest) }
 
 pub fn State.put_question(edit self, id: Str, take asked: Question) { @questions.put(id, asked) }
 

@@ -5,11 +5,13 @@ import ./referee { new_match, played }
 
 fn towers() -> Game { Game { name: "Towers", heaps: [2, 3], takes: [1, 2] } }
 
-// Returns whether the rules let `user_id` make this edit, starting from one game and Cy's name.
+// Returns whether the rules let `user_id` make this edit, starting from one game and Cy, whom Max
+// invited.
 fn is_allowed(user_id: Str, role: Int = 0, make_edit: fn(edit State)) -> Bool {
   var before = State {}
   before.games.insert("towers", towers())
   before.names.insert("cy", "Cy")
+  before.put_invitation("cy", "max")
   var after = copy before, tx = saved_state.fake_tx(user_id, Moment.epoch(), role)
   make_edit(edit after)
   saved_state.run_rules(before, after, edit tx)
@@ -22,6 +24,15 @@ test "only a leader can change a name, or set someone else's" {
   expect is_allowed("bo", Role.leader.rank(), current => current.names.put("ann", "Ann"))
   expect not is_allowed("cy", Role.student.rank(), current => current.names.put("cy", "Lee"))
   expect is_allowed("cy", Role.leader.rank(), current => current.names.put("cy", "Lee"))
+}
+
+test "only a leader sends or withdraws an invitation, and none in someone else's name" {
+  role = each(Role.all)
+  is_leader = role is :leader | :admin
+  expect is_allowed("lee", role.rank(), current => current.put_invitation("kit", "lee"))
+    == is_leader
+  expect not is_allowed("lee", role.rank(), current => current.put_invitation("kit", "max"))
+  expect is_allowed("lee", role.rank(), current => current.remove_invitation("cy")) == is_leader
 }
 
 test "only a leader can add, change or remove a game" {
