@@ -1,9 +1,5 @@
 # Notes
 
-## Open questions
-
-- **Should an answer count while its question is still open?** The ticket doesn't say, so both numbers wait for Reveal. Winning answers has to, or it would tell a student or a leader whether an answer wins. Answers waits with it, since otherwise a winning answer would look like a losing one, and the number would fall if the question were dropped.
-
 ## Rules that always hold
 
 Who may do what:
@@ -50,6 +46,7 @@ Rounds and questions:
 Progress:
 
 - An answer counts once at most, for the person who gave it, and as winning only if it leaves a losing position.
+- Neither Answers nor Winning answers counts an answer until its question is revealed.
 - A student is sent nobody's numbers but their own.
 - No answer changes a number that comes from matches. Those are matches, wins, winning positions, mistakes and "Kept the win".
 
