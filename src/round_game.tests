@@ -2,7 +2,7 @@
 import calls { Edit, Seen }
 import test_tabs { BrowserTab, css }
 import server/scenarios { TestClient, wait }
-import ../share/game { Game, StartingHeaps }
+import ../share/game { Game, Heap, StartingHeaps }
 import ./account { joined, signed_in }
 import ./circle { student }
 import ./games { ListedGame }
@@ -81,5 +81,118 @@ test "an edited game stops the first press, even after a student is let in" {
     wait(1s)
     desk.tab.click("Start 3 matches")
     expect desk.games_in_play().map(game => game.heaps) == [[19, 8], [19, 8], [19, 8]]
+  })
+}
+
+// ## Any change to the game, and then anything else
+
+type GameChange = another_is_edited | edited | removed | all_are_replaced
+
+fn Desk.change(self, name: Str, change: GameChange) {
+  match change {
+    :another_is_edited => @set_heaps("No Twos", [19, 8])
+    :edited => @set_heaps(name, [19, 8])
+    :removed => @remove(name)
+    :all_are_replaced => {
+      for listed in @other.send(Server.games.list()) { @remove(listed.game.name) }
+      wait(3s)
+      @other.send(Server.games.add_classics())
+    }
+  }
+
+  wait(3s)
+}
+
+type Distraction = nothing | absence | arrival | departure | no_pairs | reload | away_and_back
+
+fn Desk.distract(self, distraction: Distraction) {
+  match distraction {
+    :nothing => {}
+    :absence => @tab.press_in("Who is here?", "backspace")
+    :arrival => _ = student("fay")
+    :departure => @other.send(Server.people.set_disabled(id_of(@other, "ann"), true))
+    :no_pairs => for is_disabled in [true, false] {
+      for name in ["ann", "ben", "cal", "dee"] {
+        @other.send(Server.people.set_disabled(id_of(@other, name), is_disabled))
+      }
+
+      wait(3s)
+    }
+    :reload => @tab.reload()
+    :away_and_back => {
+      @tab.click("People")
+      @tab.back()
+    }
+  }
+
+  wait(4s)
+}
+
+fn Desk.press_start(self) {
+  @tab.click(css(".columns button.primary"))
+  wait(1s)
+}
+
+fn Desk.shown_game(self) -> Game { @other.send(Server.games.to_edit(@tab.value("Game"))).game }
+
+fn Desk.has_started(self, game: Game) -> Bool {
+  started = @games_in_play()
+  started.size >= 2 and started.all(it => it == game)
+}
+
+test "a round starts only in the game that its leader chose, or was told has changed" {
+  set_time_limit(3m)
+  play(() => {
+    desk = Desk()
+    name = each("Last Counter", "Nim")  // The screen opens at Last Counter.
+    (change, distraction) = (each(GameChange.all), each(Distraction.all))
+    if name == "Nim" { desk.tab.type("Game", name) }
+    desk.change(name, change)
+    desk.distract(distraction)
+
+    // A screen that's opened again with no game chosen starts from the one that it shows.
+    is_new_look = name != "Nim" and distraction is :reload | :away_and_back
+    if change is not :another_is_edited and not is_new_look {
+      desk.press_start()
+      expect desk.has_started_nothing() and desk.warning().contains("has changed")
+      desk.distract(if distraction is :no_pairs | :reload { distraction } else { :nothing })
+    }
+
+    shown = desk.shown_game()
+    desk.press_start()
+    expect desk.has_started(shown)
+  })
+}
+
+test "each change stops one press, and none does once the leader has chosen again" {
+  play(() => {
+    desk = Desk()
+    desk.tab.type("Game", "Nim")
+    for size in [19, 2] {
+      desk.set_heaps("Nim", [Heap(size), 8])
+      wait(3s)
+      desk.press_start()
+      expect desk.has_started_nothing()
+    }
+
+    desk.change("Nim", :removed)
+    desk.tab.type("Game", "Prime Cuts")
+    desk.press_start()
+    expect desk.has_started(desk.listed("Prime Cuts").game)
+  })
+}
+
+test "a change that overtakes the press stops that press, and not the next" {
+  play(() => {
+    desk = Desk()
+    desk.tab.type("Game", "Nim")
+    desk.tab.set_network(:late_request(1500ms))
+    desk.tab.click("Start 2 matches")
+    desk.change("Nim", each(:edited, :removed))
+    expect desk.has_started_nothing() and desk.warning().contains("game has")
+
+    shown = desk.shown_game()
+    desk.press_start()
+    expect desk.has_started(shown)
   })
 }
