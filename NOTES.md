@@ -33,6 +33,7 @@ Analysis:
 
 Rounds and questions:
 
+- A round starts only in the game that its leader chose, or one that they've been told has changed.
 - A round keeps the game and the matches that it began with. Challenges and rematches belong to no round.
 - A round has no list until all of its matches have ended. The list then counts exactly the mistakes that their reviews mark, and names nobody.
 - Boards with the same heaps in any order, ignoring empty heaps, are one position. Taking the same number from equal heaps is one move.
@@ -66,6 +67,7 @@ Progress:
 - A retry against the computer isn't saved, and doesn't count toward progress.
 - "Kept the win" is the share of someone's moves from winning positions that weren't mistakes, rounded down.
 - A round's suggested pairs try to avoid earlier opponents, and to even out who moves first. They may repeat a pair even when some other arrangement wouldn't. If the number is odd, whoever has played most in the last 12 hours sits out.
+- If the chosen game has been edited or removed, the next press of Start only says so, and the one after starts the game that's shown. That holds through a reload or Back in that tab, whoever made the edit. A screen that's opened with no game chosen goes by the first game, as it is then.
 - If any match of a round can't start, none does. That, or a round with no pairs, isn't kept and leaves the question up.
 - Rounds from before they were kept have no page.
 - A round's list has the most mistakes first, then the fewest counters, then the smaller heap at the first place where two positions differ. It shows ten, and the rest on request. Winning moves stay folded until a leader opens them.

@@ -1,5 +1,6 @@
 // The circle's games, which its leaders define.
 import calls { Edit, Seen }
+import json { Json }
 import server/backend { Staff, Tx, User }
 import ../share/game { Game, StartingHeaps, Takes }
 import ../share/position { Move, Position }
@@ -9,6 +10,8 @@ import ./grundy
 import ./state { State, Viewer }
 
 pub data ListedGame { key id: Text, game: Game }
+
+pub ListedGame is Json
 
 export query list(user: User, db: State) -> List<ListedGame> {
   db.games_for(Viewer(user)).map(((id, game)) => ListedGame { id, game })

@@ -141,7 +141,6 @@ fn Desk.has_started(self, game: Game) -> Bool {
 }
 
 test "a round starts only in the game that its leader chose, or was told has changed" {
-  set_time_limit(3m)
   play(() => {
     desk = Desk()
     name = each("Last Counter", "Nim")  // The screen opens at Last Counter.

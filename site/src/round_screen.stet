@@ -1,8 +1,9 @@
 // The screen where a leader pairs everyone off.
-import calls
+import calls { Seen }
 import icons { Icon }
 import locale
 import router
+import storage
 import text_search
 import widgets/combobox { Option }
 import ../../share/wording
@@ -15,10 +16,15 @@ import ./shell { Shell }
 // the next, so some may since have left the roster.
 var attendance: List<Text>? = none
 
+// The address has the chosen game's id, and this has the game as it was then. Both outlast a reload
+// and Back.
+live last_choice = storage.slot<ListedGame?>("round game", none, area: :session)
+
 view RoundScreen(edit game: Text = "") at "/room/round" in Shell {
   live roster = await Server.rounds.roster()
   live all_games = await Server.games.list()
-  live chosen = @all_games.first_where(listed => listed.id == @game) else @all_games.first()
+  live asked_for = if @game.is_empty() { @all_games.first() } else { with_id(@all_games, @game) }
+  live shown = @asked_for else @all_games.first()
   live present = if @attendance is some(ids) {
     ids.flat_map(id => as_options(@roster.filter(person => person.id == id)))
   } else {
@@ -28,17 +34,45 @@ view RoundScreen(edit game: Text = "") at "/room/round" in Shell {
   live suggestion = Server.rounds.suggest(@present.map(person => person.value))
   var search = ""
 
+  // The game as the leader chose it, or was last warned of it. A round starts in no other.
+  var agreed = if @last_choice.value?.id == @game { @last_choice.value } else { @asked_for }
+
+  fn choose(id: Text) {
+    @game = id
+    @agreed = with_id(@all_games, id)
+    @last_choice.set(@agreed)
+  }
+
+  fn start(listed: ListedGame, pairs: List<Pair>) {
+    if @agreed != listed {
+      choose(listed.id)
+      fail calls.invalid(
+        "The game has changed, so nothing was started. Check it, and press Start again."
+      )
+    }
+
+    // allow(unchecked-edit): `agreed` does a decision's job, and outlasts the button and a reload.
+    await Server.rounds.start(Seen.of(listed), pairs) catch refusal {
+      // The server knew of a change before this screen did, and its refusal is the warning.
+      is_about_game = refusal.code == "changed_elsewhere" or refusal.kind is :not_found
+      if is_about_game and @shown is some(latest) { choose(latest.id) }
+      fail refusal
+    }
+
+    router.push("/room")
+  }
+
   <title>"Start a round"</title>
   <hgroup>
     <h1>"Start a round"</h1>
     <p>"The pairs try to avoid earlier opponents. To make one pair, choose just those two."</p>
   </hgroup>
-  if @chosen is some(listed) {
+  if @shown is some(listed) {
     <div class="columns">
       <div class="card stack">
         <label>
           "Game"
-          <select value={listed.id} on.change={@game = value}>
+          <select value={listed.id} on.change={choose(value)}>
             for choice in @all_games { <option value={choice.id}>{choice.game.name}</option> }
           </select>
         </label>
@@ -60,8 +94,7 @@ view RoundScreen(edit game: Text = "") at "/room/round" in Shell {
       <div class="card stack">
         <h2>"Pairs"</h2>
         if @suggestion is some(found) {
-          // Only the leader's own choice starts this over. Any other change stops a press.
-          <Pairs key={@game} listed={listed} suggestion={found}/>
+          <Pairs suggestion={found} on.start={await start(listed, value)}/>
         }
       </div>
     </div>
@@ -72,20 +105,19 @@ view RoundScreen(edit game: Text = "") at "/room/round" in Shell {
   }
 }
 
+fn with_id(all_games: [ListedGame], id: Str) -> ListedGame? {
+  all_games.first_where(listed => listed.id == id)
+}
+
 fn as_options(people: [Attendee]) -> List<Option> {
   var options = people.map(person => Option { value: person.id, label: person.name })
   locale.sort_by(edit options, option => option.label)
   options
 }
 
-view Pairs(listed: ListedGame, suggestion: Suggestion) {
-  live decision = calls.deciding_on(listed)
-
-  fn start() {
-    pairs = suggestion.pairs.map(((first, second)) => Pair { first: first.id, second: second.id })
-    await Server.rounds.start(@decision.seen, pairs)
-    router.push("/room")
-  }
+view Pairs(suggestion: Suggestion, on.start: List<Pair>) {
+  live pairs =
+    suggestion.pairs.map(((first, second)) => Pair { first: first.id, second: second.id })
 
   <ul class="list pairs">
     for (first, second) in suggestion.pairs key first.id {
@@ -107,7 +139,7 @@ view Pairs(listed: ListedGame, suggestion: Suggestion) {
   if suggestion.pairs.is_empty() {
     <p class="muted">"A round needs at least two people who are free."</p>
   } else {
-    <button class="primary" on.click={await start()}>
+    <button class="primary" on.click={await on.start(@pairs)}>
       <Icon name={icons.play}/>"Start {suggestion.pairs.size.with_noun("match", "matches")}"
     </button>
   }
