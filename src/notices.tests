@@ -2,9 +2,17 @@
 import calls { Seen }
 import test_tabs { BrowserTab }
 import server/scenarios { wait }
+import ./account { joined }
 import ./challenges
+import ./circle { Circle, Student }
 import ./main { play }
 import ./pebbles { Pebbles, resign, start_round }
+import ./peeking { open_every_screen }
+import ./people { id_of, invited }
+import ./questions
+import ./reviews { seesaw }
+import ./roles { Role }
+import ./rounds
 
 with scenarios, test_tabs
 
@@ -35,5 +43,63 @@ test "a student on the account screen hears of challenges, matches and questions
     _ = start_round(room.leader, room.listed, [(room.ann, room.dee)])
     wait(4s)
     expect dee.address() == "/matches/{room.dee.match_id()}"
+  })
+}
+
+fn screens_without(tabs: [BrowserTab], text: Str) -> List<Text> {
+  tabs.filter(tab => not tab.is_visible(text)).map(tab => tab.address())
+}
+
+test "every screen that links lead to tells a member of a challenge, a match and a question" {
+  set_time_limit(5m)
+  play(() => {
+    role = each(Role.student, Role.leader)
+    (club, (client, id)) = (Circle(), invited("lee", role))
+    lee = Student { client, id }
+    _ = Circle { ..club, bo: lee }.match_after(seesaw)
+    round_id = club.leader.send(Server.rounds.list())[0].id
+    tabs = open_every_screen(client)
+    addresses = tabs.map(tab => tab.address())
+    expect addresses.has("/account")
+
+    offer_id = club.challenge(club.ann, lee, :first)
+    wait(4s)
+    expect screens_without(tabs, "Accept ann's challenge") == []
+
+    client.send(Server.challenges.accept(club.ann.id, offer_id))
+    wait(4s)
+    expect screens_without(tabs, "Resign") == []
+    for tab in tabs { tab.back() }
+    wait(4s)
+    expect screens_without(tabs, "Back to your match") == []
+
+    // Someone whose match has just ended only gets the notice.
+    _ = club.leader.send(Server.questions.ask(round_id, [4, 5]))
+    wait(4s)
+    expect screens_without(tabs, "Go to the question") == addresses
+    resign(club.ann)
+    wait(4s)
+    expect screens_without(tabs, "Go to the question") == []
+    expect tabs.map(tab => tab.address()) == addresses
+  })
+}
+
+test "someone who is waiting uses the account screen, and hears nothing until they're let in" {
+  play(() => {
+    (room, newcomer) = (Pebbles(), joined("gus"))
+    tab = newcomer.open_tab("/account")
+    shown = tab.screen()
+    room.challenge(room.ann, room.ben)
+    _ = room.ask([2, 3])
+    wait(4s)
+    expect tab.screen() == shown and not tab.received_text().contains(`"heaps":`)
+    tab.type("Current password", "a-password")
+    tab.type("New password", "another-password")
+    tab.click("Change password")
+    expect tab.is_visible("Your password has been changed.")
+
+    room.leader.send(Server.people.let_in(id_of(room.leader, "gus")))
+    wait(4s)
+    expect tab.is_visible("Go to the question") and tab.received_text().contains(`"heaps":`)
   })
 }

@@ -9,7 +9,7 @@ import ./reviews { seesaw }
 with scenarios
 
 // Opens every screen that links lead to, so one that's added later is tried too.
-fn open_every_screen(client: TestClient) -> List<BrowserTab> {
+pub fn open_every_screen(client: TestClient) -> List<BrowserTab> {
   var addresses: List<Text> = ["/"], tabs = List<BrowserTab>()
   while addresses.get(tabs.size) is some(next) {
     tab = client.open_tab(next)
