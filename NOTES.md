@@ -17,6 +17,7 @@ Playing:
 - Only a leader can add, change or remove a game.
 - A match is between two different people, and nobody is in two at once.
 - A match starts only when a leader pairs its players, or when one accepts the other's challenge.
+- A member whose match starts is told so, on whichever of the circle's screens they have open. That includes "Your account", which tells them of challenges and questions as the others do.
 - Nobody can send a challenge in someone else's name.
 - A match keeps the heaps and the rule that it began with, whatever happens to its game.
 - Players take turns. A move takes an allowed number of counters from one heap that has that many.
@@ -57,6 +58,7 @@ Progress:
 - Someone who is playing can't send or be sent a challenge. One that they already had waits until they're free.
 - Each person has at most one challenge out. A new one replaces it, and it's withdrawn when they start a match.
 - Disabling someone withdraws the challenges from them and to them, and leaves them out of a round.
+- The screens that a visitor can reach have no notices. Those are the two for choosing a password, and the one for an address that doesn't exist.
 - A challenge lapses after an hour. Until then it's for the game as it was when it was sent.
 - A rematch uses the old match's heaps and rule, even if that game has since been changed or removed.
 - Disabling a player doesn't end their match. Their opponent is still playing until they resign or a leader calls it off.

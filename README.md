@@ -79,6 +79,7 @@ The rules about saved changes are checked again on each change, and one that bre
 
 - All that the page shows, including the nim-sums that it writes out, and its sentences and count of mistakes for each player. So are the names in a reply.
 - That no other route shows a student someone else's match or totals, or a newcomer anything of the circle. Scenes are played twice with different secrets, and what's sent to a free student, a playing one, a newcomer and a visitor has to be the same. Timing isn't compared.
+- That every screen which a link leads to tells a member of their match, a challenge or a question.
 - That a challenge is for the game that its sender saw, and is shown, replaced and withdrawn when it should be.
 - That a leader is stopped once if their round's game has changed, whatever has happened to the pairs.
 - That only leaders get a round's page. So are the Room's boards and its list of rounds, and the results that a round's page keeps, with who chose what.

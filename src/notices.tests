@@ -46,6 +46,22 @@ test "a student on the account screen hears of challenges, matches and questions
   })
 }
 
+test "Back to the account screen stays there, and a challenge can be accepted from it" {
+  play(() => {
+    room = Pebbles()
+    tab = room.eve.client.open_tab("/account")
+    _ = room.ask([2, 3])
+    _ = room.cal.client.send(Server.challenges.send(Seen.of(room.listed), room.eve.id, :first))
+    wait(4s)
+    expect tab.address() == "/question"
+    tab.back()
+    wait(4s)
+    expect tab.address() == "/account"
+    tab.click("Accept cal's challenge")
+    expect tab.address() == "/matches/{room.eve.match_id()}"
+  })
+}
+
 fn screens_without(tabs: [BrowserTab], text: Str) -> List<Text> {
   tabs.filter(tab => not tab.is_visible(text)).map(tab => tab.address())
 }
@@ -58,6 +74,7 @@ test "every screen that links lead to tells a member of a challenge, a match and
     lee = Student { client, id }
     _ = Circle { ..club, bo: lee }.match_after(seesaw)
     round_id = club.leader.send(Server.rounds.list())[0].id
+    talk = club.leader.send(Server.rounds.get(round_id)).talk else panic("the round is over")
     tabs = open_every_screen(client)
     addresses = tabs.map(tab => tab.address())
     expect addresses.has("/account")
@@ -74,7 +91,7 @@ test "every screen that links lead to tells a member of a challenge, a match and
     expect screens_without(tabs, "Back to your match") == []
 
     // Someone whose match has just ended only gets the notice.
-    _ = club.leader.send(Server.questions.ask(round_id, [4, 5]))
+    _ = club.leader.send(Server.questions.ask(round_id, talk.slips[0].heaps))
     wait(4s)
     expect screens_without(tabs, "Go to the question") == addresses
     resign(club.ann)

@@ -1,15 +1,17 @@
 // A user's own account.
 import ../../src/account
+import ../../src/challenges
+import ../../src/matches
 import ../../src/questions
 import ./layout { Field }
-import ./notices { QuestionNotice }
+import ./notices { Notices }
 import ./shell { Frame }
 
 view AccountScreen() at "/account" in Frame {
   live me = await Server.account.me()
   var is_changed = false
 
-  if not @me.is_waiting { <QuestionForMembers/> }
+  if not @me.is_waiting { <NoticesForMembers/> }
   <title>"Your account"</title>
   <h1>"Your account"</h1>
   <form
@@ -43,10 +45,12 @@ view AccountScreen() at "/account" in Frame {
 }
 
 // Shell does this on the other screens. This one is outside it, since a newcomer can use it too.
-view QuestionForMembers() {
-  live loading = Server.questions.current()
+view NoticesForMembers() {
+  live current = Server.matches.current()
+  live offers = Server.challenges.mine()
+  live question = Server.questions.current()
 
-  <div class="notices">
-    if @loading is some(question) { <QuestionNotice key={1} question={question}/> }
-  </div>
+  if @current is some(current) and @offers is some(offers) and @question is some(question) {
+    <Notices current={current} offers={offers} question={question}/>
+  }
 }

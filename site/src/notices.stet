@@ -6,8 +6,20 @@ import ../../src/challenges { Offer, Offers }
 import ../../src/questions { ShownQuestion }
 import ./match_words
 
+// What's there when this appears isn't news, and only gets a notice. So draw it once all three have
+// come.
+pub view Notices(current: ShownMatch?, offers: Offers, question: ShownQuestion?) {
+  <div class="notices">
+    <MatchNotice key={1} current={current}/>
+    if current is none {
+      <QuestionNotice key={1} question={question}/>
+      <ChallengeNotices offers={offers}/>
+    }
+  </div>
+}
+
 // Takes a player to their match as it starts, and leads them back if they wander off.
-pub view MatchNotice(current: ShownMatch?) {
+view MatchNotice(current: ShownMatch?) {
   var known_id = current?.id
   live current_id = current?.id
 
@@ -27,7 +39,7 @@ pub view MatchNotice(current: ShownMatch?) {
 }
 
 // Takes a student to a question as it's asked or revealed, and leads anyone back who wanders off.
-pub view QuestionNotice(question: ShownQuestion?) {
+view QuestionNotice(question: ShownQuestion?) {
   live stage = question.map(shown => (shown.id, shown.results is none))
   var known_stage = @stage
   live is_there = router.segments() == ["question"]
@@ -58,7 +70,7 @@ pub view QuestionNotice(question: ShownQuestion?) {
   }
 }
 
-pub view ChallengeNotices(offers: Offers) {
+view ChallengeNotices(offers: Offers) {
   for offer in offers.received { <Received offer={offer}/> }
   if offers.sent is some(offer) { <Sent offer={offer}/> }
 }

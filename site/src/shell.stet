@@ -10,7 +10,7 @@ import ../../src/challenges
 import ../../src/matches
 import ../../src/questions
 import ./layout { Layout }
-import ./notices { ChallengeNotices, MatchNotice, QuestionNotice }
+import ./notices { Notices }
 
 // Anyone who is signed in can use this, even while they wait to be let in.
 pub view Frame(children: view()) in Layout {
@@ -59,13 +59,7 @@ pub view Shell(children: view()) in Frame {
   live offers = await Server.challenges.mine()
   live question = await Server.questions.current()
 
-  <div class="notices">
-    <MatchNotice key={1} current={@current}/>
-    if @current is none {
-      <QuestionNotice key={1} question={@question}/>
-      <ChallengeNotices offers={@offers}/>
-    }
-  </div>
+  <Notices current={@current} offers={@offers} question={@question}/>
   children()
 }
 
