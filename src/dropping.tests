@@ -1,9 +1,11 @@
 // A leader is warned before a press drops the room's answers.
 import test_tabs { BrowserTab, css }
 import server/scenarios { wait }
+import ./circle { Student }
 import ./main { play }
 import ./matches
 import ./pebbles { Pebbles, answer }
+import ./people { invited }
 import ./progress
 import ./questions
 import ./rounds
@@ -74,5 +76,59 @@ test "starting a round warns that answers would be dropped, and the leader can g
     expect room.leader.send(Server.questions.current()) is none
     for shown in in_play { room.leader.send(Server.matches.call_off(shown.id)) }
     expect totals(room) == [(0, 0), (0, 0), (0, 0)]
+  })
+}
+
+// ## Every state of the question
+
+type Stage = taken_down | open | revealed
+
+test "a press is held just when it would drop answers, and only going on changes anything" {
+  play(() => {
+    room = Pebbles()
+    (address, button) =
+      each((room.address(), "Ask the room about (3, 4)"), ("/room/round", "Start 3 matches"))
+    tab = room.leader.open_tab(address)
+    (id, count, stage) = (room.ask([2, 3]), each(0, 1, 3), each(Stage.all))
+    give_answers(room, count)
+    if stage is :revealed { room.reveal_answers(id) }
+    if stage is :taken_down { room.leader.send(Server.questions.take_down(id)) }
+    wait(3s)
+
+    was_up = room.leader.send(Server.questions.current())
+    tab.click(button)
+    if stage is :open and count > 0 {
+      amount = if count == 1 { "1 answer" } else { "3 answers" }
+      expect warnings(tab) == ["{amount} would be dropped"]
+      if each(true, false) { tab.click("Cancel") } else { tab.press("escape") }
+      wait(3s)
+      expect room.leader.send(Server.questions.current()) == was_up
+      expect room.leader.send(Server.rounds.list()).size == 1 and tab.address() == address
+      tab.click(button)
+      tab.click("Go on")
+    }
+
+    now_up = room.leader.send(Server.questions.current())
+    if address == "/room/round" {
+      expect now_up is none and room.leader.send(Server.rounds.in_play()).size == 3
+    } else {
+      expect now_up?.heaps == [3, 4] and room.answer_count() == 0
+    }
+  })
+}
+
+test "a leader who is playing isn't asked, and nor is one who takes the question down" {
+  play(() => {
+    (room, (client, id)) = (Pebbles(), invited("lee", :leader))
+    _ = room.ask([2, 3])
+    give_answers(room, 3)
+    if each(true, false) {
+      room.challenge(Student { client, id }, room.fay)
+      client.open_tab("/room/round").click("Start 2 matches")
+    } else {
+      client.open_tab("/question").click("Take it down")
+    }
+
+    expect room.leader.send(Server.questions.current()) is none
   })
 }

@@ -16,6 +16,8 @@ import ./grundy
 import ./matches
 import ./people
 import ./proofs/privacy
+import ./questions
+import ./rounds
 import ./routes
 import ./state { database }
 
@@ -25,6 +27,14 @@ claim never uses grundy.Values.new except [state.State.values_for]
 // Only these three routes change a match, and each claims what it does. So no other can save a move
 // without asking which board it was sent from, which `State.rules` has no way to see.
 claim never uses state.State.put_match except [matches.move, matches.resign, matches.call_off]
+
+// Only these three routes drop a question's answers. The page has to warn a leader before the last
+// two do, and so it would for any other.
+claim never uses state.State.take_question_down except [
+  questions.take_down,
+  questions.ask,
+  rounds.start,
+]
 
 // These two also withdraw the person's invitations, so no route may go around them.
 claim never uses members.set_role except [people.give_role]
