@@ -75,6 +75,7 @@ Progress:
 - A round's list has the most mistakes first, then the fewest counters, then the smaller heap at the first place where two positions differ. It shows ten, and the rest on request. Winning moves stay folded until a leader opens them.
 - A leader who is playing still sees a round's matches, but not its list or its results.
 - Asking or revealing a question takes each student who isn't playing to it. They can leave, and a notice leads back. A leader, or someone whose match has just ended, only gets the notice.
+- If the question that's up has answers and hasn't been revealed, "Ask the room" and Start first say how many would be dropped, and the leader can go on or cancel. That goes by what their screen had been told at the press, so a leader who is playing isn't asked. If "Who is here?" changes behind that warning, it closes and nothing starts.
 - While a question is open, a student sees their own answer, and a leader how many there are.
 - Reveal shows each move that was chosen or that wins. Winning moves come first, then the most chosen, then the smaller heap, then the smaller take. A second Reveal changes nothing.
 - Revealed results stay on the round's page, newest first, with who chose what folded away. Asking a position again is a new question.

@@ -82,6 +82,7 @@ The rules about saved changes are checked again on each change, and one that bre
 - That every screen which a link leads to tells a member of their match, a challenge or a question.
 - That a challenge is for the game that its sender saw, and is shown, replaced and withdrawn when it should be.
 - That a leader is stopped once if their round's game has changed, whatever has happened to the pairs.
+- That a leader is warned before asking or starting a round drops answers. The compiler checks that no other route drops them, apart from "Take it down".
 - That only leaders get a round's page. So are the Room's boards and its list of rounds, and the results that a round's page keeps, with who chose what.
 - That people keep their totals when they're renamed, disabled or given another role.
 - That no other route tells anyone what was answered before Reveal, or a student who gave an answer.

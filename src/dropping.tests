@@ -1,7 +1,10 @@
 // A leader is warned before a press drops the room's answers.
+import calls { Edit }
 import test_tabs { BrowserTab, css }
 import server/scenarios { wait }
-import ./circle { Student }
+import ../share/game { Game }
+import ./circle { Student, student }
+import ./games
 import ./main { play }
 import ./matches
 import ./pebbles { Pebbles, answer }
@@ -76,6 +79,33 @@ test "starting a round warns that answers would be dropped, and the leader can g
     expect room.leader.send(Server.questions.current()) is none
     for shown in in_play { room.leader.send(Server.matches.call_off(shown.id)) }
     expect totals(room) == [(0, 0), (0, 0), (0, 0)]
+  })
+}
+
+test "if the game or who is here changes behind the warning, it takes another press to start" {
+  play(() => {
+    room = Pebbles()
+    _ = room.ask([2, 3])
+    tab = room.leader.open_tab("/room/round")
+    give_answers(room, 3)
+    tab.click("Start 3 matches")
+    if each("game", "people") == "game" {
+      change = Edit.of(room.listed.game, Game { ..room.listed.game, heaps: [9] })
+      _ = room.leader.send(Server.games.update(room.listed.id, change))
+      wait(4s)
+      tab.click("Go on")
+      expect tab.has_text(css("body"), "That game has just been changed.")
+    } else {
+      _ = student("gus")
+      wait(4s)
+      expect tab.has_text(css("body"), "This page changed before you could answer")
+    }
+
+    expect room.answer_count() == 3
+    wait(1s)
+    tab.click("Start 3 matches")
+    tab.click("Go on")
+    expect room.leader.send(Server.rounds.in_play()).size == 3
   })
 }
 

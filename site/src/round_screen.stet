@@ -9,8 +9,10 @@ import widgets/combobox { Option }
 import ../../share/wording
 import ../../src/games { ListedGame }
 import ../../src/pairing { Pair }
+import ../../src/questions
 import ../../src/rounds { Attendee, Suggestion }
 import ./shell { Shell }
+import ./talk/dropping { may_drop_answers }
 
 // The ids of those who have come today, once the leader has said. They're kept from one round to
 // the next, so some may since have left the roster.
@@ -23,6 +25,7 @@ live last_choice = storage.slot<ListedGame?>("round game", none, area: :session)
 view RoundScreen(edit game: Text = "") at "/room/round" in Shell {
   live roster = await Server.rounds.roster()
   live all_games = await Server.games.list()
+  live question_up = await Server.questions.current()
   live asked_for = if @game.is_empty() { @all_games.first() } else { with_id(@all_games, @game) }
   live shown = @asked_for else @all_games.first()
   live present = if @attendance is some(ids) {
@@ -50,6 +53,8 @@ view RoundScreen(edit game: Text = "") at "/room/round" in Shell {
         "The game has changed, so nothing was started. Check it, and press Start again."
       )
     }
+
+    if not await may_drop_answers(@question_up) { return }
 
     // allow(unchecked-edit): `agreed` does a decision's job, and outlasts the button and a reload.
     await Server.rounds.start(Seen.of(listed), pairs) catch refusal {

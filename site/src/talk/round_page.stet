@@ -3,6 +3,7 @@ import locale
 import /share/shown_match { ShownMatch }
 import /share/wording
 import /src/matches
+import /src/questions
 import /src/rounds
 import ../analysis_layout { NoPeeking }
 import ../match_words
@@ -13,6 +14,7 @@ import ./slip_list { SlipList }
 view RoundPage(id: Text) at "/room/rounds/{id}" in Shell {
   live round = await Server.rounds.get(id)
   live current = await Server.matches.current()
+  live question_up = await Server.questions.current()
 
   <title>"A round of {@round.game.name}"</title>
   <hgroup>
@@ -26,7 +28,7 @@ view RoundPage(id: Text) at "/room/rounds/{id}" in Shell {
   } else if @round.talk is some(talk) {
     <section>
       <h2>"Where the room slipped"</h2>
-      <SlipList round_id={id} all_slips={talk.slips}/>
+      <SlipList round_id={id} all_slips={talk.slips} question_up={@question_up}/>
     </section>
     if not talk.questions.is_empty() {
       <section>

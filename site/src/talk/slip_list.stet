@@ -1,20 +1,21 @@
 // Where the room slipped. A leader projects this, so it names nobody and folds the answers away.
 import router
 import /share/wording
-import /src/questions
+import /src/questions { ShownQuestion }
 import /src/slips { Slip }
 import ../board { Thumbnail }
+import ./dropping { may_drop_answers }
 
 const shown_at_first = 10
 
-pub view SlipList(round_id: Text, all_slips: List<Slip>) {
+pub view SlipList(round_id: Text, all_slips: List<Slip>, question_up: ShownQuestion?) {
   var shows_all = false
   live count = if @shows_all { all_slips.size } else { min(shown_at_first, all_slips.size) }
 
   if all_slips.is_empty() { <p class="empty">"This round had no mistakes."</p> }
   <ol class="cards slips">
     for slip in all_slips[..@count] key wording.position(slip.heaps) {
-      <SlipCard round_id={round_id} slip={slip}/>
+      <SlipCard round_id={round_id} slip={slip} question_up={question_up}/>
     }
   </ol>
   if all_slips.size > shown_at_first {
@@ -28,11 +29,12 @@ pub view SlipList(round_id: Text, all_slips: List<Slip>) {
   }
 }
 
-view SlipCard(round_id: Text, slip: Slip) {
+view SlipCard(round_id: Text, slip: Slip, question_up: ShownQuestion?) {
   live name = wording.position(slip.heaps)
   live wins = slip.winning_moves.map(move => wording.move_by_size(slip.heaps, move))
 
   fn ask() {
+    if not await may_drop_answers(question_up) { return }
     _ = await Server.questions.ask(round_id, slip.heaps)
     router.push("/question")
   }
