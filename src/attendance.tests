@@ -1,7 +1,7 @@
 // "Who is here?" lasts for a meeting of the circle.
 import test_tabs { BrowserTab, css }
 import server/scenarios { TestClient, wait }
-import ./account { signed_in }
+import ./account { sign_in_by_form, signed_in }
 import ./circle { add_towers, student }
 import ./main { play }
 import ./people { invited }
@@ -42,5 +42,76 @@ test "an absence lasts through a reload and into a new tab, for that leader and 
 
     wait(13h)
     expect who_is_here(leader.open_tab("/room/round")) == everyone
+  })
+}
+
+// ## Any day
+
+// Sums of these fall on both sides of 12 hours, and never within seconds of it.
+table Pause   | length: Duration {
+  short       | 4m
+  lesson      | 5h
+  nearly_over | 717m
+}
+
+type Step = take_one_out | reload | away_and_back | sign_out_and_in | stay(Pause) | close_for(Pause)
+
+test "the list is the leader's last choice for 12 hours, and otherwise every student" (
+  steps: [Step; 6],
+) {
+  set_time_limit(3m)
+  play(() => {
+    leader = leader_of_five()
+    var tab = leader.open_tab("/room/round"), here = everyone, age = 0s
+    opening: List<Step> = [:take_one_out]
+    for step in opening + steps {
+      match step {
+        :take_one_out => if here.pop() is some(name) {
+          tab.click("Remove: {name}")
+          age = 0s
+        }
+        :reload => tab.reload()
+        :away_and_back => {
+          tab.click("Room")
+          tab.click("Start a round")
+        }
+        :sign_out_and_in => {
+          tab.click("Sign out")
+          tab.visit("/room/round")
+          sign_in_by_form(tab, "admin", "a-password")
+        }
+        :stay(pause) => {
+          tab.hide()
+          wait(pause.length)
+          tab.show()
+          age += pause.length
+        }
+        :close_for(pause) => {
+          tab.close()
+          wait(pause.length)
+          tab = test_tabs.open_tab("/room/round", browser: "admin")
+          age += pause.length
+        }
+      }
+
+      if age >= 12h { here = everyone }
+      wait(1s)
+      expect who_is_here(tab) == here
+    }
+  })
+}
+
+test "two leaders who share a browser each have their own list" {
+  play(() => {
+    (leader, _) = (leader_of_five(), invited("lee", :leader))
+    tab = leader.open_tab("/room/round")
+    tab.click("Remove: eve")
+    for (name, here) in [("lee", everyone[..]), ("admin", everyone[..4])] {
+      tab.click("Sign out")
+      tab.visit("/room/round")
+      sign_in_by_form(tab, name, "a-password")
+      expect who_is_here(tab) == here
+      tab.click("Remove: ann")
+    }
   })
 }
