@@ -68,6 +68,7 @@ Progress:
 - Someone who isn't playing can try a live match's heaps in a retry of an old match with the same rule, and a leader can ask who wins a new game that has them.
 - A retry against the computer isn't saved, and doesn't count toward progress.
 - "Kept the win" is the share of someone's moves from winning positions that weren't mistakes, rounded down.
+- "Who is here?" has every student until its leader changes it. Their choice then lasts for 12 hours from their last change, by that device's clock, in all of that browser's tabs and through a reload, closing or a sign-out. It's theirs alone, even on a shared browser. Someone who is let in meanwhile has to be added.
 - A round's suggested pairs try to avoid earlier opponents, and to even out who moves first. They may repeat a pair even when some other arrangement wouldn't. If the number is odd, whoever has played most in the last 12 hours sits out.
 - If the chosen game has been edited or removed, the next press of Start only says so, and the one after starts the game that's shown. That holds through a reload or Back in that tab, whoever made the edit. A screen that's opened with no game chosen goes by the first game, as it is then.
 - If any match of a round can't start, none does. That, or a round with no pairs, isn't kept and leaves the question up.

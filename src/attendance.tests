@@ -1,6 +1,6 @@
 // "Who is here?" lasts for a meeting of the circle.
 import test_tabs { BrowserTab, css }
-import server/scenarios { TestClient, wait }
+import server/scenarios { TestClient, move_clock, wait }
 import ./account { sign_in_by_form, signed_in }
 import ./circle { add_towers, student }
 import ./main { play }
@@ -23,6 +23,7 @@ fn who_is_here(tab: BrowserTab) -> List<Text> {
 }
 
 test "an absence lasts through a reload and into a new tab, for that leader and that day" {
+  set_time_limit(2m)
   play(() => {
     (leader, (other, _)) = (leader_of_five(), invited("lee", :leader))
     tab = leader.open_tab("/room/round")
@@ -45,6 +46,33 @@ test "an absence lasts through a reload and into a new tab, for that leader and 
   })
 }
 
+test "an open page follows the last change from any tab, and lapses 12 hours after it" {
+  set_time_limit(2m)
+  play(() => {
+    leader = leader_of_five()
+    (tab, second) = (leader.open_tab("/room/round"), leader.open_tab("/room/round"))
+    tab.click("Remove: eve")
+    move_clock(5h)
+    second.click("Remove: ann")
+    second.close()
+    wait(719m)
+    expect who_is_here(tab) == ["ben", "cal", "dee"]
+    wait(70s)
+    expect who_is_here(tab) == everyone
+  })
+}
+
+test "a browser that can't store the list still has it until a reload" {
+  play(() => {
+    tab = leader_of_five().open_tab("/room/round")
+    tab.set_storage_full(true)
+    tab.click("Remove: eve")
+    tab.click("Start 2 matches")
+    tab.click("Start a round")
+    expect who_is_here(tab) == ["ann", "ben", "cal", "dee"]
+  })
+}
+
 // ## Any day
 
 // Sums of these fall on both sides of 12 hours, and never within seconds of it.
@@ -59,7 +87,7 @@ type Step = take_one_out | reload | away_and_back | sign_out_and_in | stay(Pause
 test "the list is the leader's last choice for 12 hours, and otherwise every student" (
   steps: [Step; 6],
 ) {
-  set_time_limit(3m)
+  set_time_limit(2m)
   play(() => {
     leader = leader_of_five()
     var tab = leader.open_tab("/room/round"), here = everyone, age = 0s
@@ -81,14 +109,13 @@ test "the list is the leader's last choice for 12 hours, and otherwise every stu
           sign_in_by_form(tab, "admin", "a-password")
         }
         :stay(pause) => {
-          tab.hide()
-          wait(pause.length)
-          tab.show()
+          move_clock(pause.length)  // as when a laptop sleeps
+          wait(5s)
           age += pause.length
         }
         :close_for(pause) => {
           tab.close()
-          wait(pause.length)
+          move_clock(pause.length)
           tab = test_tabs.open_tab("/room/round", browser: "admin")
           age += pause.length
         }

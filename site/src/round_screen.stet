@@ -11,12 +11,9 @@ import ../../src/games { ListedGame }
 import ../../src/pairing { Pair }
 import ../../src/questions
 import ../../src/rounds { Attendee, Suggestion }
+import ./attendance { attendance }
 import ./shell { Shell }
 import ./talk/dropping { may_drop_answers }
-
-// The ids of those who have come today, once the leader has said. They're kept from one round to
-// the next, so some may since have left the roster.
-var attendance: List<Text>? = none
 
 // The address has the chosen game's id, and this has the game as it was then. Both outlast a reload
 // and Back.
@@ -28,7 +25,8 @@ view RoundScreen(edit game: Text = "") at "/room/round" in Shell {
   live question_up = await Server.questions.current()
   live asked_for = if @game.is_empty() { @all_games.first() } else { with_id(@all_games, @game) }
   live shown = @asked_for else @all_games.first()
-  live present = if @attendance is some(ids) {
+  live today = attendance()
+  live present = if @today.ids is some(ids) {
     ids.flat_map(id => as_options(@roster.filter(person => person.id == id)))
   } else {
     as_options(@roster.filter(person => person.is_student))
@@ -92,7 +90,7 @@ view RoundScreen(edit game: Text = "") at "/room/round" in Shell {
               @roster.filter(person => text_search.contains(person.name, @search))
             )}
             on.search={@search = value}
-            on.change={@attendance = value.map(option => option.value)}
+            on.change={@today.set(value.map(option => option.value))}
           />
         </div>
       </div>
