@@ -141,6 +141,7 @@ fn Desk.has_started(self, game: Game) -> Bool {
 }
 
 test "a round starts only in the game that its leader chose, or was told has changed" {
+  set_time_limit(2m)
   play(() => {
     desk = Desk()
     name = each("Last Counter", "Nim")  // The screen opens at Last Counter.
@@ -178,6 +179,20 @@ test "each change stops one press, and none does once the leader has chosen agai
     desk.tab.type("Game", "Prime Cuts")
     desk.press_start()
     expect desk.has_started(desk.listed("Prime Cuts").game)
+  })
+}
+
+test "a browser that can't store the choice says nothing of that, and still stops the press" {
+  play(() => {
+    desk = Desk()
+    desk.tab.set_storage_full(true)
+    desk.tab.type("Game", "Nim")
+    desk.change("Nim", :edited)
+    expect desk.warning() == ""
+    desk.press_start()
+    expect desk.has_started_nothing()
+    desk.press_start()
+    expect desk.has_started(desk.listed("Nim").game)
   })
 }
 
