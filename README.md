@@ -64,7 +64,7 @@ Where the proofs stop:
 - **The page.** The proofs cover what the server returns, and the function behind "Who held the win". What the page draws is only tested. So is that it tells the server which board, question or game it showed, and that it hides earlier analysis from someone who is playing.
 - **Starting a round.** That a round is saved with the chosen game, and with just the matches that it started in that game, is only tested. Its list and its questions rely on that.
 - **Accounts.** Who may let someone in, give them a role or disable them is only tested, and so is whom a leader may rename. So is that nobody can start a match with someone who is waiting or disabled.
-- **Invitations.** It's proved that none is recorded in someone else's name, and the compiler checks that only two functions disable someone or set a role. That those two withdraw the right invitations is only tested, against a model of drawn histories.
+- **Invitations.** It's proved that none is recorded in someone else's name, and the compiler checks that a route can only disable someone or change their role through two functions. That those two withdraw the right invitations is only tested, against a model of drawn histories.
 - **Looking an answer up.** Someone who isn't playing can still use a review or a retry to find the winning move in an open question, or in someone else's match.
 - **Panics and old data.** That no request panics is only tested. The rules about saved changes say nothing of data that another release saved.
 - **The libraries.** The proofs trust the store, and the server library's word for who is calling and what their role is.
@@ -82,7 +82,7 @@ The rules about saved changes are checked again on each change, and one that bre
 - That every screen which a link leads to tells a member of their match, a challenge or a question.
 - That a challenge is for the game that its sender saw, and is shown, replaced and withdrawn when it should be.
 - That a leader is stopped once if their round's game has changed, whatever has happened to the pairs.
-- That a leader is warned before asking or starting a round drops answers. The compiler checks that no other route drops them, apart from "Take it down".
+- That a leader is warned before asking or starting a round drops answers. The compiler checks that only those and "Take it down" use the function that takes a question down.
 - That only leaders get a round's page. So are the Room's boards and its list of rounds, and the results that a round's page keeps, with who chose what.
 - That people keep their totals when they're renamed, disabled or given another role.
 - That no other route tells anyone what was answered before Reveal, or a student who gave an answer.
