@@ -89,7 +89,7 @@ The rules about saved changes are checked again on each change, and one that bre
 - How long "Who is here?" lasts, and whose it is.
 - Pairing, signing in, and the computer's choice of move when it can't win.
 - Lost replies, crashes and restarts.
-- Races between moves, endings and reviews, between challenges and rounds, between an admin's removal and their invitations, and between answers, Reveal, take-downs and Progress. `--thorough` tries about 200 orders of each.
+- Races between moves, endings and reviews, between challenges and rounds, between an admin's removal and their invitations, and between answers, Reveal, take-downs and Progress. `--thorough` tries about 200 orders of each, but only about 25 of the invitations'.
 
 Nothing stops a student from working the values out, or from remembering or copying them. That's the point of the circle.
 

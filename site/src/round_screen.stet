@@ -17,7 +17,8 @@ import ./talk/dropping { may_drop_answers }
 
 // The address has the chosen game's id, and this has the game as it was then. Both outlast a reload
 // and Back. The screen works without it, so a failed save isn't worth a notice.
-live last_choice = storage.slot<ListedGame?>("round game", none, area: :session, shows_notice: false)
+live last_choice =
+  storage.slot<ListedGame?>("round game", none, area: :session, shows_notice: false)
 
 view RoundScreen(edit game: Text = "") at "/room/round" in Shell {
   live roster = await Server.rounds.roster()
