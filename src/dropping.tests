@@ -109,6 +109,30 @@ test "if the game or who is here changes behind the warning, it takes another pr
   })
 }
 
+test "a double-click that a changed game stops opens no warning about answers" {
+  play(() => {
+    room = Pebbles()
+    _ = room.ask([2, 3])
+    tab = room.leader.open_tab("/room/round")
+    tab.type("Game", "Pebbles")
+    give_answers(room, 2)
+    (other, _) = invited("lee", :leader)
+    change = Edit.of(room.listed.game, Game { ..room.listed.game, heaps: [9] })
+    _ = other.send(Server.games.update(room.listed.id, change))
+    wait(4s)
+    tab.double_click("Start 3 matches")
+    wait(2s)
+    expect warnings(tab) == []
+    expect tab.has_text(test_tabs.role(:alert), "game has changed")
+    expect room.answer_count() == 2
+
+    tab.click("Start 3 matches")
+    expect warnings(tab) == ["2 answers would be dropped"]
+    tab.click("Go on")
+    expect room.leader.send(Server.rounds.in_play()).map(it => it.game.heaps) == [[9], [9], [9]]
+  })
+}
+
 // ## Every state of the question
 
 type Stage = taken_down | open | revealed

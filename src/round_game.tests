@@ -15,11 +15,11 @@ with scenarios, test_tabs
 // `tab` is one leader's "Start a round", and `other` is another leader.
 data Desk { tab: BrowserTab, other: TestClient }
 
-// The circle has the classics and five students.
-fn Desk.new() -> Desk {
+// The circle has the classics, and up to five students.
+fn Desk.new(students: Int = 5) -> Desk {
   (leader, (other, _)) = (signed_in("admin"), invited("lee", :leader))
   leader.send(Server.games.add_classics())
-  for name in ["ann", "ben", "cal", "dee", "eve"] { _ = student(name) }
+  for name in ["ann", "ben", "cal", "dee", "eve"][..students] { _ = student(name) }
   Desk { tab: leader.open_tab("/room/round"), other }
 }
 
@@ -208,5 +208,42 @@ test "a change that overtakes the press stops that press, and not the next" {
     shown = desk.shown_game()
     desk.press_start()
     expect desk.has_started(shown)
+  })
+}
+
+// ## A double-click is one press
+
+test "a double-click after the game is removed starts nothing, and leaves the message up" {
+  play(() => {
+    desk = Desk(students: 4)
+    desk.tab.type("Game", "Nim")
+    desk.remove("Nim")
+    wait(4s)
+    desk.tab.double_click("Start 2 matches")
+    wait(1s)
+    expect desk.has_started_nothing()
+    expect desk.tab.texts(css("h1")) == ["Start a round"]
+    expect desk.warning().contains("game has changed")
+
+    desk.tab.click("Start 2 matches")
+    expect desk.games_in_play().map(game => game.name) == ["Last Counter", "Last Counter"]
+  })
+}
+
+test "a double-click after the game is edited only says so, and the next starts one round" {
+  play(() => {
+    desk = Desk(students: 4)
+    desk.tab.type("Game", "Twin Towers")
+    expect desk.shown_game().heaps == [7, 8]
+    desk.set_heaps("Twin Towers", [19, 8])
+    wait(4s)
+    desk.tab.double_click("Start 2 matches")
+    wait(2s)
+    expect desk.has_started_nothing()
+    expect desk.warning().contains("game has changed")
+
+    desk.tab.double_click("Start 2 matches")
+    expect desk.games_in_play().map(game => game.heaps) == [[19, 8], [19, 8]]
+    expect desk.other.send(Server.rounds.list()).size == 1
   })
 }
