@@ -7,6 +7,7 @@ import ./account { joined, signed_in }
 import ./circle { student }
 import ./games { ListedGame }
 import ./main { play }
+import ./pebbles { Pebbles, answer }
 import ./people { id_of, invited }
 import ./rounds
 
@@ -21,6 +22,14 @@ fn Desk.new(students: Int = 5) -> Desk {
   leader.send(Server.games.add_classics())
   for name in ["ann", "ben", "cal", "dee", "eve"][..students] { _ = student(name) }
   Desk { tab: leader.open_tab("/room/round"), other }
+}
+
+// The circle also has an open question, whose one answer a round would drop.
+fn Desk.with_an_answer() -> Desk {
+  (room, (other, _)) = (Pebbles(), invited("lee", :leader))
+  room.leader.send(Server.games.add_classics())
+  answer(room.ann, room.ask([2, 3]), 0, 2)
+  Desk { tab: room.leader.open_tab("/room/round"), other }
 }
 
 fn Desk.listed(self, name: Str) -> ListedGame {
@@ -128,8 +137,10 @@ fn Desk.distract(self, distraction: Distraction) {
   wait(4s)
 }
 
+fn start_button() -> Text { css(".columns button.primary") }
+
 fn Desk.press_start(self) {
-  @tab.click(css(".columns button.primary"))
+  @tab.click(start_button())
   wait(1s)
 }
 
@@ -245,5 +256,71 @@ test "a double-click after the game is edited only says so, and the next starts 
     desk.tab.double_click("Start 2 matches")
     expect desk.games_in_play().map(game => game.heaps) == [[19, 8], [19, 8]]
     expect desk.other.send(Server.rounds.list()).size == 1
+  })
+}
+
+// ## Any way of pressing
+
+// A person means each of these as one press, and has no time to read between its two strokes. The
+// browser doesn't count `two_clicks` as a double-click, as when the mouse slips between them.
+type Gesture = double_click | two_clicks | double_tap | enter_twice | space_twice
+
+// `meanwhile` happens after the first stroke, and the second is left out if Start is out of reach.
+fn Desk.press_start_by(self, gesture: Gesture, meanwhile: fn()) {
+  @stroke(gesture)
+  meanwhile()
+  wait(400ms)
+  if gesture is not :double_click and @tab.count(start_button()) == 1 and not @is_asking() {
+    @stroke(gesture)
+  }
+
+  wait(1s)
+}
+
+fn Desk.stroke(self, gesture: Gesture) {
+  match gesture {
+    :double_click => @tab.double_click(start_button())
+    :two_clicks => @tab.click(start_button())
+    :double_tap => @tab.tap(start_button())
+    :enter_twice => @tab.press_in(start_button(), "enter")
+    :space_twice => @tab.press_in(start_button(), "space")
+  }
+}
+
+fn Desk.is_asking(self) -> Bool { @tab.count(css("dialog h2")) > 0 }
+
+fn Desk.round_count(self) -> Int { @other.send(Server.rounds.list()).size }
+
+type News = nothing | edited | removed | edited_during_the_press
+
+test "no press both tells a leader of a change and acts on it, and the next starts one round" {
+  set_time_limit(2m)
+  play(() => {
+    (gesture, news, has_answer) = (each(Gesture.all), each(News.all), each(false, true))
+    desk = if has_answer { Desk.with_an_answer() } else { Desk() }
+    earlier_rounds = desk.round_count()
+    desk.tab.type("Game", "Nim")
+    match news {
+      :nothing => {}
+      :edited | :removed => {
+        desk.change("Nim", if news is :edited { :edited } else { :removed })
+        desk.press_start_by(gesture, () => {})
+      }
+      :edited_during_the_press => {
+        desk.tab.set_network(:late_request(200ms))
+        desk.press_start_by(gesture, () => desk.set_heaps("Nim", [19, 8]))
+        if has_answer { desk.tab.double_click("Go on") }
+      }
+    }
+
+    wait(3s)
+    expect desk.round_count() == earlier_rounds and not desk.is_asking()
+    expect desk.warning().contains("game has") == (news is not :nothing)
+
+    shown = desk.shown_game()
+    desk.press_start_by(gesture, () => {})
+    expect desk.is_asking() == has_answer
+    if has_answer { desk.tab.click("Go on") }
+    expect desk.has_started(shown) and desk.round_count() == earlier_rounds + 1
   })
 }
