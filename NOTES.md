@@ -34,7 +34,7 @@ Analysis:
 
 Rounds and questions:
 
-- A round starts only in the game that its leader chose, or one that they've been told has changed.
+- A round starts only in the game that its leader chose, or one that they've been told has changed. One press, even a double-click, never both tells them and starts it.
 - A round keeps the game and the matches that it began with. Challenges and rematches belong to no round.
 - A round has no list until all of its matches have ended. The list then counts exactly the mistakes that their reviews mark, and names nobody.
 - Boards with the same heaps in any order, ignoring empty heaps, are one position. Taking the same number from equal heaps is one move.
@@ -71,6 +71,7 @@ Progress:
 - "Who is here?" has every student until its leader changes it. Their choice then lasts for 12 hours from their last change, by that device's clock, in all of that browser's tabs and through a reload, closing or a sign-out. It's theirs alone, even on a shared browser. Someone who is let in meanwhile has to be added.
 - A round's suggested pairs try to avoid earlier opponents, and to even out who moves first. They may repeat a pair even when some other arrangement wouldn't. If the number is odd, whoever has played most in the last 12 hours sits out.
 - If the chosen game has been edited or removed, the next press of Start only says so, and the one after starts the game that's shown. That holds through a reload or Back in that tab, whoever made the edit. A screen that's opened with no game chosen goes by the first game, as it is then.
+- If a press of Start is stopped or refused, the rest of its double-click only leaves the message up, however slow it is. So does another click, tap or key within half a second of the message.
 - If any match of a round can't start, none does. That, or a round with no pairs, isn't kept and leaves the question up.
 - Rounds from before they were kept have no page.
 - A round's list has the most mistakes first, then the fewest counters, then the smaller heap at the first place where two positions differ. It shows ten, and the rest on request. Winning moves stay folded until a leader opens them.

@@ -6,7 +6,7 @@ Each round is kept under Room. Once its matches have ended, its page lists the p
 
     ADMIN_EMAIL=you@example.com ADMIN_PASSWORD=a-long-password stet run
 
-Open http://127.0.0.1:8080, sign in with those, and press "Add the classics". Students sign up with a mailed code, which `stet run` prints instead, and you let them in under People. Admins give roles there, and can demote or disable each other. The server also starts with no settings, but then has no leader. The tests need Node 22.15 or later, and one script needs Python 3.
+Open http://127.0.0.1:8080, sign in with those, and press "Add the classics". Students sign up with a mailed code, which `stet run` prints instead, and you let them in under People. Admins give roles there, and can demote or disable each other. The server also starts with no settings, but then has no leader. The tests need Node 22.15 or later and Chromium, and one script needs Python 3.
 
 Disabling someone, or giving them a lower role, withdraws every unused invitation that they sent. That has two limits, so look through People when you remove an admin:
 
@@ -81,7 +81,7 @@ The rules about saved changes are checked again on each change, and one that bre
 - That no other route shows a student someone else's match or totals, or a newcomer anything of the circle. Scenes are played twice with different secrets, and what's sent to a free student, a playing one, a newcomer and a visitor has to be the same. Timing isn't compared.
 - That every screen which a link leads to tells a member of their match, a challenge or a question.
 - That a challenge is for the game that its sender saw, and is shown, replaced and withdrawn when it should be.
-- That a leader is stopped once if their round's game has changed, whatever has happened to the pairs.
+- That a leader is stopped once if their round's game has changed, whatever has happened to the pairs, and that a double click, tap or key counts as one press. A double-click that's slower than half a second was only tried by hand.
 - That a leader is warned before asking or starting a round drops answers. The compiler checks that only those and "Take it down" use the function that takes a question down.
 - That only leaders get a round's page. So are the Room's boards and its list of rounds, and the results that a round's page keeps, with who chose what.
 - That people keep their totals when they're renamed, disabled or given another role.

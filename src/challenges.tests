@@ -141,6 +141,26 @@ test "a challenge shows its terms, and accepting takes both students to the boar
   })
 }
 
+test "a double-click that a changed game stops sends no challenge" with test_tabs {
+  play(() => {
+    club = Circle()
+    ann = club.ann.client.open_tab("/")
+    ann.click("Challenge someone to Towers")
+    ann.type("Opponent", "b")
+    ann.click(role(:option, "bo"))
+    changed = Game { ..club.listed.game, heaps: [9] }
+    _ = club.leader.send(Server.games.update(club.listed.id, Edit.of(club.listed.game, changed)))
+    wait(4s)
+    ann.double_click("Send the challenge")
+    wait(1s)
+    expect club.bo.client.send(Server.challenges.mine()).received.is_empty()
+    expect ann.has_text(role(:alert), "changed")
+
+    ann.click("Send the challenge")
+    expect club.bo.client.send(Server.challenges.mine()).received.size == 1
+  })
+}
+
 test "a rematch swaps the seats, and its sender is told if it's declined" with test_tabs {
   play(() => {
     club = Circle()

@@ -1,5 +1,5 @@
 // The screen where a leader pairs everyone off.
-import calls { Seen }
+import calls { CallError, Seen }
 import icons { Icon }
 import locale
 import router
@@ -20,6 +20,12 @@ import ./talk/dropping { may_drop_answers }
 live last_choice =
   storage.slot<ListedGame?>("round game", none, area: :session, shows_notice: false)
 
+// Why a press of Start was stopped, and when.
+data Stop { reason: CallError, at: MonotonicTime }
+
+// A tap or a key has no count of clicks, so one that comes this soon is part of the same press.
+const double_press_time = 500ms
+
 view RoundScreen(edit game: Text = "") at "/room/round" in Shell {
   live roster = await Server.rounds.roster()
   live all_games = await Server.games.list()
@@ -38,6 +44,7 @@ view RoundScreen(edit game: Text = "") at "/room/round" in Shell {
 
   // The game as the leader chose it, or was last warned of it. A round starts in no other.
   var agreed = if @last_choice.value?.id == @game { @last_choice.value } else { @asked_for }
+  var last_stop: Stop? = none
 
   fn choose(id: Text) {
     @game = id
@@ -45,11 +52,26 @@ view RoundScreen(edit game: Text = "") at "/room/round" in Shell {
     @last_choice.set(@agreed)
   }
 
-  fn start(listed: ListedGame, pairs: List<Pair>) {
+  fn stop_press(reason: CallError) {
+    @last_stop = Stop { reason, at: Clock.monotonic() }
+    fail reason
+  }
+
+  fn start(listed: ListedGame, pairs: List<Pair>, click_count: Int) {
+    // The page only drops the rest of a double press if the first half called the server. The rest
+    // also clears the first half's message, so it has to fail in the same way.
+    if @last_stop.take() is some(stop) {
+      if click_count > 1 or Clock.monotonic() - stop.at < double_press_time {
+        stop_press(stop.reason)
+      }
+    }
+
     if @agreed != listed {
       choose(listed.id)
-      fail calls.invalid(
-        "The game has changed, so nothing was started. Check it, and press Start again."
+      stop_press(
+        calls.invalid(
+          "The game has changed, so nothing was started. Check it, and press Start again."
+        )
       )
     }
 
@@ -60,7 +82,7 @@ view RoundScreen(edit game: Text = "") at "/room/round" in Shell {
       // The server knew of a change before this screen did, and its refusal is the warning.
       is_about_game = refusal.code == "changed_elsewhere" or refusal.kind is :not_found
       if is_about_game and @shown is some(latest) { choose(latest.id) }
-      fail refusal
+      stop_press(refusal)
     }
 
     router.push("/room")
@@ -98,7 +120,7 @@ view RoundScreen(edit game: Text = "") at "/room/round" in Shell {
       <div class="card stack">
         <h2>"Pairs"</h2>
         if @suggestion is some(found) {
-          <Pairs suggestion={found} on.start={await start(listed, value)}/>
+          <Pairs suggestion={found} on.start={await start(listed, value.pairs, value.click_count)}/>
         }
       </div>
     </div>
@@ -119,7 +141,9 @@ fn as_options(people: [Attendee]) -> List<Option> {
   options
 }
 
-view Pairs(suggestion: Suggestion, on.start: List<Pair>) {
+data Press { pairs: List<Pair>, click_count: Int }
+
+view Pairs(suggestion: Suggestion, on.start: Press) {
   live pairs =
     suggestion.pairs.map(((first, second)) => Pair { first: first.id, second: second.id })
 
@@ -143,7 +167,10 @@ view Pairs(suggestion: Suggestion, on.start: List<Pair>) {
   if suggestion.pairs.is_empty() {
     <p class="muted">"A round needs at least two people who are free."</p>
   } else {
-    <button class="primary" on.click={await on.start(@pairs)}>
+    <button
+      class="primary"
+      on.click={await on.start(Press { pairs: @pairs, click_count: event.click_count })}
+    >
       <Icon name={icons.play}/>"Start {suggestion.pairs.size.with_noun("match", "matches")}"
     </button>
   }
