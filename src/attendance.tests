@@ -1,10 +1,11 @@
 // "Who is here?" lasts for a meeting of the circle.
 import test_tabs { BrowserTab, css }
 import server/scenarios { TestClient, move_clock, wait }
-import ./account { sign_in_by_form, signed_in }
+import ./account { joined, sign_in_by_form, signed_in }
 import ./circle { add_towers, student }
 import ./main { play }
-import ./people { invited }
+import ./pebbles { resign }
+import ./people { id_of, invited }
 
 with scenarios, test_tabs
 
@@ -19,7 +20,19 @@ fn leader_of_five() -> TestClient {
 }
 
 fn who_is_here(tab: BrowserTab) -> List<Text> {
-  everyone.filter(name => tab.is_visible("Remove: {name}"))
+  anyone = everyone + ["fay", "gus", "Admin", "lee"]
+  anyone.filter(name => tab.is_visible("Remove: {name}"))
+}
+
+fn add(tab: BrowserTab, name: Str) {
+  tab.type("Who is here?", name)
+  tab.click(test_tabs.role(:option, name))
+}
+
+fn sign_in_as(tab: BrowserTab, name: Str) {
+  tab.click("Sign out")
+  tab.visit("/room/round")
+  sign_in_by_form(tab, name, "a-password")
 }
 
 test "an absence lasts through a reload and into a new tab, for that leader and that day" {
@@ -73,6 +86,61 @@ test "a browser that can't store the list still has it until a reload" {
   })
 }
 
+// ## Getting the room back
+
+const all_six: List<Text> = ["ann", "ben", "cal", "dee", "eve", "fay"]
+
+test "after making one pair, a leader gets every student back in all their tabs" {
+  play(() => {
+    leader = signed_in("admin")
+    _ = add_towers(leader)
+    students = all_six.map(name => student(name))
+    tab = leader.open_tab("/room/round")
+    expect who_is_here(tab) == all_six and not tab.is_visible("Every student")
+    for name in all_six[2..] { tab.click("Remove: {name}") }
+    tab.click("Start 1 match")
+    resign(students[0])
+    wait(3s)
+    tab.click("Start a round")
+    second = leader.open_tab("/room/round")
+    expect who_is_here(tab) == ["ann", "ben"] and who_is_here(second) == ["ann", "ben"]
+
+    tab.click("Every student")
+    for is_reloaded in [false, true] {
+      for open in [tab, second] {
+        if is_reloaded { open.reload() }
+        expect who_is_here(open) == all_six and open.is_visible("Start 3 matches")
+        expect not open.is_visible("Every student")
+      }
+    }
+
+    _ = joined("gus")
+    leader.send(Server.people.let_in(id_of(leader, "gus")))
+    wait(4s)
+    for open in [tab, second] { expect who_is_here(open) == all_six + ["gus"] }
+  })
+}
+
+test "Every student takes out a leader who added themselves, and leaves another leader's list" {
+  play(() => {
+    (leader, _, _) = (leader_of_five(), student("fay"), invited("lee", :leader))
+    without_eve = all_six.filter(name => name != "eve")
+    tab = leader.open_tab("/room/round")
+    for next in ["lee", "admin"] {
+      tab.click("Remove: eve")
+      sign_in_as(tab, next)
+    }
+
+    add(tab, "Admin")
+    expect who_is_here(tab) == without_eve + ["Admin"]
+    tab.click("Every student")
+    expect who_is_here(tab) == all_six
+
+    sign_in_as(tab, "lee")
+    expect who_is_here(tab) == without_eve and tab.is_visible("Every student")
+  })
+}
+
 // ## Any day
 
 // Sums of these fall on both sides of 12 hours, and never within seconds of it.
@@ -103,11 +171,7 @@ test "the list is the leader's last choice for 12 hours, and otherwise every stu
           tab.click("Room")
           tab.click("Start a round")
         }
-        :sign_out_and_in => {
-          tab.click("Sign out")
-          tab.visit("/room/round")
-          sign_in_by_form(tab, "admin", "a-password")
-        }
+        :sign_out_and_in => sign_in_as(tab, "admin")
         :stay(pause) => {
           move_clock(pause.length)  // as when a laptop sleeps
           wait(5s)
@@ -134,9 +198,7 @@ test "two leaders who share a browser each have their own list" {
     tab = leader.open_tab("/room/round")
     tab.click("Remove: eve")
     for (name, here) in [("lee", everyone[..]), ("admin", everyone[..4])] {
-      tab.click("Sign out")
-      tab.visit("/room/round")
-      sign_in_by_form(tab, name, "a-password")
+      sign_in_as(tab, name)
       expect who_is_here(tab) == here
       tab.click("Remove: ann")
     }

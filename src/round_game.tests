@@ -93,6 +93,25 @@ test "an edited game stops the first press, even after a student is let in" {
   })
 }
 
+test "Every student keeps the chosen game, and the warning that's due about it" {
+  play(() => {
+    desk = Desk(students: 4)
+    desk.tab.click("Remove: dee")
+    desk.tab.type("Game", "Nim")
+    desk.change("Nim", :edited)
+    desk.tab.click("Every student")
+    expect desk.shown_game().name == "Nim"
+    desk.tab.click("Start 2 matches")
+    expect desk.has_started_nothing()
+    expect desk.warning().contains("game has changed")
+
+    wait(2s)
+    desk.tab.click("Start 2 matches")
+    expect desk.games_in_play().map(game => (game.name, game.heaps))
+      == [("Nim", [19, 8]), ("Nim", [19, 8])]
+  })
+}
+
 // ## Any change to the game, and then anything else
 
 type GameChange = another_is_edited | edited | removed | all_are_replaced
