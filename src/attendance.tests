@@ -141,6 +141,32 @@ test "Every student takes out a leader who added themselves, and leaves another 
   })
 }
 
+type Choice = nobody | everyone_by_hand | half_stored | never_stored
+
+test "Every student ends any choice, even one that's empty, complete or couldn't be stored" {
+  play(() => {
+    tab = leader_of_five().open_tab("/room/round")
+    choice = each(Choice.all)
+    tab.set_storage_full(choice is :never_stored)
+    tab.click("Remove: eve")
+    match choice {
+      :nobody => for name in everyone[..4] { tab.click("Remove: {name}") }
+      :everyone_by_hand => add(tab, "eve")
+      :half_stored | :never_stored => {
+        tab.set_storage_full(true)
+        tab.click("Remove: ann")
+      }
+    }
+
+    tab.click("Every student")
+    _ = student("fay")
+    wait(3s)
+    expect who_is_here(tab) == all_six and not tab.is_visible("Every student")
+    tab.reload()
+    expect who_is_here(tab) == all_six and not tab.is_visible("Every student")
+  })
+}
+
 // ## Any day
 
 // Sums of these fall on both sides of 12 hours, and never within seconds of it.
@@ -150,21 +176,40 @@ table Pause   | length: Duration {
   nearly_over | 717m
 }
 
-type Step = take_one_out | reload | away_and_back | sign_out_and_in | stay(Pause) | close_for(Pause)
+type Step =
+  | take_one_out
+  | every_student
+  | let_one_in
+  | reload
+  | away_and_back
+  | sign_out_and_in
+  | stay(Pause)
+  | close_for(Pause)
 
-test "the list is the leader's last choice for 12 hours, and otherwise every student" (
-  steps: [Step; 6],
+test "the list is the leader's last choice until it lapses or they clear it, and then everyone" (
+  steps: [Step; 8],
 ) {
   set_time_limit(2m)
   play(() => {
     leader = leader_of_five()
-    var tab = leader.open_tab("/room/round"), here = everyone, age = 0s
+    var tab = leader.open_tab("/room/round"), students = everyone, age = 0s
+    var choice: List<Text>? = none
     opening: List<Step> = [:take_one_out]
     for step in opening + steps {
       match step {
-        :take_one_out => if here.pop() is some(name) {
-          tab.click("Remove: {name}")
-          age = 0s
+        :take_one_out => {
+          var here = copy (choice else students)
+          if here.pop() is some(name) {
+            tab.click("Remove: {name}")
+            choice = here
+            age = 0s
+          }
+        }
+        :every_student => if choice.take() is not none { tab.click("Every student") }
+        :let_one_in => if all_six.get(students.size) is some(name) {
+          _ = student(name)
+          students.push(name)
+          wait(3s)
         }
         :reload => tab.reload()
         :away_and_back => {
@@ -185,9 +230,10 @@ test "the list is the leader's last choice for 12 hours, and otherwise every stu
         }
       }
 
-      if age >= 12h { here = everyone }
+      if age >= 12h { choice = none }
       wait(1s)
-      expect who_is_here(tab) == here
+      expect who_is_here(tab) == (choice else students)
+      expect tab.is_visible("Every student") == (choice is not none)
     }
   })
 }

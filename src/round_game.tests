@@ -131,12 +131,24 @@ fn Desk.change(self, name: Str, change: GameChange) {
   wait(3s)
 }
 
-type Distraction = nothing | absence | arrival | departure | no_pairs | reload | away_and_back
+type Distraction =
+  | nothing
+  | absence
+  | every_student
+  | arrival
+  | departure
+  | no_pairs
+  | reload
+  | away_and_back
 
 fn Desk.distract(self, distraction: Distraction) {
   match distraction {
     :nothing => {}
     :absence => @tab.press_in("Who is here?", "backspace")
+    :every_student => {
+      @tab.click("Remove: eve")
+      @tab.click("Every student")
+    }
     :arrival => _ = student("fay")
     :departure => @other.send(Server.people.set_disabled(id_of(@other, "ann"), true))
     :no_pairs => for is_disabled in [true, false] {
