@@ -35,6 +35,7 @@ Analysis:
 Rounds and questions:
 
 - A round starts only in the game that its leader chose, or one that they've been told has changed. One press, even a double-click, never both tells them and starts it.
+- Only a leader's own change, or the end of its 12 hours, undoes their choice in "Who is here?".
 - A round keeps the game and the matches that it began with. Challenges and rematches belong to no round.
 - A round has no list until all of its matches have ended. The list then counts exactly the mistakes that their reviews mark, and names nobody.
 - Boards with the same heaps in any order, ignoring empty heaps, are one position. Taking the same number from equal heaps is one move.
@@ -69,6 +70,7 @@ Progress:
 - A retry against the computer isn't saved, and doesn't count toward progress.
 - "Kept the win" is the share of someone's moves from winning positions that weren't mistakes, rounded down.
 - "Who is here?" has every student until its leader changes it. Their choice then lasts for 12 hours from their last change, by that device's clock, in all of that browser's tabs and through a reload, closing or a sign-out. It's theirs alone, even on a shared browser. Someone who is let in meanwhile has to be added.
+- "Every student" is shown just while that leader has a choice in force, even one that's empty or has everyone. It forgets the choice in all of that browser's tabs, as if they had never made it. It doesn't touch their game, or a warning that's due about it.
 - A round's suggested pairs try to avoid earlier opponents, and to even out who moves first. They may repeat a pair even when some other arrangement wouldn't. If the number is odd, whoever has played most in the last 12 hours sits out.
 - If the chosen game has been edited or removed, the next press of Start only says so, and the one after starts the game that's shown. That holds through a reload or Back in that tab, whoever made the edit. A screen that's opened with no game chosen goes by the first game, as it is then.
 - If a press of Start is stopped or refused, the rest of its double-click only leaves the message up, however slow it is. So does another click, tap or key within half a second of the message.

@@ -86,7 +86,7 @@ The rules about saved changes are checked again on each change, and one that bre
 - That only leaders get a round's page. So are the Room's boards and its list of rounds, and the results that a round's page keeps, with who chose what.
 - That people keep their totals when they're renamed, disabled or given another role.
 - That no other route tells anyone what was answered before Reveal, or a student who gave an answer.
-- How long "Who is here?" lasts, and whose it is.
+- How long "Who is here?" lasts, whose it is, and that "Every student" clears it.
 - Pairing, signing in, and the computer's choice of move when it can't win.
 - Lost replies, crashes and restarts.
 - Races between moves, endings and reviews, between challenges and rounds, between an admin's removal and their invitations, and between answers, Reveal, take-downs and Progress. `--thorough` tries about 200 orders of each, but only about 25 of the invitations'.

@@ -104,7 +104,13 @@ view RoundScreen(edit game: Text = "") at "/room/round" in Shell {
         </label>
         <p class="muted">{wording.setup(listed.game)}</p>
         <div class="labeled">
-          <label for="present">"Who is here?"</label>
+          // This takes the focus when the button goes.
+          <div class="row spread" tabindex="-1">
+            <label for="present">"Who is here?"</label>
+            if @today.ids is not none {
+              <button class="link" on.click={@today.forget()}>"Every student"</button>
+            }
+          </div>
           <combobox.MultiSelect
             id="present"
             placeholder="Add…"
