@@ -3,17 +3,18 @@ import server/access_test { Customer }
 import server/request_search
 import server/scenarios { Reply, anonymous }
 import server/two_worlds
-import ./account { UserName, joined, signed_in }
-import ./circle { Circle, Student, add_towers, student }
-import ./main { play }
-import ./pebbles { Pebbles, answer }
-import ./people { invited }
-import ./matches
+import ./account { UserName }
 import ./challenges
-import ./reviews { seesaw }
-import ./progress
 import ./games
+import ./helpers/accounts { invited, joined, signed_in }
+import ./helpers/circle { Circle, Student, add_towers, seesaw, student }
+import ./helpers/pebbles { Pebbles, answer }
+import ./main { play }
+import ./matches
+import ./people
+import ./progress
 import ./questions
+import ./reviews
 import ./rounds
 
 // This fails if a user can see or change what's another's, or use what's only for staff. It finds

@@ -1,4 +1,4 @@
-import ./grundy { SmallHeap, SmallTake, can_force_a_win }
+import ./helpers/search { SmallHeap, SmallTake, can_force_a_win }
 
 test "every verdict and alternative in a random match agrees with a search" (
   a: SmallHeap,

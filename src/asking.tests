@@ -3,14 +3,13 @@ import calls { Seen }
 import test_tabs { BrowserTab, css }
 import server/scenarios { becomes_true, wait }
 import ../share/game { Game }
-import ./account { joined, signed_in }
 import ./challenges
-import ./circle { student }
+import ./helpers/accounts { invited, joined, signed_in }
+import ./helpers/circle { student }
+import ./helpers/pebbles { Pebbles, add_game, answer, play_through, start_round }
+import ./helpers/screens { take_counters }
 import ./main { play }
 import ./matches
-import ./pebbles { Pebbles, add_game, answer, play_through, resign, start_round }
-import ./people { invited }
-import ./playing { take_counters }
 import ./questions
 
 with scenarios

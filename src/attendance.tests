@@ -1,11 +1,11 @@
 // "Who is here?" lasts for a meeting of the circle.
 import test_tabs { BrowserTab, css }
 import server/scenarios { TestClient, move_clock, wait }
-import ./account { joined, sign_in_by_form, signed_in }
-import ./circle { add_towers, student }
+import ./helpers/accounts { id_of, invited, joined, sign_in_by_form, signed_in }
+import ./helpers/circle { add_towers, student }
+import ./helpers/pebbles { resign }
 import ./main { play }
-import ./pebbles { resign }
-import ./people { id_of, invited }
+import ./people
 
 with scenarios, test_tabs
 

@@ -3,8 +3,9 @@ import sim
 import tasks
 import test_tabs { css, role }
 import server/scenarios { becomes_true, wait }
-import ./account { joined }
-import ./circle { Circle, Student, student }
+import ./account
+import ./helpers/accounts { joined }
+import ./helpers/circle { Circle, Student, student }
 import ./main { play }
 import ./pairing { Pair }
 import ./rounds

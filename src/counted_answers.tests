@@ -4,12 +4,13 @@ import test_tabs { BrowserTab, css }
 import server/scenarios { kill, wait }
 import ../share/game { Game }
 import ./account { UserName }
-import ./circle { Student, student }
 import ./games
+import ./helpers/circle { Student, student }
+import ./helpers/pebbles { Pebbles, add_game, answer, play_through, resign, start_round }
+import ./helpers/screens { column }
 import ./main { play }
-import ./pebbles { Pebbles, add_game, answer, play_through, resign, start_round }
 import ./people
-import ./progress { column }
+import ./progress
 import ./questions
 
 with scenarios

@@ -3,12 +3,12 @@ import calls { Edit }
 import test_tabs { BrowserTab, css }
 import server/scenarios { wait }
 import ../share/game { Game }
-import ./circle { Student, student }
 import ./games
+import ./helpers/accounts { invited }
+import ./helpers/circle { Student, student }
+import ./helpers/pebbles { Pebbles, answer }
 import ./main { play }
 import ./matches
-import ./pebbles { Pebbles, answer }
-import ./people { invited }
 import ./progress
 import ./questions
 import ./rounds

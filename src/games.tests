@@ -1,9 +1,8 @@
 import test_tabs { css }
 import server/scenarios
-import ./account { signed_in }
-import ./circle { Circle, Student }
+import ./helpers/accounts { invited, signed_in }
+import ./helpers/circle { Circle, Student }
 import ./main { play }
-import ./people { invited }
 
 test "a leader adds the classics once, and each card shows its heaps and its rule"
     with scenarios, test_tabs {

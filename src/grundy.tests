@@ -1,4 +1,5 @@
 import ../share/game { any_number }
+import ./helpers/search { SmallHeap, SmallTake, can_force_a_win }
 
 test "the values of well-known games are the published ones" {
   expect Values([1, 2, 3]).by_size[..9] == [0, 1, 2, 3, 0, 1, 2, 3, 0]
@@ -15,15 +16,6 @@ test "a winning move may raise its heap's value" {
   expect Values([1, 2]).winning_moves(current)
     == [Move { heap: 0, count: 2 }, Move { heap: 1, count: 1 }]
 }
-
-// Searches the whole game tree.
-pub fn can_force_a_win(current: Position) -> Bool {
-  current.legal_moves().any(move => not can_force_a_win(current.after(move)))
-}
-
-// The search takes exponential time, so it's given small heaps.
-pub type SmallHeap = Int where 0 <= it <= 4
-pub type SmallTake = Int where 1 <= it <= 4
 
 test "the nim-sum agrees with a search" (
   a: SmallHeap,

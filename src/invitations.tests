@@ -1,9 +1,10 @@
 // What becomes of an invitation when its sender is disabled or given a lower role.
 import tasks
 import server/scenarios { TestClient, anonymous, checkpoint, kill }
-import ./account { mailed_code, signed_in }
+import ./account
+import ./helpers/accounts { id_of, invited, mailed_code, signed_in }
 import ./main { play }
-import ./people { id_of, invited }
+import ./people
 import ./reset
 import ./roles { Role }
 

@@ -1,7 +1,7 @@
 // Someone is taken out of the circle while others still have plans with them.
 import test_tabs { css }
 import server/scenarios { wait }
-import ./circle { Circle, student }
+import ./helpers/circle { Circle, student }
 import ./main { play }
 import ./people
 import ./rounds

@@ -3,9 +3,10 @@ import calls { Edit, Seen }
 import sim
 import tasks
 import server/scenarios { anonymous, kill }
-import ./account { joined }
-import ./circle { Circle, student }
+import ./account
 import ./games
+import ./helpers/accounts { joined }
+import ./helpers/circle { Circle, student }
 import ./main { play }
 import ./pairing { Pair }
 import ./people

@@ -2,15 +2,14 @@
 import calls { Seen }
 import test_tabs { BrowserTab }
 import server/scenarios { wait }
-import ./account { joined }
 import ./challenges
-import ./circle { Circle, Student }
+import ./helpers/accounts { id_of, invited, joined }
+import ./helpers/circle { Circle, Student, seesaw }
+import ./helpers/pebbles { Pebbles, resign, start_round }
+import ./helpers/screens { open_every_screen }
 import ./main { play }
-import ./pebbles { Pebbles, resign, start_round }
-import ./peeking { open_every_screen }
-import ./people { id_of, invited }
+import ./people
 import ./questions
-import ./reviews { seesaw }
 import ./roles { Role }
 import ./rounds
 

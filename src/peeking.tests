@@ -1,28 +1,12 @@
 // Back shows a screen's last results before it asks the server, so the page has to hide them too.
-import test_tabs { BrowserTab, css }
-import server/scenarios { TestClient, wait }
-import ./circle { Circle, Student }
+import test_tabs { BrowserTab }
+import server/scenarios { wait }
+import ./helpers/accounts { invited }
+import ./helpers/circle { Circle, Student, seesaw }
+import ./helpers/screens { open_every_screen }
 import ./main { play }
-import ./people { invited }
-import ./reviews { seesaw }
 
 with scenarios
-
-// Opens every screen that links lead to, so one that's added later is tried too.
-pub fn open_every_screen(client: TestClient) -> List<BrowserTab> {
-  var addresses: List<Text> = ["/"], tabs = List<BrowserTab>()
-  while addresses.get(tabs.size) is some(next) {
-    tab = client.open_tab(next)
-    for label in tab.texts(css("a")) {
-      address = tab.attribute(css("a", text: label), "href") else panic("it's a link")
-      if not addresses.has(address) { addresses.push(address) }
-    }
-
-    tabs.push(tab)
-  }
-
-  tabs
-}
 
 fn closed_screens(tabs: [BrowserTab]) -> List<Text> {
   tabs.filter(tab => tab.is_visible("No peeking")).map(tab => tab.address())

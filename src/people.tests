@@ -1,24 +1,11 @@
 import test_tabs { css, open_tab }
-import server/scenarios { TestClient, anonymous, becomes_true, checkpoint, wait }
-import ./account { join_by_form, joined, mailed_code, signed_in }
+import server/scenarios { anonymous, becomes_true, checkpoint, wait }
+import ./account
+import ./games
+import ./helpers/accounts { id_of, invited, join_by_form, joined, mailed_code, signed_in }
 import ./main { play }
 import ./people
 import ./reset
-import ./roles { Role }
-import ./games
-
-// Returns someone whom the admin has invited, and their account's id.
-pub fn invited(name: Str, role: Role = :student) -> (TestClient, Text) {
-  (admin, since) = (signed_in("admin"), checkpoint())
-  id = admin.send(Server.people.invite(name, "{name}@example.com", role))
-  anonymous().send(Server.reset.set_password(mailed_code(name, since), "a-password"))
-  (signed_in(name), id)
-}
-
-pub fn id_of(staff: TestClient, name: Str) -> Text {
-  everyone = staff.send(Server.people.list())
-  copy (everyone.first_where(it => it.email == "{name}@example.com") else panic("not listed")).id
-}
 
 test "an admin invites someone as a leader, demotes them, and disables them"
     with scenarios, test_tabs {

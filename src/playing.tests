@@ -1,22 +1,12 @@
 // Two students play through the page.
-import test_tabs { BrowserTab, css }
+import test_tabs { css }
 import server/scenarios { becomes_true, wait }
-import ./circle { Circle }
+import ./helpers/circle { Circle }
+import ./helpers/screens { counters, take_counters }
 import ./main { play }
 import ./matches
 
 with scenarios
-
-// `move` is written as the page has it, as in "2 from heap A".
-pub fn take_counters(tab: BrowserTab, move: Str) {
-  wait(2s)
-  tab.click("Pick {move}")
-  tab.click("Take {move}")
-}
-
-pub fn counters(tab: BrowserTab, board: Str = ".board") -> List<Int> {
-  [1, 2].map(heap => tab.count(css("{board} .heap:nth-child({heap}) .counter")))
-}
 
 test "two students are taken to their match, and play it to the end" with test_tabs {
   play(() => {

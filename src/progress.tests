@@ -1,9 +1,9 @@
-import test_tabs { BrowserTab, css }
+import test_tabs { css }
 import server/scenarios { wait }
-import ./circle { Circle, student }
+import ./helpers/circle { Circle, seesaw, student }
+import ./helpers/screens { column }
 import ./main { play }
 import ./matches
-import ./reviews { seesaw }
 
 with scenarios
 
@@ -15,10 +15,6 @@ fn play_three_matches(club: Circle) {
   club.bo.client.send(Server.matches.resign(club.match_after(seesaw[..2])))
   wait(1m)
   club.leader.send(Server.matches.call_off(club.match_after(seesaw[..1])))
-}
-
-pub fn column(tab: BrowserTab, number: Int) -> List<Text> {
-  tab.texts(css("tbody tr > :nth-child({number})"))
 }
 
 test "a student's history has their own results and mistakes, newest first" with test_tabs {

@@ -3,8 +3,8 @@
 import concurrency_check
 import tasks
 import server/scenarios
+import ./helpers/pebbles { Pebbles, answer }
 import ./main { play }
-import ./pebbles { Pebbles, answer }
 import ./progress
 import ./questions
 import ./rounds

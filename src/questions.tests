@@ -1,17 +1,16 @@
 // These scenes call the server directly, as anyone could.
 import calls { Seen }
 import server/scenarios { kill }
-import ./account { joined }
-import ./circle { Student, student }
+import ./games
+import ./helpers/accounts { invited, joined }
+import ./helpers/circle { Student, student }
+import ./helpers/pebbles { Pebbles, answer, resign, start_round }
 import ./main { play }
-import ./pebbles { Pebbles, answer, resign, start_round }
-import ./people { invited }
 import ./progress { Totals }
 import ./questions
 import ./results { PastQuestion }
 import ./reviews
 import ./rounds
-import ./games
 
 with scenarios
 

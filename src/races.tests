@@ -3,10 +3,10 @@
 import concurrency_check
 import tasks
 import server/scenarios
-import ./circle { Circle }
+import ./helpers/circle { Circle, seesaw }
 import ./main { play }
 import ./matches
-import ./reviews { seesaw }
+import ./reviews
 
 with scenarios
 

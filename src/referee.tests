@@ -1,19 +1,4 @@
-// Ann moves first. A lone counter can't be taken.
-pub fn new_match() -> Match {
-  game = Game { name: "Pairs", heaps: [3, 4], takes: [2, 3] }
-  Match { game, first: "ann", second: "bo", started_at: Moment.epoch() }
-}
-
-// Each move is a heap's index and a count.
-pub fn played(start: Match, moves: [(Int, Int)]) -> Match {
-  var current = copy start
-  for (heap, count) in moves {
-    current =
-      current.with_move(current.player(current.turn()), current.moves.size, Move { heap, count })
-  }
-
-  current
-}
+import ./helpers/sample_match { new_match, played }
 
 test "whoever can't move loses, even if counters are left" {
   expect played(new_match(), [(0, 2), (1, 2)]).outcome is none

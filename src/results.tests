@@ -1,5 +1,5 @@
 import ../share/game { Take }
-import ./grundy { SmallHeap, SmallTake, can_force_a_win }
+import ./helpers/search { SmallHeap, SmallTake, can_force_a_win }
 
 // The model goes through every heap size and every take, and judges each by a search.
 test "the results of random answers agree with a tally by hand" (

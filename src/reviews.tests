@@ -1,15 +1,10 @@
 import test_tabs { BrowserTab, css }
 import server/scenarios { becomes_true, wait }
-import ./circle { Circle, student }
+import ./helpers/circle { Circle, seesaw, student }
+import ./helpers/screens { counters, take_counters }
 import ./main { play }
-import ./playing { counters, take_counters }
 
 with scenarios
-
-// The heaps go from 4 and 5 to:  4 4  3 4  3 2  1 2  1 0  0 0
-// and so their values from 1 2:  1 1  0 1  0 2  1 2  1 0  0 0
-// A player is winning when they face two different values. Bo makes the last move.
-pub const seesaw: List<(Int, Int)> = [(1, 1), (0, 1), (1, 2), (0, 2), (1, 2), (0, 1)]
 
 test "both players and a leader get the same verdicts, and another student gets none" {
   play(() => {

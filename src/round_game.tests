@@ -3,12 +3,12 @@ import calls { Edit, Seen }
 import test_tabs { BrowserTab, css }
 import server/scenarios { TestClient, wait }
 import ../share/game { Game, Heap, StartingHeaps }
-import ./account { joined, signed_in }
-import ./circle { student }
 import ./games { ListedGame }
+import ./helpers/accounts { id_of, invited, joined, signed_in }
+import ./helpers/circle { student }
+import ./helpers/pebbles { Pebbles, answer }
 import ./main { play }
-import ./pebbles { Pebbles, answer }
-import ./people { id_of, invited }
+import ./people
 import ./rounds
 
 with scenarios, test_tabs

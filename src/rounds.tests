@@ -3,10 +3,10 @@ import test_tabs { css }
 import server/scenarios { becomes_true, kill, wait }
 import ../share/game { Game }
 import ../share/wording
-import ./circle { Circle, student }
-import ./main { play }
-import ./pebbles { Pebbles, resign, start_round }
 import ./challenges
+import ./helpers/circle { Circle, student }
+import ./helpers/pebbles { Pebbles, resign, start_round }
+import ./main { play }
 
 with scenarios
 

@@ -1,15 +1,14 @@
 import calls { Edit }
 import test_tabs { BrowserTab, css }
-import server/scenarios { becomes_true, kill, wait }
+import server/scenarios { becomes_true, kill }
 import ../share/game { Game, Take, any_number }
-import ./account { signed_in }
 import ./challenges
-import ./circle { Student, student }
 import ./games
-import ./grundy { SmallHeap, SmallTake, can_force_a_win }
+import ./helpers/accounts { invited, signed_in }
+import ./helpers/circle { Student, student }
+import ./helpers/pebbles { Pebbles, add_game, play_through, resign, start_round }
+import ./helpers/search { SmallHeap, SmallTake, can_force_a_win }
 import ./main { play }
-import ./pebbles { Pebbles, add_game, play_through, resign, start_round }
-import ./people { invited }
 import ./rounds
 
 // A board is known here by how many heaps of each size it has, and is judged by a search.

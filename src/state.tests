@@ -1,7 +1,7 @@
 // These tests break each rule in `State.rules` on purpose. The mutations never do, so nothing else
 // would notice if a rule were weakened or removed.
 import ../share/position { Move }
-import ./referee { new_match, played }
+import ./helpers/sample_match { new_match, played }
 
 fn towers() -> Game { Game { name: "Towers", heaps: [2, 3], takes: [1, 2] } }
 

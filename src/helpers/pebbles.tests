@@ -1,15 +1,15 @@
 // A round for scenes to talk over.
 import calls { Seen }
 import server/scenarios { TestClient }
-import ../share/game { Game, Heap }
-import ./account { signed_in }
-import ./challenges
+import /share/game { Game, Heap }
+import ../challenges
+import ../games { ListedGame }
+import ../matches
+import ../pairing { Pair }
+import ../questions
+import ../rounds
+import ./accounts { signed_in }
 import ./circle { Student, student }
-import ./games { ListedGame }
-import ./matches
-import ./pairing { Pair }
-import ./questions
-import ./rounds
 
 pub fn add_game(leader: TestClient, game: Game) -> ListedGame {
   ListedGame { id: leader.send(Server.games.add(game)), game }

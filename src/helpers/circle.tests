@@ -1,15 +1,14 @@
 // A small circle for scenes to play in.
 import calls { Seen }
 import server/scenarios { TestClient }
-import ../share/game { Game }
-import ../share/outcome { Seat }
-import ./account { signed_in }
-import ./challenges
-import ./games { ListedGame }
-import ./matches
-import ./pairing { Pair }
-import ./people { invited }
-import ./rounds
+import /share/game { Game }
+import /share/outcome { Seat }
+import ../challenges
+import ../games { ListedGame }
+import ../matches
+import ../pairing { Pair }
+import ../rounds
+import ./accounts { invited, signed_in }
 
 pub data Student { client: TestClient, id: Text }
 
@@ -34,6 +33,11 @@ pub fn add_towers(leader: TestClient) -> ListedGame {
   game = Game { name: "Towers", heaps: [4, 5], takes: [1, 2] }
   ListedGame { id: leader.send(Server.games.add(game)), game }
 }
+
+// The heaps go from 4 and 5 to:  4 4  3 4  3 2  1 2  1 0  0 0
+// and so their values from 1 2:  1 1  0 1  0 2  1 2  1 0  0 0
+// A player is winning when they face two different values. Bo makes the last move.
+pub const seesaw: List<(Int, Int)> = [(1, 1), (0, 1), (1, 2), (0, 2), (1, 2), (0, 1)]
 
 // Has the leader start a match, and returns its id.
 pub fn Circle.pair(self, first: Student, second: Student) -> Text {
