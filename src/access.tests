@@ -6,8 +6,8 @@ import server/two_worlds
 import ./account { UserName }
 import ./challenges
 import ./games
-import ./helpers/accounts { invited, joined, signed_in }
-import ./helpers/circle { Circle, Student, add_towers, seesaw, student }
+import ./helpers/accounts { Account, invited, joined, signed_in }
+import ./helpers/circle { Circle, add_towers, seesaw }
 import ./helpers/pebbles { Pebbles, answer }
 import ./main { play }
 import ./matches
@@ -45,10 +45,10 @@ test "each route keeps users apart" with scenarios {
 test "only a leader can tell what a member's email address is" with scenarios {
   set_time_limit(5m)
   two_worlds.run(play, worlds => {
-    (admin, (bo, _)) = (signed_in("admin"), invited("bo"))
+    (admin, bo) = (signed_in("admin"), invited("bo"))
     _ = worlds.secretly_either(
       owner: admin,
-      outsiders: [bo, anonymous()],
+      outsiders: [bo.client, anonymous()],
       () => admin.post_call(Server.people.invite("Ann", "ann@example.com", :student)),
       () => admin.post_call(Server.people.invite("Ann", "amy@example.com", :student)),
     )
@@ -58,7 +58,7 @@ test "only a leader can tell what a member's email address is" with scenarios {
 test "another student can't tell how a match went" with scenarios {
   set_time_limit(5m)
   two_worlds.run(play, worlds => {
-    (club, cy) = (Circle(), student("cy"))
+    (club, cy) = (Circle(), invited("cy"))
     id = club.match_after([])
     _ = worlds.secretly_either(
       owner: club.ann.client,
@@ -78,7 +78,7 @@ test "another student can't tell how a match went" with scenarios {
 test "a student who is playing can't tell who is winning at the next table" with scenarios {
   set_time_limit(5m)
   two_worlds.run(play, worlds => {
-    (club, cy, di) = (Circle(), student("cy"), student("di"))
+    (club, cy, di) = (Circle(), invited("cy"), invited("di"))
     di.client.send(Server.challenges.accept(cy.id, club.challenge(cy, di, :first)))
 
     // In one world Ann keeps the win in both of her matches, and in the other she lets it slip.
@@ -102,7 +102,7 @@ fn open_twice(club: Circle, heap: Int) -> Reply {
 test "someone who is waiting can't tell anything about the circle" with scenarios {
   set_time_limit(5m)
   two_worlds.run(play, worlds => {
-    (club, cy, newcomer) = (Circle(), student("cy"), joined("gus"))
+    (club, cy, newcomer) = (Circle(), invited("cy"), joined("gus"))
     _ = worlds.secretly(owner: club.leader, outsiders: [newcomer], () => {
       _ = club.leader.send(Server.people.invite("di", "di@example.com", :student))
       _ = add_towers(club.leader)
@@ -180,7 +180,7 @@ fn make_hard_calls(room: Pebbles) {
   }
 }
 
-fn answer_and_reveal(room: Pebbles, id: Str, right: Student, wrong: Student) -> Reply {
+fn answer_and_reveal(room: Pebbles, id: Str, right: Account, wrong: Account) -> Reply {
   answer(right, id, 0, 2)
   answer(wrong, id, 1, 2)
   room.leader.post_call(Server.questions.reveal_answers(id))
@@ -207,21 +207,21 @@ test "a student who is playing can't tell which question is up, or how it went" 
 // A player can see the moves that any analysis follows from, so no two worlds differ in that alone.
 test "a player gets one refusal for all analysis, even if they're a leader" with scenarios {
   play(() => {
-    (club, (client, id)) = (Circle(), invited("lee", :leader))
-    (others_id, lee) = (club.match_after(seesaw), Student { client, id })
-    round_id = client.send(Server.rounds.list())[0].id
+    (club, lee) = (Circle(), invited("lee", :leader))
+    others_id = club.match_after(seesaw)
+    round_id = lee.client.send(Server.rounds.list())[0].id
     own_id = club.pair(lee, club.bo)
-    client.send(Server.matches.resign(own_id))
+    lee.client.send(Server.matches.resign(own_id))
     asks = [
-      client.new_call(Server.reviews.get(own_id)),
-      client.new_call(Server.reviews.get(others_id)),
-      client.new_call(Server.reviews.reply(own_id, [4, 5], 1, 1)),  // This keeps the win.
-      client.new_call(Server.reviews.reply(own_id, [4, 5], 0, 1)),  // This is a mistake.
-      client.new_call(Server.progress.history(none)),
-      client.new_call(Server.progress.history(club.ann.id)),
-      client.new_call(Server.progress.everyone()),
-      client.new_call(Server.games.solve([4, 5], [1, 2])),
-      client.new_call(Server.questions.ask(round_id, [3, 4])),
+      lee.client.new_call(Server.reviews.get(own_id)),
+      lee.client.new_call(Server.reviews.get(others_id)),
+      lee.client.new_call(Server.reviews.reply(own_id, [4, 5], 1, 1)),  // This keeps the win.
+      lee.client.new_call(Server.reviews.reply(own_id, [4, 5], 0, 1)),  // This is a mistake.
+      lee.client.new_call(Server.progress.history(none)),
+      lee.client.new_call(Server.progress.history(club.ann.id)),
+      lee.client.new_call(Server.progress.everyone()),
+      lee.client.new_call(Server.games.solve([4, 5], [1, 2])),
+      lee.client.new_call(Server.questions.ask(round_id, [3, 4])),
     ]
 
     (first, second) = each((lee, club.ann), (club.ann, lee))
@@ -231,7 +231,7 @@ test "a player gets one refusal for all analysis, even if they're a leader" with
     expect replies.all(reply => reply.body == replies[0].body)
 
     // They aren't even told that a position isn't on the list.
-    expect client.post_call(Server.questions.ask(round_id, [3, 3])).body == replies[0].body
+    expect lee.client.post_call(Server.questions.ask(round_id, [3, 3])).body == replies[0].body
     club.leader.send(Server.matches.call_off(new_id))
     expect asks.all(ask => ask.send().status() == 200)
   })
@@ -261,17 +261,17 @@ const only_for_leaders: List<Text> = [
 fn set_up_users(name: Str) -> Customer {
   (admin, signed_out, newcomer) = (signed_in("admin"), joined("old-{name}"), joined("new-{name}"))
   expect signed_out.post("/_calls/sign_out", "").status() == 204
-  (leader, _) = invited("leader-{name}", :leader)
-  (leaver, leaver_id) = invited("left-{name}", :leader)
-  _ = admin.send(Server.people.rename(leaver_id, Edit<UserName>.of("left-{name}", "left-{name}")))
+  leader = invited("leader-{name}", :leader).client
+  leaver = invited("left-{name}", :leader)
+  _ = admin.send(Server.people.rename(leaver.id, Edit<UserName>.of("left-{name}", "left-{name}")))
   club = Circle {
     leader: admin,
-    ann: student(name),
-    bo: student("rival-{name}"),
+    ann: invited(name),
+    bo: invited("rival-{name}"),
     listed: add_towers(admin),
   }
 
-  (third, fourth) = (student("third-{name}"), student("fourth-{name}"))
+  (third, fourth) = (invited("third-{name}"), invited("fourth-{name}"))
   spare_id = joined("spare-{name}").send(Server.account.me()).id
 
   // Some of what follows only works once, so everyone has to be there to try it first.
@@ -293,7 +293,7 @@ fn set_up_users(name: Str) -> Customer {
       (leader, only_for_admins),
       (newcomer, only_for_members),
     ],
-    leavers: [(leaver, admin.new_call(Server.people.set_disabled(leaver_id, true)))],
+    leavers: [(leaver.client, admin.new_call(Server.people.set_disabled(leaver.id, true)))],
   }
 }
 

@@ -5,7 +5,6 @@ import server/scenarios { becomes_true, wait }
 import ../share/game { Game }
 import ./challenges
 import ./helpers/accounts { invited, joined, signed_in }
-import ./helpers/circle { student }
 import ./helpers/pebbles { Pebbles, add_game, answer, play_through, start_round }
 import ./helpers/screens { take_counters }
 import ./main { play }
@@ -18,7 +17,7 @@ fn results_on(tab: BrowserTab) -> List<Text> { tab.texts(css(".results li > p"))
 
 test "a leader asks a position, watches the answers come in, and reveals them" with test_tabs {
   play(() => {
-    (room, gus) = (Pebbles(), student("gus"))
+    (room, gus) = (Pebbles(), invited("gus"))
     front = room.leader.open_tab(room.address())
     front.click("Ask the room about (2, 3)")
     expect front.is_visible("What would you play from (2, 3)?") and front.is_visible("0 answers")
@@ -59,7 +58,7 @@ test "a leader asks a position, watches the answers come in, and reveals them" w
 
 test "a round's page keeps revealed results, with who chose what folded away" with test_tabs {
   play(() => {
-    (room, gus) = (Pebbles(), student("gus"))
+    (room, gus) = (Pebbles(), invited("gus"))
     id = room.ask([2, 3])
     answer(gus, id, 0, 2)
     answer(room.ann, id, 0, 2)
@@ -87,7 +86,7 @@ test "a round's page keeps revealed results, with who chose what folded away" wi
 
 test "taking the same number from equal heaps is one move" with test_tabs {
   play(() => {
-    (leader, ann, ben) = (signed_in("admin"), student("ann"), student("ben"))
+    (leader, ann, ben) = (signed_in("admin"), invited("ann"), invited("ben"))
     listed = add_game(leader, Game { name: "Twins", heaps: [2, 2, 1], takes: [1, 2] })
     id = start_round(leader, listed, [(ann, ben)])
     play_through(ann, ben, [[0, 2, 1]])
@@ -105,7 +104,7 @@ test "taking the same number from equal heaps is one move" with test_tabs {
 test "an answer or a Reveal that arrives after the next question is refused, and they're told"
     with test_tabs {
   play(() => {
-    (room, (lee, _)) = (Pebbles(), invited("lee", :leader))
+    (room, lee) = (Pebbles(), invited("lee", :leader))
     answer(room.dee, room.ask([3, 4]), 1, 1)
     (front, eve, fay) = (
       room.leader.open_tab("/question"),
@@ -117,13 +116,13 @@ test "an answer or a Reveal that arrives after the next question is refused, and
     take_counters(eve, "1 from heap A")
     front.set_network(:late_request(5s))
     front.click("Reveal")
-    _ = lee.send(Server.questions.ask(room.round_id, [1, 2]))
+    _ = lee.client.send(Server.questions.ask(room.round_id, [1, 2]))
     for tab in [eve, front] {
       expect becomes_true(20s, () => tab.has_text(css("body"), "That question is no longer up."))
     }
 
     wait(10s)  // The page has sent each again, and the first copies are still on their way.
-    expect room.answer_count() == 0 and lee.send(Server.questions.current())?.results is none
+    expect room.answer_count() == 0 and lee.client.send(Server.questions.current())?.results is none
     expect fay.is_visible("What would you play from (1, 2)?")
     expect fay.is_disabled("Pick a numbered counter")
   })
@@ -132,7 +131,7 @@ test "an answer or a Reveal that arrives after the next question is refused, and
 test "a question and its results come to a student on any screen, and they can leave it"
     with test_tabs {
   play(() => {
-    (room, gus, newcomer) = (Pebbles(), student("gus"), joined("hal"))
+    (room, gus, newcomer) = (Pebbles(), invited("gus"), joined("hal"))
     tabs = [
       gus.client.open_tab("/"),
       room.ann.client.open_tab("/matches"),
@@ -166,7 +165,7 @@ test "a question and its results come to a student on any screen, and they can l
 test "a question leaves a player's screen until their match ends, and a round takes it down"
     with test_tabs {
   play(() => {
-    (room, gus) = (Pebbles(), student("gus"))
+    (room, gus) = (Pebbles(), invited("gus"))
     (cal, dee, idle) =
       (room.cal.client.open_tab("/"), room.dee.client.open_tab("/"), gus.client.open_tab("/"))
     _ = room.ask([1, 2])

@@ -2,7 +2,7 @@
 import test_tabs { BrowserTab, css }
 import server/scenarios { TestClient, move_clock, wait }
 import ./helpers/accounts { id_of, invited, joined, sign_in_by_form, signed_in }
-import ./helpers/circle { add_towers, student }
+import ./helpers/circle { add_towers }
 import ./helpers/pebbles { resign }
 import ./main { play }
 import ./people
@@ -15,7 +15,7 @@ const everyone: List<Text> = ["ann", "ben", "cal", "dee", "eve"]
 fn leader_of_five() -> TestClient {
   leader = signed_in("admin")
   _ = add_towers(leader)
-  for name in everyone { _ = student(name) }
+  for name in everyone { _ = invited(name) }
   leader
 }
 
@@ -38,7 +38,7 @@ fn sign_in_as(tab: BrowserTab, name: Str) {
 test "an absence lasts through a reload and into a new tab, for that leader and that day" {
   set_time_limit(2m)
   play(() => {
-    (leader, (other, _)) = (leader_of_five(), invited("lee", :leader))
+    (leader, other) = (leader_of_five(), invited("lee", :leader))
     tab = leader.open_tab("/room/round")
     tab.click("Remove: eve")
     tab.reload()
@@ -50,7 +50,7 @@ test "an absence lasts through a reload and into a new tab, for that leader and 
     expect who_is_here(evening) == ["ann", "ben", "cal", "dee"]
     expect evening.texts(css(".pairs li div")) == ["ann vs. ben", "cal vs. dee"]
     evening.close()
-    others = other.open_tab("/room/round")
+    others = other.client.open_tab("/room/round")
     expect who_is_here(others) == everyone
     others.close()
 
@@ -94,7 +94,7 @@ test "after making one pair, a leader gets every student back in all their tabs"
   play(() => {
     leader = signed_in("admin")
     _ = add_towers(leader)
-    students = all_six.map(name => student(name))
+    students = all_six.map(name => invited(name))
     tab = leader.open_tab("/room/round")
     expect who_is_here(tab) == all_six and not tab.is_visible("Every student")
     for name in all_six[2..] { tab.click("Remove: {name}") }
@@ -123,7 +123,7 @@ test "after making one pair, a leader gets every student back in all their tabs"
 
 test "Every student takes out a leader who added themselves, and leaves another leader's list" {
   play(() => {
-    (leader, _, _) = (leader_of_five(), student("fay"), invited("lee", :leader))
+    (leader, _, _) = (leader_of_five(), invited("fay"), invited("lee", :leader))
     without_eve = all_six.filter(name => name != "eve")
     tab = leader.open_tab("/room/round")
     for next in ["lee", "admin"] {
@@ -159,7 +159,7 @@ test "Every student ends any choice, even one that's empty, complete or couldn't
     }
 
     tab.click("Every student")
-    _ = student("fay")
+    _ = invited("fay")
     wait(3s)
     expect who_is_here(tab) == all_six and not tab.is_visible("Every student")
     tab.reload()
@@ -207,7 +207,7 @@ test "the list is the leader's last choice until it lapses or they clear it, and
         }
         :every_student => if choice.take() is not none { tab.click("Every student") }
         :let_one_in => if all_six.get(students.size) is some(name) {
-          _ = student(name)
+          _ = invited(name)
           students.push(name)
           wait(3s)
         }

@@ -4,8 +4,8 @@ import tasks
 import test_tabs { css, role }
 import server/scenarios { becomes_true, wait }
 import ./account
-import ./helpers/accounts { joined }
-import ./helpers/circle { Circle, Student, student }
+import ./helpers/accounts { Account, invited, joined }
+import ./helpers/circle { Circle }
 import ./main { play }
 import ./pairing { Pair }
 import ./rounds
@@ -13,7 +13,7 @@ import ./rounds
 with scenarios
 
 // Returns the call that would accept the challenge. Its sender moves second.
-fn challenged(club: Circle, from: Student, to: Student) -> ExportCall<()> {
+fn challenged(club: Circle, from: Account, to: Account) -> ExportCall<()> {
   Server.challenges.accept(from.id, club.challenge(from, to, :second))
 }
 
@@ -21,7 +21,7 @@ test "only the person who was challenged can accept" {
   play(() => {
     club = Circle()
     acceptance = challenged(club, club.ann, club.bo)
-    for other in [club.ann.client, student("cy").client, club.leader] {
+    for other in [club.ann.client, invited("cy").client, club.leader] {
       expect other.send(acceptance) fails e and e.kind is :not_found
     }
 
@@ -53,7 +53,7 @@ test "a challenge can't be accepted once it's replaced, withdrawn, declined or a
 test "someone who accepts two challenges at once is in just one match" (_seed: sim.Seed) {
   play(() => {
     club = Circle()
-    acceptances = [challenged(club, club.ann, club.bo), challenged(club, student("cy"), club.bo)]
+    acceptances = [challenged(club, club.ann, club.bo), challenged(club, invited("cy"), club.bo)]
     simulate(only: [], () => {
       replies = tasks.map_index(2, i => club.bo.client.post_call(acceptances[i]))
       expect replies.count(reply => reply.status() == 200) == 1
@@ -66,7 +66,7 @@ test "someone who accepts two challenges at once is in just one match" (_seed: s
 
 test "of two crossed challenges and a round, just one starts a match" (_seed: sim.Seed) {
   play(() => {
-    (club, cy) = (Circle(), student("cy"))
+    (club, cy) = (Circle(), invited("cy"))
     (ann, bo) = (club.ann, club.bo)
     (by_ann, by_bo) = (club.challenge(ann, bo, :first), club.challenge(bo, ann, :first))
     round = Server.rounds.start(Seen.of(club.listed), [Pair { first: cy.id, second: ann.id }])
@@ -86,7 +86,7 @@ test "of two crossed challenges and a round, just one starts a match" (_seed: si
 
 test "starting a match withdraws its players' challenges, and they can't be challenged" {
   play(() => {
-    (club, cy) = (Circle(), student("cy"))
+    (club, cy) = (Circle(), invited("cy"))
     _ = (challenged(club, club.ann, cy), challenged(club, club.bo, cy))
     _ = club.match_after([])
     expect cy.client.send(Server.challenges.mine()).received.is_empty()
@@ -111,7 +111,7 @@ test "a challenge is for the game as its sender saw it" {
 test "someone who is waiting to be let in can't challenge or be challenged" {
   play(() => {
     (club, client) = (Circle(), joined("gus"))
-    newcomer = Student { client, id: client.send(Server.account.me()).id }
+    newcomer = Account { client, id: client.send(Server.account.me()).id }
     expect challenged(club, newcomer, club.ann) fails e and e.kind is :forbidden
     expect challenged(club, club.ann, newcomer) fails e
       and e.message == "That person isn't in the circle."
@@ -188,7 +188,7 @@ test "a rematch swaps the seats, and its sender is told if it's declined" with t
 test "someone who is playing isn't offered, and an earlier challenge waits for them"
     with test_tabs {
   play(() => {
-    (club, cy) = (Circle(), student("cy"))
+    (club, cy) = (Circle(), invited("cy"))
     acceptance = challenged(club, cy, club.ann)
     id = club.match_after([])
     tab = cy.client.open_tab("/")

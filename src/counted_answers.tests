@@ -5,7 +5,7 @@ import server/scenarios { kill, wait }
 import ../share/game { Game }
 import ./account { UserName }
 import ./games
-import ./helpers/circle { Student, student }
+import ./helpers/accounts { Account, invited }
 import ./helpers/pebbles { Pebbles, add_game, answer, play_through, resign, start_round }
 import ./helpers/screens { column }
 import ./main { play }
@@ -30,7 +30,7 @@ fn row_on(tab: BrowserTab, number: Int) -> List<Text> {
 fn totals_on(tab: BrowserTab) -> Text { tab.texts(css(".stats div > *")).join(" ") }
 
 // Asks (2, 3) of this round and reveals it. Each answer has a heap's index and a count.
-fn talk_over(room: Pebbles, round_id: Str, answers: [(Student, Int, Int)]) -> Text {
+fn talk_over(room: Pebbles, round_id: Str, answers: [(Account, Int, Int)]) -> Text {
   id = room.leader.send(Server.questions.ask(round_id, [2, 3]))
   for (by, heap, count) in answers { answer(by, id, heap, count) }
 
@@ -41,7 +41,7 @@ fn talk_over(room: Pebbles, round_id: Str, answers: [(Student, Int, Int)]) -> Te
 test "a meeting's answers add up for each person, over all its rounds" with test_tabs {
   set_time_limit(2m)
   play(() => {
-    (room, gus, hal) = (Pebbles(), student("gus"), student("hal"))
+    (room, gus, hal) = (Pebbles(), invited("gus"), invited("hal"))
     (ann, ben, leader) = (room.ann, room.ben, room.leader)
     front = leader.open_tab("/progress")
     expect front.texts(css("thead th"))[6..] == ["Answers", "Winning answers"]
@@ -121,7 +121,7 @@ test "a meeting's answers add up for each person, over all its rounds" with test
 
 test "a person's totals keep up without reloading" with test_tabs {
   play(() => {
-    (room, gus) = (Pebbles(), student("gus"))
+    (room, gus) = (Pebbles(), invited("gus"))
     id = room.ask([2, 3])
     answer(gus, id, 0, 2)
 
@@ -139,7 +139,7 @@ test "a person's totals keep up without reloading" with test_tabs {
 
 test "an answer changes nothing until Reveal, so the totals can't tell whether it wins" {
   play(() => {
-    (room, gus) = (Pebbles(), student("gus"))
+    (room, gus) = (Pebbles(), invited("gus"))
     asks = [
       room.ann.client.new_call(Server.progress.history(none)),
       gus.client.new_call(Server.progress.history(none)),
@@ -161,7 +161,7 @@ test "an answer changes nothing until Reveal, so the totals can't tell whether i
 
 test "someone in their first match isn't told how their answer did until it ends" with test_tabs {
   play(() => {
-    (room, gus, hal) = (Pebbles(), student("gus"), student("hal"))
+    (room, gus, hal) = (Pebbles(), invited("gus"), invited("hal"))
     id = room.ask([2, 3])
     answer(gus, id, 0, 2)
     room.challenge(gus, hal)

@@ -5,7 +5,6 @@ import server/scenarios { wait }
 import ../share/game { Game }
 import ./games
 import ./helpers/accounts { invited }
-import ./helpers/circle { Student, student }
 import ./helpers/pebbles { Pebbles, answer }
 import ./main { play }
 import ./matches
@@ -96,7 +95,7 @@ test "if the game or who is here changes behind the warning, it takes another pr
       tab.click("Go on")
       expect tab.has_text(css("body"), "That game has just been changed.")
     } else {
-      _ = student("gus")
+      _ = invited("gus")
       wait(4s)
       expect tab.has_text(css("body"), "This page changed before you could answer")
     }
@@ -116,9 +115,9 @@ test "a double-click that a changed game stops opens no warning about answers" {
     tab = room.leader.open_tab("/room/round")
     tab.type("Game", "Pebbles")
     give_answers(room, 2)
-    (other, _) = invited("lee", :leader)
+    other = invited("lee", :leader)
     change = Edit.of(room.listed.game, Game { ..room.listed.game, heaps: [9] })
-    _ = other.send(Server.games.update(room.listed.id, change))
+    _ = other.client.send(Server.games.update(room.listed.id, change))
     wait(4s)
     tab.double_click("Start 3 matches")
     wait(2s)
@@ -173,14 +172,14 @@ test "a press is held just when it would drop answers, and only going on changes
 
 test "a leader who is playing isn't asked, and nor is one who takes the question down" {
   play(() => {
-    (room, (client, id)) = (Pebbles(), invited("lee", :leader))
+    (room, lee) = (Pebbles(), invited("lee", :leader))
     _ = room.ask([2, 3])
     give_answers(room, 3)
     if each(true, false) {
-      room.challenge(Student { client, id }, room.fay)
-      client.open_tab("/room/round").click("Start 2 matches")
+      room.challenge(lee, room.fay)
+      lee.client.open_tab("/room/round").click("Start 2 matches")
     } else {
-      client.open_tab("/question").click("Take it down")
+      lee.client.open_tab("/question").click("Take it down")
     }
 
     expect room.leader.send(Server.questions.current()) is none

@@ -1,7 +1,7 @@
 import test_tabs { css }
 import server/scenarios
 import ./helpers/accounts { invited, signed_in }
-import ./helpers/circle { Circle, Student }
+import ./helpers/circle { Circle }
 import ./main { play }
 
 test "a leader adds the classics once, and each card shows its heaps and its rule"
@@ -75,13 +75,13 @@ test "the server refuses a game that the form wouldn't send" with scenarios {
 
 test "a game isn't changed by a student, or from a screen that's behind" with scenarios {
   play(() => {
-    (leader, (student, _)) = (signed_in("admin"), invited("ann"))
+    (leader, ann) = (signed_in("admin"), invited("ann"))
     id = leader.send(Server.games.add(classics()[0]))
     update = Server.games.update(id, Edit.of(classics()[0], classics()[1]))
     removal = Server.games.remove(Seen.of(ListedGame { id, game: classics()[0] }))
-    expect student.send(Server.games.add(classics()[1])) fails e and e.kind is :forbidden
-    expect student.send(update) fails e and e.kind is :forbidden
-    expect student.send(removal) fails e and e.kind is :forbidden
+    expect ann.client.send(Server.games.add(classics()[1])) fails e and e.kind is :forbidden
+    expect ann.client.send(update) fails e and e.kind is :forbidden
+    expect ann.client.send(removal) fails e and e.kind is :forbidden
 
     _ = leader.send(Server.games.update(id, Edit.of(classics()[0], classics()[2])))
     expect leader.send(update) fails e and e.code == "changed_elsewhere"
@@ -106,13 +106,13 @@ test "a leader sees who wins as they change a game, but only if they ask"
 
 test "a game isn't solved for a student, or for a leader who is playing" with scenarios, test_tabs {
   play(() => {
-    (club, (client, id)) = (Circle(), invited("lee", :leader))
+    (club, lee) = (Circle(), invited("lee", :leader))
     solving = Server.games.solve([4, 5], [1, 2])
-    expect client.send(solving).winning_moves.size == 2
+    expect lee.client.send(solving).winning_moves.size == 2
     expect club.bo.client.send(solving) fails e and e.kind is :forbidden
-    _ = club.pair(club.ann, Student { client, id })
-    expect client.send(solving) fails e and e.kind is :forbidden
-    tab = client.open_tab("/games/new")
+    _ = club.pair(club.ann, lee)
+    expect lee.client.send(solving) fails e and e.kind is :forbidden
+    tab = lee.client.open_tab("/games/new")
     tab.click("Show who wins")
     expect tab.has_text(css("body"), "Analysis is hidden while you're playing.")
   })

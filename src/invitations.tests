@@ -33,49 +33,49 @@ fn names_under_people(staff: TestClient) -> List<Text> {
 
 test "disabling an admin withdraws their unused invitations, and enabling brings none back" {
   play(() => {
-    ((lee, lee_id), (max, _)) = (invited("lee", :admin), invited("max", :admin))
-    expect lets_in(invite(lee, "oz", :student))
-    (second, kit) = (invite(lee, "lee2", :admin), invite(lee, "kit", :student))
-    nia = invite(max, "nia", :student)
+    (lee, max) = (invited("lee", :admin), invited("max", :admin))
+    expect lets_in(invite(lee.client, "oz", :student))
+    (second, kit) = (invite(lee.client, "lee2", :admin), invite(lee.client, "kit", :student))
+    nia = invite(max.client, "nia", :student)
     kill()
     scenarios.start([])
 
-    max.send(Server.people.set_disabled(lee_id, true))
+    max.client.send(Server.people.set_disabled(lee.id, true))
     expect not lets_in(second) and not lets_in(kit)
-    expect names_under_people(max) == ["Admin", "lee", "max", "nia", "oz"]
+    expect names_under_people(max.client) == ["Admin", "lee", "max", "nia", "oz"]
     expect signed_in("oz").send(Server.account.me()).name == "oz"
     expect lets_in(nia)
 
-    max.send(Server.people.set_disabled(lee_id, false))
+    max.client.send(Server.people.set_disabled(lee.id, false))
     expect not lets_in(second) and not lets_in(kit)
-    expect lets_in(invite(max, "kit", :student))
+    expect lets_in(invite(max.client, "kit", :student))
   })
 }
 
 test "a lower role withdraws the invitations that someone sent last, and a higher one none" {
   play(() => {
-    ((lee, lee_id), (max, _)) = (invited("lee", :admin), invited("max", :admin))
-    (_, pat) = (invite(lee, "kit", :student), invite(lee, "pat", :leader))
-    kit = invite(max, "kit", :student)
-    max.send(Server.people.set_role(lee_id, :leader))
+    (lee, max) = (invited("lee", :admin), invited("max", :admin))
+    (_, pat) = (invite(lee.client, "kit", :student), invite(lee.client, "pat", :leader))
+    kit = invite(max.client, "kit", :student)
+    max.client.send(Server.people.set_role(lee.id, :leader))
     expect not lets_in(pat)
     expect lets_in(kit)
 
     sam = invite(signed_in("lee"), "sam", :student)
-    max.send(Server.people.set_role(lee_id, :admin))
+    max.client.send(Server.people.set_role(lee.id, :admin))
     expect lets_in(sam) and not lets_in(pat)
   })
 }
 
 test "an invitation is withdrawn even if its account has been changed, and no reset revives it" {
   play(() => {
-    (admin, (lee, lee_id)) = (signed_in("admin"), invited("lee", :admin))
-    code = invite(lee, "kit", :student)
+    (admin, lee) = (signed_in("admin"), invited("lee", :admin))
+    code = invite(lee.client, "kit", :student)
     kit_id = id_of(admin, "kit")
     admin.send(
       each(Server.people.set_role(kit_id, :admin), Server.people.set_disabled(kit_id, true))
     )
-    admin.send(Server.people.set_role(lee_id, :student))
+    admin.send(Server.people.set_role(lee.id, :student))
     expect names_under_people(admin) == ["Admin", "lee"] and not lets_in(code)
 
     since = checkpoint()
@@ -154,7 +154,7 @@ test "a link works just if its last sender has been neither disabled nor lowered
 ) {
   set_time_limit(3m)
   play(() => {
-    (admin, ids) = (signed_in("admin"), Sender.all.map(it => invited(it.name, :admin).1))
+    (admin, ids) = (signed_in("admin"), Sender.all.map(it => invited(it.name, :admin).id))
     opening = Guest.all.map(it => Step.invite(Sender.all[Int(it) % 2], it, first_roles[Int(it)]))
     var model = Model {}
     for step in opening + steps {
@@ -173,15 +173,15 @@ test "a link works just if its last sender has been neither disabled nor lowered
 test "an admin who invites and accepts just as they're removed leaves no invitation behind" {
   set_time_limit(3m)
   play(() => {
-    (admin, (lee, lee_id)) = (signed_in("admin"), invited("lee", :admin))
+    (admin, lee) = (signed_in("admin"), invited("lee", :admin))
     removal =
-      each(Server.people.set_disabled(lee_id, true), Server.people.set_role(lee_id, :student))
-    code = invite(lee, "kit", :admin)
+      each(Server.people.set_disabled(lee.id, true), Server.people.set_role(lee.id, :student))
+    code = invite(lee.client, "kit", :admin)
     (removed, _, has_joined) = simulate(
       only: [],
       () => tasks.all(
         () => admin.post_call(removal),
-        () => lee.post_call(Server.people.invite("pat", "pat@example.com", :admin)),
+        () => lee.client.post_call(Server.people.invite("pat", "pat@example.com", :admin)),
         () => lets_in(code),
       ),
     )

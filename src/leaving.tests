@@ -1,7 +1,8 @@
 // Someone is taken out of the circle while others still have plans with them.
 import test_tabs { css }
 import server/scenarios { wait }
-import ./helpers/circle { Circle, student }
+import ./helpers/accounts { invited }
+import ./helpers/circle { Circle }
 import ./main { play }
 import ./people
 import ./rounds
@@ -10,7 +11,7 @@ with scenarios
 
 test "a round starts without a student who was here, and has been disabled" with test_tabs {
   play(() => {
-    (club, cy, _, _) = (Circle(), student("cy"), student("di"), student("ed"))
+    (club, cy, _, _) = (Circle(), invited("cy"), invited("di"), invited("ed"))
     tab = club.leader.open_tab("/room/round")
     tab.press_in("Who is here?", "backspace")  // Ed has gone home.
     club.leader.send(Server.people.set_disabled(cy.id, true))
@@ -23,7 +24,7 @@ test "a round starts without a student who was here, and has been disabled" with
 test "no screen offers a match with someone who has left, and other plans stay" with test_tabs {
   set_time_limit(2m)
   play(() => {
-    (club, cyrus, di, _) = (Circle(), student("cyrus"), student("di"), student("ed"))
+    (club, cyrus, di, _) = (Circle(), invited("cyrus"), invited("di"), invited("ed"))
     _ = (club.challenge(cyrus, club.ann, :first), club.challenge(club.bo, cyrus, :first))
     _ = club.challenge(di, club.ann, :first)
     tabs = [

@@ -5,8 +5,8 @@ import tasks
 import server/scenarios { anonymous, kill }
 import ./account
 import ./games
-import ./helpers/accounts { joined }
-import ./helpers/circle { Circle, student }
+import ./helpers/accounts { invited, joined }
+import ./helpers/circle { Circle }
 import ./main { play }
 import ./pairing { Pair }
 import ./people
@@ -70,7 +70,7 @@ test "a match goes on as it began, after a restart and a change to its game" {
 
 test "another student can't tell that a match exists, and a leader can't play in it" {
   play(() => {
-    (club, cy) = (Circle(), student("cy").client)
+    (club, cy) = (Circle(), invited("cy").client)
     id = club.match_after([])
     expect anonymous().send(Server.matches.get(id)) fails e and e.kind is :signed_out
     expect cy.send(Server.matches.get(id)) fails e and e.kind is :not_found
@@ -86,7 +86,7 @@ test "another student can't tell that a match exists, and a leader can't play in
 test "no match of a round starts if one of its players can't play" {
   play(() => {
     (club, cy, di, ed, flo) =
-      (Circle(), student("cy"), student("di"), student("ed"), student("flo"))
+      (Circle(), invited("cy"), invited("di"), invited("ed"), invited("flo"))
     _ = club.match_after([])
     club.leader.send(Server.people.set_disabled(flo.id, true))
     newcomer_id = joined("gus").send(Server.account.me()).id

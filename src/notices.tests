@@ -4,7 +4,7 @@ import test_tabs { BrowserTab }
 import server/scenarios { wait }
 import ./challenges
 import ./helpers/accounts { id_of, invited, joined }
-import ./helpers/circle { Circle, Student, seesaw }
+import ./helpers/circle { Circle, seesaw }
 import ./helpers/pebbles { Pebbles, resign, start_round }
 import ./helpers/screens { open_every_screen }
 import ./main { play }
@@ -69,12 +69,11 @@ test "every screen that links lead to tells a member of a challenge, a match and
   set_time_limit(5m)
   play(() => {
     role = each(Role.student, Role.leader)
-    (club, (client, id)) = (Circle(), invited("lee", role))
-    lee = Student { client, id }
+    (club, lee) = (Circle(), invited("lee", role))
     _ = Circle { ..club, bo: lee }.match_after(seesaw)
     round_id = club.leader.send(Server.rounds.list())[0].id
     talk = club.leader.send(Server.rounds.get(round_id)).talk else panic("the round is over")
-    tabs = open_every_screen(client)
+    tabs = open_every_screen(lee.client)
     addresses = tabs.map(tab => tab.address())
     expect addresses.has("/account")
 
@@ -82,7 +81,7 @@ test "every screen that links lead to tells a member of a challenge, a match and
     wait(4s)
     expect screens_without(tabs, "Accept ann's challenge") == []
 
-    client.send(Server.challenges.accept(club.ann.id, offer_id))
+    lee.client.send(Server.challenges.accept(club.ann.id, offer_id))
     wait(4s)
     expect screens_without(tabs, "Resign") == []
     for tab in tabs { tab.back() }

@@ -2,7 +2,7 @@
 import test_tabs { BrowserTab }
 import server/scenarios { wait }
 import ./helpers/accounts { invited }
-import ./helpers/circle { Circle, Student, seesaw }
+import ./helpers/circle { Circle, seesaw }
 import ./helpers/screens { open_every_screen }
 import ./main { play }
 
@@ -15,14 +15,14 @@ fn closed_screens(tabs: [BrowserTab]) -> List<Text> {
 test "Back shows a player no screen that the server would refuse them" with test_tabs {
   set_time_limit(5m)
   play(() => {
-    (club, (client, id)) = (Circle(), invited("lee", :leader))
-    _ = Circle { ..club, bo: Student { client, id } }.match_after(seesaw)
-    tabs = open_every_screen(client)
+    (club, lee) = (Circle(), invited("lee", :leader))
+    _ = Circle { ..club, bo: lee }.match_after(seesaw)
+    tabs = open_every_screen(lee.client)
     for tab in tabs {
       tab.click(if tab.address() == "/" { "Room" } else { "Games" })
     }
 
-    _ = club.pair(club.ann, Student { client, id })
+    _ = club.pair(club.ann, lee)
     wait(4s)
     for tab in tabs {
       expect tab.is_visible("ann to move")

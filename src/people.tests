@@ -32,40 +32,42 @@ test "an admin invites someone as a leader, demotes them, and disables them"
 
 test "a leader can't give a role, or change their equals or an admin" with scenarios {
   play(() => {
-    ((ann, _), _) = (invited("ann", :leader), invited("bo", :leader))
+    (ann, _) = (invited("ann", :leader), invited("bo", :leader))
     inviting = Server.people.invite("cy", "cy@example.com", :leader)
-    expect ann.send(inviting) fails e and e.kind is :forbidden
-    for person in ann.send(Server.people.list()) {
-      expect ann.send(Server.people.set_disabled(person.id, true)) fails e and e.kind is :forbidden
+    expect ann.client.send(inviting) fails e and e.kind is :forbidden
+    for person in ann.client.send(Server.people.list()) {
+      expect ann.client.send(Server.people.set_disabled(person.id, true)) fails e
+        and e.kind is :forbidden
     }
   })
 }
 
 test "an admin can disable another, even the first, but not themselves" with scenarios {
   play(() => {
-    ((ann, ann_id), first) = (invited("ann", :admin), signed_in("admin"))
-    ann.send(Server.people.set_disabled(id_of(ann, "admin"), true))
+    (ann, first) = (invited("ann", :admin), signed_in("admin"))
+    ann.client.send(Server.people.set_disabled(id_of(ann.client, "admin"), true))
     expect first.send(Server.people.list()) fails e and e.kind is :signed_out
-    expect ann.send(Server.people.set_disabled(ann_id, true)) fails e and e.kind is :forbidden
+    expect ann.client.send(Server.people.set_disabled(ann.id, true)) fails e
+      and e.kind is :forbidden
   })
 }
 
 test "a newcomer sees the games once a leader lets them in" with scenarios, test_tabs {
   play(() => {
-    ((leader, _), newcomer) = (invited("lee", :leader), open_tab("/"))
-    leader.send(Server.games.add_classics())
+    (leader, newcomer) = (invited("lee", :leader), open_tab("/"))
+    leader.client.send(Server.games.add_classics())
     join_by_form(newcomer, "ann")
     expect newcomer.is_visible("You're nearly in") and not newcomer.is_visible("Nim")
-    leader.open_tab("/people").click("Let ann@example.com in")
+    leader.client.open_tab("/people").click("Let ann@example.com in")
     expect becomes_true(15s, () => newcomer.is_visible("Nim"))
   })
 }
 
 test "letting someone in from a screen that's behind doesn't demote them" with scenarios {
   play(() => {
-    (leader, id) = invited("lee", :leader)
-    signed_in("admin").send(Server.people.let_in(id))
-    expect leader.send(Server.account.me()).is_leader
+    leader = invited("lee", :leader)
+    signed_in("admin").send(Server.people.let_in(leader.id))
+    expect leader.client.send(Server.account.me()).is_leader
   })
 }
 
@@ -74,9 +76,9 @@ const decisions: List<Text> = ["Let gus@example.com in", "Turn gus@example.com a
 test "of two leaders' decisions on a newcomer, the first stands, and the other hears if it differs"
     with scenarios, test_tabs {
   play(() => {
-    (admin, (lee, _), _) = (signed_in("admin"), invited("lee", :leader), joined("gus"))
+    (admin, lee, _) = (signed_in("admin"), invited("lee", :leader), joined("gus"))
     (first, late) = (each(decisions), each(decisions))
-    (quick_tab, slow_tab) = (admin.open_tab("/people"), lee.open_tab("/people"))
+    (quick_tab, slow_tab) = (admin.open_tab("/people"), lee.client.open_tab("/people"))
     slow_tab.set_network(:late_request(3s))
     slow_tab.click(late)
     quick_tab.click(first)
@@ -91,9 +93,9 @@ test "of two leaders' decisions on a newcomer, the first stands, and the other h
 
 test "a leader renames themselves or a student, but not an admin" with scenarios, test_tabs {
   play(() => {
-    ((leader, _), (ann, ann_id)) = (invited("lee", :leader), invited("ann"))
-    tab = leader.open_tab("/people")
-    for (name, client) in [("lee", leader), ("ann", ann)] {
+    (leader, ann) = (invited("lee", :leader), invited("ann"))
+    tab = leader.client.open_tab("/people")
+    for (name, client) in [("lee", leader.client), ("ann", ann.client)] {
       tab.click("Change {name}@example.com")
       tab.click("Rename")
       tab.type(css("dialog input"), "{name} B.")
@@ -101,9 +103,9 @@ test "a leader renames themselves or a student, but not an admin" with scenarios
       expect client.send(Server.account.me()).name == "{name} B."
     }
 
-    renaming = Server.people.rename(id_of(leader, "admin"), Edit<UserName>.of("Admin", "Al"))
-    expect leader.send(renaming) fails e and e.kind is :forbidden
-    expect ann.send(Server.people.rename(ann_id, Edit<UserName>.of("ann B.", "lee"))) fails e
+    renaming = Server.people.rename(id_of(leader.client, "admin"), Edit<UserName>.of("Admin", "Al"))
+    expect leader.client.send(renaming) fails e and e.kind is :forbidden
+    expect ann.client.send(Server.people.rename(ann.id, Edit<UserName>.of("ann B.", "lee"))) fails e
       and e.kind is :forbidden
   })
 }

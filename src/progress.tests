@@ -1,6 +1,7 @@
 import test_tabs { css }
 import server/scenarios { wait }
-import ./helpers/circle { Circle, seesaw, student }
+import ./helpers/accounts { invited }
+import ./helpers/circle { Circle, seesaw }
 import ./helpers/screens { column }
 import ./main { play }
 import ./matches
@@ -37,7 +38,7 @@ test "a leader sees the totals of everyone who has played, and can open their ma
   play(() => {
     club = Circle()
     play_three_matches(club)
-    club.bo.client.send(Server.matches.resign(club.pair(club.bo, student("cy"))))
+    club.bo.client.send(Server.matches.resign(club.pair(club.bo, invited("cy"))))
 
     // The mistake in this match mustn't be counted while it's on.
     _ = club.match_after(seesaw[..3])

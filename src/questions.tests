@@ -2,8 +2,7 @@
 import calls { Seen }
 import server/scenarios { kill }
 import ./games
-import ./helpers/accounts { invited, joined }
-import ./helpers/circle { Student, student }
+import ./helpers/accounts { Account, invited, joined }
 import ./helpers/pebbles { Pebbles, answer, resign, start_round }
 import ./main { play }
 import ./progress { Totals }
@@ -14,7 +13,7 @@ import ./rounds
 
 with scenarios
 
-fn question_of(person: Student) -> ShownQuestion? { person.client.send(Server.questions.current()) }
+fn question_of(person: Account) -> ShownQuestion? { person.client.send(Server.questions.current()) }
 
 fn past_questions(room: Pebbles) -> List<PastQuestion> {
   room.leader.send(Server.rounds.get(room.round_id)).talk?.questions else panic("the round is over")
@@ -42,7 +41,7 @@ test "only a position on a round's list can be asked" {
 
 test "a student's first legal answer stands, through a restart" {
   play(() => {
-    (room, gus) = (Pebbles(), student("gus"))
+    (room, gus) = (Pebbles(), invited("gus"))
     room.leader.send(Server.games.remove(Seen.of(room.listed)))
     id = room.ask([2, 3])
     answer(room.ann, id, 0, 2)
@@ -74,11 +73,11 @@ test "a student's first legal answer stands, through a restart" {
 
 test "what's meant for a question that has been replaced is refused" {
   play(() => {
-    (room, (lee, _)) = (Pebbles(), invited("lee", :leader))
+    (room, lee) = (Pebbles(), invited("lee", :leader))
     old_id = room.ask([3, 4])
     answer(room.dee, old_id, 1, 1)
     next: List<Heap> = each([1, 2], [3, 4])
-    new_id = lee.send(Server.questions.ask(room.round_id, next))
+    new_id = lee.client.send(Server.questions.ask(room.round_id, next))
     expect answer(room.eve, old_id, 0, 1) fails e and e.message == "That question is no longer up."
     expect room.reveal_answers(old_id) fails e and e.kind is :not_found
     expect room.leader.send(Server.questions.take_down(old_id)) fails e and e.kind is :not_found
@@ -95,8 +94,8 @@ test "what's meant for a question that has been replaced is refused" {
 
 test "someone who is playing or waiting gets nothing of a question" {
   play(() => {
-    (room, newcomer, (client, lee_id)) = (Pebbles(), joined("hal"), invited("lee", :leader))
-    (id, lee) = (room.ask([1, 2]), Student { client, id: lee_id })
+    (room, newcomer, lee) = (Pebbles(), joined("hal"), invited("lee", :leader))
+    id = room.ask([1, 2])
     room.challenge(room.dee, room.cal)
     room.challenge(lee, room.ann)
     for player in [room.cal, room.dee, room.ann] {
@@ -105,7 +104,8 @@ test "someone who is playing or waiting gets nothing of a question" {
     }
 
     expect question_of(lee) is none
-    expect client.send(Server.questions.ask(room.round_id, [2, 3])) fails e and e.code == "playing"
+    expect lee.client.send(Server.questions.ask(room.round_id, [2, 3])) fails e
+      and e.code == "playing"
     expect newcomer.send(Server.questions.current()) fails e and e.code == "waiting"
     expect newcomer.send(Server.questions.answer(id, 0, 1)) fails e and e.code == "waiting"
 
@@ -120,7 +120,7 @@ test "someone who is playing or waiting gets nothing of a question" {
 
 test "a new round takes the question down for everyone, but only if it starts" {
   play(() => {
-    (room, gus) = (Pebbles(), student("gus"))
+    (room, gus) = (Pebbles(), invited("gus"))
     id = room.ask([1, 2])
     expect start_round(room.leader, room.listed, [(room.ann, room.ann)]) fails e
       and e.kind is :invalid
@@ -136,7 +136,7 @@ test "a new round takes the question down for everyone, but only if it starts" {
 
 test "Reveal ends the answering, and its results stay with the round" {
   play(() => {
-    (room, gus, (lee, _)) = (Pebbles(), student("gus"), invited("lee", :leader))
+    (room, gus, lee) = (Pebbles(), invited("gus"), invited("lee", :leader))
     progress_before = room.leader.send(Server.progress.everyone())
     id = room.ask([2, 3])
     answer(room.ann, id, 0, 2)
@@ -146,7 +146,7 @@ test "Reveal ends the answering, and its results stay with the round" {
     expect room.ann.client.send(Server.questions.reveal_answers(id)) fails e
       and e.kind is :forbidden
 
-    lee.send(Server.questions.reveal_answers(id))
+    lee.client.send(Server.questions.reveal_answers(id))
     room.reveal_answers(id)  // This changes nothing.
     expect answer(room.cal, id, 0, 2) fails e and e.message.contains("too late")
     lines = [line(0, 2, true, 2), line(1, 1, true, 0), line(1, 2, false, 1)].list()

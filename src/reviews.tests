@@ -1,6 +1,7 @@
 import test_tabs { BrowserTab, css }
 import server/scenarios { becomes_true, wait }
-import ./helpers/circle { Circle, seesaw, student }
+import ./helpers/accounts { invited }
+import ./helpers/circle { Circle, seesaw }
 import ./helpers/screens { counters, take_counters }
 import ./main { play }
 
@@ -15,7 +16,7 @@ test "both players and a leader get the same verdicts, and another student gets 
         == [:kept_the_win, :already_losing, :mistake, :mistake, :mistake, :kept_the_win]
     }
 
-    expect student("cy").client.send(review) fails e and e.kind is :not_found
+    expect invited("cy").client.send(review) fails e and e.kind is :not_found
   })
 }
 
@@ -37,7 +38,7 @@ test "an old review is closed to a player for as long as they're in a new match"
   play(() => {
     club = Circle()
     review = Server.reviews.get(club.match_after(seesaw))
-    new_id = club.pair(student("cy"), club.ann)
+    new_id = club.pair(invited("cy"), club.ann)
     expect club.ann.client.send(review) fails e and e.message.contains("while you're playing")
     _ = club.bo.client.send(review)
     club.leader.send(Server.matches.call_off(new_id))
@@ -213,7 +214,7 @@ test "a retry is refused on heaps that aren't the match's, and to anyone who can
     id = club.match_after(seesaw)
     expect club.ann.client.send(Server.reviews.reply(id, [4, 5, 6], 1, 1)) fails e
       and e.message == "Those aren't this match's heaps."
-    expect student("cy").client.send(Server.reviews.reply(id, [4, 5], 1, 1)) fails e
+    expect invited("cy").client.send(Server.reviews.reply(id, [4, 5], 1, 1)) fails e
       and e.kind is :not_found
   })
 }

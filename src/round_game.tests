@@ -5,7 +5,6 @@ import server/scenarios { TestClient, wait }
 import ../share/game { Game, Heap, StartingHeaps }
 import ./games { ListedGame }
 import ./helpers/accounts { id_of, invited, joined, signed_in }
-import ./helpers/circle { student }
 import ./helpers/pebbles { Pebbles, answer }
 import ./main { play }
 import ./people
@@ -18,15 +17,15 @@ data Desk { tab: BrowserTab, other: TestClient }
 
 // The circle has the classics, and up to five students.
 fn Desk.new(students: Int = 5) -> Desk {
-  (leader, (other, _)) = (signed_in("admin"), invited("lee", :leader))
+  (leader, other) = (signed_in("admin"), invited("lee", :leader).client)
   leader.send(Server.games.add_classics())
-  for name in ["ann", "ben", "cal", "dee", "eve"][..students] { _ = student(name) }
+  for name in ["ann", "ben", "cal", "dee", "eve"][..students] { _ = invited(name) }
   Desk { tab: leader.open_tab("/room/round"), other }
 }
 
 // The circle also has an open question, whose one answer a round would drop.
 fn Desk.with_an_answer() -> Desk {
-  (room, (other, _)) = (Pebbles(), invited("lee", :leader))
+  (room, other) = (Pebbles(), invited("lee", :leader).client)
   room.leader.send(Server.games.add_classics())
   answer(room.ann, room.ask([2, 3]), 0, 2)
   Desk { tab: room.leader.open_tab("/room/round"), other }
@@ -149,7 +148,7 @@ fn Desk.distract(self, distraction: Distraction) {
       @tab.click("Remove: eve")
       @tab.click("Every student")
     }
-    :arrival => _ = student("fay")
+    :arrival => _ = invited("fay")
     :departure => @other.send(Server.people.set_disabled(id_of(@other, "ann"), true))
     :no_pairs => for is_disabled in [true, false] {
       for name in ["ann", "ben", "cal", "dee"] {

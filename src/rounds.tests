@@ -4,7 +4,8 @@ import server/scenarios { becomes_true, kill, wait }
 import ../share/game { Game }
 import ../share/wording
 import ./challenges
-import ./helpers/circle { Circle, student }
+import ./helpers/accounts { invited }
+import ./helpers/circle { Circle }
 import ./helpers/pebbles { Pebbles, resign, start_round }
 import ./main { play }
 
@@ -13,7 +14,7 @@ with scenarios
 test "a leader pairs off those who are here, follows their boards and calls one off"
     with test_tabs {
   play(() => {
-    (club, cy, _, _) = (Circle(), student("cy"), student("di"), student("ed"))
+    (club, cy, _, _) = (Circle(), invited("cy"), invited("di"), invited("ed"))
     club.leader.send(Server.games.add_classics())
     club.leader.send(Server.matches.call_off(club.match_after([])))
     tab = club.leader.open_tab("/room")
@@ -46,13 +47,13 @@ test "a leader pairs off those who are here, follows their boards and calls one 
 
 test "an earlier meeting's matches don't count toward who sits out" {
   play(() => {
-    (club, cy) = (Circle(), student("cy"))
+    (club, cy) = (Circle(), invited("cy"))
     for _ in 0..2 {
       club.leader.send(Server.matches.call_off(club.pair(club.ann, cy)))
     }
 
     wait(13h)
-    club.leader.send(Server.matches.call_off(club.pair(club.bo, student("di"))))
+    club.leader.send(Server.matches.call_off(club.pair(club.bo, invited("di"))))
     expect club.leader.send(Server.rounds.suggest([club.ann.id, club.bo.id, cy.id])).sitting_out
       == "bo"
   })
@@ -121,7 +122,7 @@ test "the room lists rounds newest first, each with the game as it was" with tes
     spires = Game { name: "Spires", heaps: [9], takes: [3] }
     _ = club.leader.send(Server.games.update(club.listed.id, Edit.of(club.listed.game, spires)))
     listed = listed_as(club, "Spires")
-    _ = start_round(club.leader, listed, [(club.bo, club.ann), (student("cy"), student("di"))])
+    _ = start_round(club.leader, listed, [(club.bo, club.ann), (invited("cy"), invited("di"))])
     club.leader.send(Server.games.remove(Seen.of(listed)))
     kill()
     scenarios.start([])
@@ -137,7 +138,7 @@ test "the room lists rounds newest first, each with the game as it was" with tes
 
 test "a challenge, a rematch, a refused start and an empty one make no round" {
   play(() => {
-    (club, cy, di) = (Circle(), student("cy"), student("di"))
+    (club, cy, di) = (Circle(), invited("cy"), invited("di"))
     club.bo.client.send(
       Server.challenges.accept(club.ann.id, club.challenge(club.ann, club.bo, :first))
     )

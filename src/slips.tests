@@ -5,7 +5,6 @@ import ../share/game { Game, Take, any_number }
 import ./challenges
 import ./games
 import ./helpers/accounts { invited, signed_in }
-import ./helpers/circle { Student, student }
 import ./helpers/pebbles { Pebbles, add_game, play_through, resign, start_round }
 import ./helpers/search { SmallHeap, SmallTake, can_force_a_win }
 import ./main { play }
@@ -121,7 +120,7 @@ test "a rematch, a change to the game and a restart leave the list as it was"
 
 test "a round with no mistakes says so" with scenarios, test_tabs {
   play(() => {
-    (leader, ann, ben) = (signed_in("admin"), student("ann"), student("ben"))
+    (leader, ann, ben) = (signed_in("admin"), invited("ann"), invited("ben"))
     listed = add_game(leader, Game { name: "Pebbles", heaps: [3, 4], takes: [1, 2] })
     id = start_round(leader, listed, [(ann, ben)])
     play_through(ann, ben, [[3, 3]])
@@ -135,7 +134,7 @@ test "a round with no mistakes says so" with scenarios, test_tabs {
 test "ten positions are shown, and the rest on request" with scenarios, test_tabs {
   play(() => {
     // In Nim on one heap, every move is a mistake unless it takes the lot.
-    (leader, ann, ben, size) = (signed_in("admin"), student("ann"), student("ben"), each(11, 12))
+    (leader, ann, ben, size) = (signed_in("admin"), invited("ann"), invited("ben"), each(11, 12))
     listed = add_game(leader, Game { name: "Nim", heaps: [Heap(size)], takes: any_number })
     id = start_round(leader, listed, [(ann, ben)])
     play_through(ann, ben, List.filled_by(size, made => [size - 1 - made]))
@@ -152,11 +151,10 @@ test "ten positions are shown, and the rest on request" with scenarios, test_tab
 
 test "a leader who is playing gets a round's matches, but not its list" with scenarios, test_tabs {
   play(() => {
-    (room, (client, id)) = (Pebbles(), invited("lee", :leader))
-    lee = Student { client, id }
+    (room, lee) = (Pebbles(), invited("lee", :leader))
     room.challenge(lee, room.ann)
-    expect client.send(Server.rounds.get(room.round_id)).talk is none
-    tab = client.open_tab(room.address())
+    expect lee.client.send(Server.rounds.get(room.round_id)).talk is none
+    tab = lee.client.open_tab(room.address())
     expect tab.is_visible("No peeking") and tab.count(css(".round-matches li")) == 3
 
     resign(lee)

@@ -8,21 +8,28 @@ import server/scenarios {
 }
 import /share/joining { anyone_may_join }
 import ../account
+import ../matches
 import ../people
 import ../reset
 import ../roles { Role }
 
-// Returns someone whom the admin has invited, and their account's id.
-pub fn invited(name: Str, role: Role = :student) -> (TestClient, Text) {
+pub data Account { client: TestClient, id: Text }
+
+pub fn Account.match_id(self) -> Text {
+  @client.send(Server.matches.current())?.id else panic("they should be playing")
+}
+
+// Returns someone whom the admin has invited, and who has signed in.
+pub fn invited(name: Str, role: Role = :student) -> Account {
   (admin, since) = (signed_in("admin"), checkpoint())
   id = admin.send(Server.people.invite(name, "{name}@example.com", role))
   anonymous().send(Server.reset.set_password(mailed_code(name, since), "a-password"))
-  (signed_in(name), id)
+  Account { client: signed_in(name), id }
 }
 
 // Returns someone who has signed up, and is waiting to be let in.
 pub fn joined(name: Str) -> TestClient {
-  if not anyone_may_join { return invited(name).0 }
+  if not anyone_may_join { return invited(name).client }
   since = checkpoint()
   _ = post_join(name, none)
   as_user(name).with_login(post_join(name, mailed_code(name, since)))

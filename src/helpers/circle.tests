@@ -8,24 +8,13 @@ import ../games { ListedGame }
 import ../matches
 import ../pairing { Pair }
 import ../rounds
-import ./accounts { invited, signed_in }
+import ./accounts { Account, invited, signed_in }
 
-pub data Student { client: TestClient, id: Text }
-
-pub fn student(name: Str) -> Student {
-  (client, id) = invited(name)
-  Student { client, id }
-}
-
-pub fn Student.match_id(self) -> Text {
-  @client.send(Server.matches.current())?.id else panic("they should be playing")
-}
-
-pub data Circle { leader: TestClient, ann: Student, bo: Student, listed: ListedGame }
+pub data Circle { leader: TestClient, ann: Account, bo: Account, listed: ListedGame }
 
 pub fn Circle.new() -> Circle {
   leader = signed_in("admin")
-  Circle { leader, ann: student("ann"), bo: student("bo"), listed: add_towers(leader) }
+  Circle { leader, ann: invited("ann"), bo: invited("bo"), listed: add_towers(leader) }
 }
 
 // In this game a move takes 1 or 2, so a heap's value is its size modulo 3.
@@ -40,13 +29,13 @@ pub fn add_towers(leader: TestClient) -> ListedGame {
 pub const seesaw: List<(Int, Int)> = [(1, 1), (0, 1), (1, 2), (0, 2), (1, 2), (0, 1)]
 
 // Has the leader start a match, and returns its id.
-pub fn Circle.pair(self, first: Student, second: Student) -> Text {
+pub fn Circle.pair(self, first: Account, second: Account) -> Text {
   @leader.send(Server.rounds.start(Seen.of(@listed), [Pair { first: first.id, second: second.id }]))
   first.match_id()
 }
 
 // Sends a challenge, and returns its id. `seat` is the sender's.
-pub fn Circle.challenge(self, from: Student, to: Student, seat: Seat) -> Text {
+pub fn Circle.challenge(self, from: Account, to: Account, seat: Seat) -> Text {
   from.client.send(Server.challenges.send(Seen.of(@listed), to.id, seat))
 }
 

@@ -8,22 +8,21 @@ import ../matches
 import ../pairing { Pair }
 import ../questions
 import ../rounds
-import ./accounts { signed_in }
-import ./circle { Student, student }
+import ./accounts { Account, invited, signed_in }
 
 pub fn add_game(leader: TestClient, game: Game) -> ListedGame {
   ListedGame { id: leader.send(Server.games.add(game)), game }
 }
 
 // Returns the round's id.
-pub fn start_round(leader: TestClient, listed: ListedGame, pairs: [(Student, Student)]) -> Text {
+pub fn start_round(leader: TestClient, listed: ListedGame, pairs: [(Account, Account)]) -> Text {
   ids = pairs.map(((first, second)) => Pair { first: first.id, second: second.id })
   leader.send(Server.rounds.start(Seen.of(listed), ids))
   copy leader.send(Server.rounds.list())[0].id
 }
 
 // Makes the moves that leave each of these boards in turn.
-pub fn play_through(first: Student, second: Student, boards: [List<Int>]) {
+pub fn play_through(first: Account, second: Account, boards: [List<Int>]) {
   id = first.match_id()
   for made, board in boards {
     mover = if made % 2 == 0 { first.client } else { second.client }
@@ -34,26 +33,26 @@ pub fn play_through(first: Student, second: Student, boards: [List<Int>]) {
   }
 }
 
-pub fn resign(player: Student) { player.client.send(Server.matches.resign(player.match_id())) }
+pub fn resign(player: Account) { player.client.send(Server.matches.resign(player.match_id())) }
 
 pub data Pebbles {
   leader: TestClient,
   listed: ListedGame,
   round_id: Text,
-  ann: Student,
-  ben: Student,
-  cal: Student,
-  dee: Student,
-  eve: Student,
-  fay: Student,
+  ann: Account,
+  ben: Account,
+  cal: Account,
+  dee: Account,
+  eve: Account,
+  fay: Account,
 }
 
 // Two of its three matches have ended, and Eve is about to resign.
 pub fn Pebbles.nearly_over() -> Pebbles {
   leader = signed_in("admin")
   listed = add_game(leader, Game { name: "Pebbles", heaps: [3, 4], takes: [1, 2] })
-  (ann, ben, cal) = (student("ann"), student("ben"), student("cal"))
-  (dee, eve, fay) = (student("dee"), student("eve"), student("fay"))
+  (ann, ben, cal) = (invited("ann"), invited("ben"), invited("cal"))
+  (dee, eve, fay) = (invited("dee"), invited("eve"), invited("fay"))
   round_id = start_round(leader, listed, [(ann, ben), (cal, dee), (eve, fay)])
   play_through(ann, ben, [[2, 4], [2, 2], [0, 2], [0, 1], [0, 0]])
   play_through(cal, dee, [[3, 2], [1, 2], [0, 2], [0, 0]])
@@ -70,7 +69,7 @@ pub fn Pebbles.new() -> Pebbles {
 pub fn Pebbles.address(self) -> Text { "/room/rounds/{@round_id}" }
 
 // Starts a match that's in no round. The challenger moves first.
-pub fn Pebbles.challenge(self, from: Student, to: Student) {
+pub fn Pebbles.challenge(self, from: Account, to: Account) {
   id = from.client.send(Server.challenges.send(Seen.of(@listed), to.id, :first))
   to.client.send(Server.challenges.accept(from.id, id))
 }
@@ -85,7 +84,7 @@ pub fn Pebbles.answer_count(self) -> Int? {
   @leader.send(Server.questions.current())?.for_leaders?.answer_count
 }
 
-pub fn answer(by: Student, id: Str, heap: Int, count: Int) {
+pub fn answer(by: Account, id: Str, heap: Int, count: Int) {
   by.client.send(Server.questions.answer(id, heap, count))
 }
 
