@@ -7,8 +7,9 @@ import ./account { UserName }
 import ./challenges
 import ./games
 import ./helpers/accounts { Account, invited, joined, signed_in }
-import ./helpers/circle { Circle, add_towers, seesaw }
+import ./helpers/circle { Circle, seesaw, towers }
 import ./helpers/pebbles { Pebbles, answer }
+import ./helpers/steps { add_game }
 import ./main { play }
 import ./matches
 import ./people
@@ -105,7 +106,7 @@ test "someone who is waiting can't tell anything about the circle" with scenario
     (club, cy, newcomer) = (Circle(), invited("cy"), joined("gus"))
     _ = worlds.secretly(owner: club.leader, outsiders: [newcomer], () => {
       _ = club.leader.send(Server.people.invite("di", "di@example.com", :student))
-      _ = add_towers(club.leader)
+      _ = add_game(club.leader, towers)
       _ = club.challenge(cy, club.ann, :first)
       reply = open_twice(club, 0)
       _ = club.leader.send(Server.questions.ask(club.leader.send(Server.rounds.list())[1].id, [
@@ -268,7 +269,7 @@ fn set_up_users(name: Str) -> Customer {
     leader: admin,
     ann: invited(name),
     bo: invited("rival-{name}"),
-    listed: add_towers(admin),
+    listed: add_game(admin, towers),
   }
 
   (third, fourth) = (invited("third-{name}"), invited("fourth-{name}"))

@@ -5,8 +5,9 @@ import server/scenarios { becomes_true, wait }
 import ../share/game { Game }
 import ./challenges
 import ./helpers/accounts { invited, joined, signed_in }
-import ./helpers/pebbles { Pebbles, add_game, answer, play_through, start_round }
+import ./helpers/pebbles { Pebbles, answer, play_through, start_round }
 import ./helpers/screens { take_counters }
+import ./helpers/steps { add_game }
 import ./main { play }
 import ./matches
 import ./questions

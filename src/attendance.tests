@@ -2,8 +2,9 @@
 import test_tabs { BrowserTab, css }
 import server/scenarios { TestClient, move_clock, wait }
 import ./helpers/accounts { id_of, invited, joined, sign_in_by_form, signed_in }
-import ./helpers/circle { add_towers }
+import ./helpers/circle { towers }
 import ./helpers/pebbles { resign }
+import ./helpers/steps { add_game }
 import ./main { play }
 import ./people
 
@@ -14,7 +15,7 @@ const everyone: List<Text> = ["ann", "ben", "cal", "dee", "eve"]
 // Returns the leader of a circle that has a game and those students.
 fn leader_of_five() -> TestClient {
   leader = signed_in("admin")
-  _ = add_towers(leader)
+  _ = add_game(leader, towers)
   for name in everyone { _ = invited(name) }
   leader
 }
@@ -93,7 +94,7 @@ const all_six: List<Text> = ["ann", "ben", "cal", "dee", "eve", "fay"]
 test "after making one pair, a leader gets every student back in all their tabs" {
   play(() => {
     leader = signed_in("admin")
-    _ = add_towers(leader)
+    _ = add_game(leader, towers)
     students = all_six.map(name => invited(name))
     tab = leader.open_tab("/room/round")
     expect who_is_here(tab) == all_six and not tab.is_visible("Every student")

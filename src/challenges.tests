@@ -1,11 +1,12 @@
-import calls { Edit, ExportCall }
+import calls { ExportCall }
 import sim
 import tasks
 import test_tabs { css, role }
 import server/scenarios { becomes_true, wait }
 import ./account
 import ./helpers/accounts { Account, invited, joined }
-import ./helpers/circle { Circle }
+import ./helpers/circle { Circle, towers }
+import ./helpers/steps { edit_game }
 import ./main { play }
 import ./pairing { Pair }
 import ./rounds
@@ -100,8 +101,7 @@ test "a challenge is for the game as its sender saw it" {
   play(() => {
     club = Circle()
     acceptance = challenged(club, club.ann, club.bo)
-    changed = Game { ..club.listed.game, heaps: [9] }
-    _ = club.leader.send(Server.games.update(club.listed.id, Edit.of(club.listed.game, changed)))
+    edit_game(club.leader, club.listed, Game { ..towers, heaps: [9] })
     expect challenged(club, club.bo, club.ann) fails e and e.code == "changed_elsewhere"
     club.bo.client.send(acceptance)
     expect club.bo.client.send(Server.matches.current())?.game == club.listed.game
@@ -149,8 +149,7 @@ test "a double-click that a changed game stops sends no challenge" with test_tab
     ann.click("Challenge someone to Towers")
     ann.type("Opponent", "b")
     ann.click(role(:option, "bo"))
-    changed = Game { ..club.listed.game, heaps: [9] }
-    _ = club.leader.send(Server.games.update(club.listed.id, Edit.of(club.listed.game, changed)))
+    edit_game(club.leader, club.listed, Game { ..towers, heaps: [9] })
     wait(4s)
     ann.double_click("Send the challenge")
     wait(1s)

@@ -1,13 +1,13 @@
 // Answers add up in Progress, and in the totals above each person's matches.
-import calls { Edit, Seen }
+import calls { Edit }
 import test_tabs { BrowserTab, css }
 import server/scenarios { kill, wait }
 import ../share/game { Game }
 import ./account { UserName }
-import ./games
 import ./helpers/accounts { Account, invited }
-import ./helpers/pebbles { Pebbles, add_game, answer, play_through, resign, start_round }
+import ./helpers/pebbles { Pebbles, answer, play_through, resign, start_round }
 import ./helpers/screens { column }
+import ./helpers/steps { add_game, remove_game }
 import ./main { play }
 import ./people
 import ./progress
@@ -79,7 +79,7 @@ test "a meeting's answers add up for each person, over all its rounds" with test
     _ = talk_over(room, other_round, [(ann, 0, 2), (ben, 1, 1)])
     after_three = "ann 3 1, ben 3 2, cal 0 0, dee 0 0, eve 0 0, fay 0 0, gus 1 1"
     expect counts_on(front) == after_three
-    leader.send(Server.games.remove(Seen.of(room.listed)))
+    remove_game(leader, room.listed)
     expect counts_on(front) == after_three
 
     for (heading, number, most_first) in [

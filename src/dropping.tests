@@ -1,11 +1,10 @@
 // A leader is warned before a press drops the room's answers.
-import calls { Edit }
 import test_tabs { BrowserTab, css }
 import server/scenarios { wait }
 import ../share/game { Game }
-import ./games
 import ./helpers/accounts { invited }
 import ./helpers/pebbles { Pebbles, answer }
+import ./helpers/steps { edit_game }
 import ./main { play }
 import ./matches
 import ./progress
@@ -89,8 +88,7 @@ test "if the game or who is here changes behind the warning, it takes another pr
     give_answers(room, 3)
     tab.click("Start 3 matches")
     if each("game", "people") == "game" {
-      change = Edit.of(room.listed.game, Game { ..room.listed.game, heaps: [9] })
-      _ = room.leader.send(Server.games.update(room.listed.id, change))
+      edit_game(room.leader, room.listed, Game { ..room.listed.game, heaps: [9] })
       wait(4s)
       tab.click("Go on")
       expect tab.has_text(css("body"), "That game has just been changed.")
@@ -116,8 +114,7 @@ test "a double-click that a changed game stops opens no warning about answers" {
     tab.type("Game", "Pebbles")
     give_answers(room, 2)
     other = invited("lee", :leader)
-    change = Edit.of(room.listed.game, Game { ..room.listed.game, heaps: [9] })
-    _ = other.client.send(Server.games.update(room.listed.id, change))
+    edit_game(other.client, room.listed, Game { ..room.listed.game, heaps: [9] })
     wait(4s)
     tab.double_click("Start 3 matches")
     wait(2s)

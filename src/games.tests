@@ -2,6 +2,7 @@ import test_tabs { css }
 import server/scenarios
 import ./helpers/accounts { invited, signed_in }
 import ./helpers/circle { Circle }
+import ./helpers/steps { add_game, edit_game, remove_game }
 import ./main { play }
 
 test "a leader adds the classics once, and each card shows its heaps and its rule"
@@ -76,16 +77,14 @@ test "the server refuses a game that the form wouldn't send" with scenarios {
 test "a game isn't changed by a student, or from a screen that's behind" with scenarios {
   play(() => {
     (leader, ann) = (signed_in("admin"), invited("ann"))
-    id = leader.send(Server.games.add(classics()[0]))
-    update = Server.games.update(id, Edit.of(classics()[0], classics()[1]))
-    removal = Server.games.remove(Seen.of(ListedGame { id, game: classics()[0] }))
-    expect ann.client.send(Server.games.add(classics()[1])) fails e and e.kind is :forbidden
-    expect ann.client.send(update) fails e and e.kind is :forbidden
-    expect ann.client.send(removal) fails e and e.kind is :forbidden
+    listed = add_game(leader, classics()[0])
+    expect add_game(ann.client, classics()[1]) fails e and e.kind is :forbidden
+    expect edit_game(ann.client, listed, classics()[1]) fails e and e.kind is :forbidden
+    expect remove_game(ann.client, listed) fails e and e.kind is :forbidden
 
-    _ = leader.send(Server.games.update(id, Edit.of(classics()[0], classics()[2])))
-    expect leader.send(update) fails e and e.code == "changed_elsewhere"
-    expect leader.send(removal) fails e and e.code == "changed_elsewhere"
+    edit_game(leader, listed, classics()[2])
+    expect edit_game(leader, listed, classics()[1]) fails e and e.code == "changed_elsewhere"
+    expect remove_game(leader, listed) fails e and e.code == "changed_elsewhere"
   })
 }
 

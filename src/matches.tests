@@ -1,12 +1,12 @@
 // These scenes call the server directly, as anyone could.
-import calls { Edit, Seen }
+import calls { Seen }
 import sim
 import tasks
 import server/scenarios { anonymous, kill }
 import ./account
-import ./games
 import ./helpers/accounts { invited, joined }
-import ./helpers/circle { Circle }
+import ./helpers/circle { Circle, towers }
+import ./helpers/steps { edit_game }
 import ./main { play }
 import ./pairing { Pair }
 import ./people
@@ -58,8 +58,7 @@ test "a match goes on as it began, after a restart and a change to its game" {
   play(() => {
     club = Circle()
     id = club.match_after([(0, 2)])
-    changed = Game { ..club.listed.game, heaps: [9], takes: [3] }
-    _ = club.leader.send(Server.games.update(club.listed.id, Edit.of(club.listed.game, changed)))
+    edit_game(club.leader, club.listed, Game { ..towers, heaps: [9], takes: [3] })
     kill()
     scenarios.start([])
     expect club.bo.client.send(Server.matches.move(id, 1, 1, 3)) fails e and e.kind is :invalid

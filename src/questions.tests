@@ -1,9 +1,9 @@
 // These scenes call the server directly, as anyone could.
 import calls { Seen }
 import server/scenarios { kill }
-import ./games
 import ./helpers/accounts { Account, invited, joined }
 import ./helpers/pebbles { Pebbles, answer, resign, start_round }
+import ./helpers/steps { remove_game }
 import ./main { play }
 import ./progress { Totals }
 import ./questions
@@ -42,7 +42,7 @@ test "only a position on a round's list can be asked" {
 test "a student's first legal answer stands, through a restart" {
   play(() => {
     (room, gus) = (Pebbles(), invited("gus"))
-    room.leader.send(Server.games.remove(Seen.of(room.listed)))
+    remove_game(room.leader, room.listed)
     id = room.ask([2, 3])
     answer(room.ann, id, 0, 2)
     answer(gus, id, 0, 2)

@@ -1,11 +1,11 @@
 // The game in "Start a round" changes while its leader has it chosen.
-import calls { Edit, Seen }
 import test_tabs { BrowserTab, css }
 import server/scenarios { TestClient, wait }
 import ../share/game { Game, Heap, StartingHeaps }
-import ./games { ListedGame }
+import ./games
 import ./helpers/accounts { id_of, invited, joined, signed_in }
 import ./helpers/pebbles { Pebbles, answer }
+import ./helpers/steps { edit_game, game_named, remove_game }
 import ./main { play }
 import ./people
 import ./rounds
@@ -31,19 +31,11 @@ fn Desk.with_an_answer() -> Desk {
   Desk { tab: room.leader.open_tab("/room/round"), other }
 }
 
-fn Desk.listed(self, name: Str) -> ListedGame {
-  all_games = @other.send(Server.games.list())
-  copy (all_games.first_where(listed => listed.game.name == name) else panic("it's listed"))
-}
-
-fn Desk.remove(self, name: Str) { @other.send(Server.games.remove(Seen.of(@listed(name)))) }
+fn Desk.remove(self, name: Str) { remove_game(@other, game_named(@other, name)) }
 
 fn Desk.set_heaps(self, name: Str, heaps: StartingHeaps) {
-  listed = @listed(name)
-  _ = @other.send(Server.games.update(listed.id, Edit.of(listed.game, Game {
-    ..listed.game,
-    heaps,
-  })))
+  listed = game_named(@other, name)
+  edit_game(@other, listed, Game { ..listed.game, heaps })
 }
 
 fn Desk.games_in_play(self) -> List<Game> {
@@ -219,7 +211,7 @@ test "each change stops one press, and none does once the leader has chosen agai
     desk.change("Nim", :removed)
     desk.tab.type("Game", "Prime Cuts")
     desk.press_start()
-    expect desk.has_started(desk.listed("Prime Cuts").game)
+    expect desk.has_started(game_named(desk.other, "Prime Cuts").game)
   })
 }
 
@@ -233,7 +225,7 @@ test "a browser that can't store the choice says nothing of that, and still stop
     desk.press_start()
     expect desk.has_started_nothing()
     desk.press_start()
-    expect desk.has_started(desk.listed("Nim").game)
+    expect desk.has_started(game_named(desk.other, "Nim").game)
   })
 }
 

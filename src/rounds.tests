@@ -1,4 +1,4 @@
-import calls { Edit, Seen }
+import calls { Seen }
 import test_tabs { css }
 import server/scenarios { becomes_true, kill, wait }
 import ../share/game { Game }
@@ -7,6 +7,7 @@ import ./challenges
 import ./helpers/accounts { invited }
 import ./helpers/circle { Circle }
 import ./helpers/pebbles { Pebbles, resign, start_round }
+import ./helpers/steps { edit_game, game_named, remove_game }
 import ./main { play }
 
 with scenarios
@@ -66,12 +67,11 @@ test "if a round's game changes unasked, the leader is stopped once" with test_t
     tab = club.leader.open_tab("/room/round")
     name = each("Towers", "Nim")  // The screen opens at Towers.
     if name != "Towers" { tab.type("Game", name) }
-    listed = listed_as(club, name)
+    listed = game_named(club.leader, name)
     if each("edited", "removed") == "edited" {
-      change = Edit.of(listed.game, Game { ..listed.game, heaps: [9] })
-      _ = club.leader.send(Server.games.update(listed.id, change))
+      edit_game(club.leader, listed, Game { ..listed.game, heaps: [9] })
     } else {
-      club.leader.send(Server.games.remove(Seen.of(listed)))
+      remove_game(club.leader, listed)
     }
 
     wait(2s)
@@ -84,11 +84,6 @@ test "if a round's game changes unasked, the leader is stopped once" with test_t
     started = club.leader.send(Server.rounds.in_play())
     expect started.size == 1 and shown.contains(wording.setup(started[0].game))
   })
-}
-
-fn listed_as(club: Circle, name: Str) -> ListedGame {
-  all_games = club.leader.send(Server.games.list())
-  copy (all_games.first_where(listed => listed.game.name == name) else panic("it's listed"))
 }
 
 // ## Kept rounds
@@ -120,10 +115,10 @@ test "the room lists rounds newest first, each with the game as it was" with tes
     expect tab.is_visible("Each round that you start is kept here, to talk over afterward.")
     club.leader.send(Server.matches.call_off(club.match_after([])))
     spires = Game { name: "Spires", heaps: [9], takes: [3] }
-    _ = club.leader.send(Server.games.update(club.listed.id, Edit.of(club.listed.game, spires)))
-    listed = listed_as(club, "Spires")
+    edit_game(club.leader, club.listed, spires)
+    listed = game_named(club.leader, "Spires")
     _ = start_round(club.leader, listed, [(club.bo, club.ann), (invited("cy"), invited("di"))])
-    club.leader.send(Server.games.remove(Seen.of(listed)))
+    remove_game(club.leader, listed)
     kill()
     scenarios.start([])
 

@@ -1,12 +1,11 @@
-import calls { Edit }
 import test_tabs { BrowserTab, css }
 import server/scenarios { becomes_true, kill }
 import ../share/game { Game, Take, any_number }
 import ./challenges
-import ./games
 import ./helpers/accounts { invited, signed_in }
-import ./helpers/pebbles { Pebbles, add_game, play_through, resign, start_round }
+import ./helpers/pebbles { Pebbles, play_through, resign, start_round }
 import ./helpers/search { SmallHeap, SmallTake, can_force_a_win }
+import ./helpers/steps { add_game, edit_game }
 import ./main { play }
 import ./rounds
 
@@ -106,8 +105,7 @@ test "a rematch, a change to the game and a restart leave the list as it was"
     offer = room.ben.client.send(Server.challenges.mine()).received[0]
     room.ben.client.send(Server.challenges.accept(room.ann.id, offer.id))
     play_through(room.ben, room.ann, [[2, 4], [2, 3], [2, 1], [1, 1], [0, 1], [0, 0]])
-    change = Edit.of(room.listed.game, Game { ..room.listed.game, takes: [1] })
-    _ = room.leader.send(Server.games.update(room.listed.id, change))
+    edit_game(room.leader, room.listed, Game { ..room.listed.game, takes: [1] })
     kill()
     scenarios.start([])
 

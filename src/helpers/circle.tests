@@ -9,18 +9,16 @@ import ../matches
 import ../pairing { Pair }
 import ../rounds
 import ./accounts { Account, invited, signed_in }
+import ./steps { add_game }
+
+// In this game a move takes 1 or 2, so a heap's value is its size modulo 3.
+pub const towers = Game { name: "Towers", heaps: [4, 5], takes: [1, 2] }
 
 pub data Circle { leader: TestClient, ann: Account, bo: Account, listed: ListedGame }
 
 pub fn Circle.new() -> Circle {
   leader = signed_in("admin")
-  Circle { leader, ann: invited("ann"), bo: invited("bo"), listed: add_towers(leader) }
-}
-
-// In this game a move takes 1 or 2, so a heap's value is its size modulo 3.
-pub fn add_towers(leader: TestClient) -> ListedGame {
-  game = Game { name: "Towers", heaps: [4, 5], takes: [1, 2] }
-  ListedGame { id: leader.send(Server.games.add(game)), game }
+  Circle { leader, ann: invited("ann"), bo: invited("bo"), listed: add_game(leader, towers) }
 }
 
 // The heaps go from 4 and 5 to:  4 4  3 4  3 2  1 2  1 0  0 0

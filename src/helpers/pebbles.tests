@@ -9,10 +9,7 @@ import ../pairing { Pair }
 import ../questions
 import ../rounds
 import ./accounts { Account, invited, signed_in }
-
-pub fn add_game(leader: TestClient, game: Game) -> ListedGame {
-  ListedGame { id: leader.send(Server.games.add(game)), game }
-}
+import ./steps { add_game }
 
 // Returns the round's id.
 pub fn start_round(leader: TestClient, listed: ListedGame, pairs: [(Account, Account)]) -> Text {
