@@ -1,4 +1,4 @@
-import calls { Edit, Seen }
+import calls { Edit }
 import server/access_test { Customer }
 import server/request_search
 import server/scenarios { Reply, anonymous }
@@ -8,8 +8,8 @@ import ./challenges
 import ./games
 import ./helpers/accounts { Account, invited, joined, signed_in }
 import ./helpers/circle { Circle, seesaw, towers }
-import ./helpers/pebbles { Pebbles, answer }
-import ./helpers/steps { add_game }
+import ./helpers/pebbles { Pebbles }
+import ./helpers/steps { add_game, answer, send_challenge, start_by_challenge }
 import ./main { play }
 import ./matches
 import ./people
@@ -80,7 +80,7 @@ test "a student who is playing can't tell who is winning at the next table" with
   set_time_limit(5m)
   two_worlds.run(play, worlds => {
     (club, cy, di) = (Circle(), invited("cy"), invited("di"))
-    di.client.send(Server.challenges.accept(cy.id, club.challenge(cy, di, :first)))
+    start_by_challenge(club.listed, cy, di)
 
     // In one world Ann keeps the win in both of her matches, and in the other she lets it slip.
     _ = worlds.secretly_either(
@@ -90,7 +90,7 @@ test "a student who is playing can't tell who is winning at the next table" with
       () => open_twice(club, 0),
     )
 
-    expect club.challenge(cy, club.ann, :first) fails e and e.kind is :invalid
+    expect send_challenge(club.listed, cy, club.ann) fails e and e.kind is :invalid
   })
 }
 
@@ -107,7 +107,7 @@ test "someone who is waiting can't tell anything about the circle" with scenario
     _ = worlds.secretly(owner: club.leader, outsiders: [newcomer], () => {
       _ = club.leader.send(Server.people.invite("di", "di@example.com", :student))
       _ = add_game(club.leader, towers)
-      _ = club.challenge(cy, club.ann, :first)
+      _ = send_challenge(club.listed, cy, club.ann)
       reply = open_twice(club, 0)
       _ = club.leader.send(Server.questions.ask(club.leader.send(Server.rounds.list())[1].id, [
         4, 5,
@@ -174,10 +174,10 @@ test "even after Reveal, a student can't tell who gave which answer" with scenar
 
 // two_worlds can't find these calls' arguments by itself.
 fn make_hard_calls(room: Pebbles) {
-  for outsider in [room.ben.client, room.cal.client] {
-    id = outsider.send(Server.progress.history(none)).past[0].id
-    _ = outsider.send(Server.reviews.reply(id, [2, 3], 0, 2))
-    _ = outsider.send(Server.challenges.send(Seen.of(room.listed), room.fay.id, :first))
+  for outsider in [room.ben, room.cal] {
+    id = outsider.client.send(Server.progress.history(none)).past[0].id
+    _ = outsider.client.send(Server.reviews.reply(id, [2, 3], 0, 2))
+    _ = send_challenge(room.listed, outsider, room.fay)
   }
 }
 
@@ -193,7 +193,7 @@ test "a student who is playing can't tell which question is up, or how it went" 
     play,
     worlds => {
       room = Pebbles()
-      room.challenge(room.ben, room.cal)
+      start_by_challenge(room.listed, room.ben, room.cal)
       _ = worlds.secretly_either(
         owner: room.leader,
         outsiders: [room.ben.client],
@@ -211,7 +211,7 @@ test "a player gets one refusal for all analysis, even if they're a leader" with
     (club, lee) = (Circle(), invited("lee", :leader))
     others_id = club.match_after(seesaw)
     round_id = lee.client.send(Server.rounds.list())[0].id
-    own_id = club.pair(lee, club.bo)
+    own_id = club.match_after([], between: (lee, club.bo))
     lee.client.send(Server.matches.resign(own_id))
     asks = [
       lee.client.new_call(Server.reviews.get(own_id)),
@@ -226,7 +226,7 @@ test "a player gets one refusal for all analysis, even if they're a leader" with
     ]
 
     (first, second) = each((lee, club.ann), (club.ann, lee))
-    new_id = club.pair(first, second)
+    new_id = club.match_after([], between: (first, second))
     replies = asks.map(ask => ask.send())
     expect replies[0].status() == 403 and replies[0].text_at("code") == "playing"
     expect replies.all(reply => reply.body == replies[0].body)
@@ -282,9 +282,9 @@ fn set_up_users(name: Str) -> Customer {
   admin.send(Server.people.withdraw(late_id))
   finish_two_matches(club)
   round_id = admin.send(Server.rounds.list())[0].id
-  _ = club.pair(third, fourth)
+  _ = club.match_after([], between: (third, fourth))
   ask_twice(club, round_id)
-  _ = club.challenge(club.bo, club.ann, :first)
+  _ = send_challenge(club.listed, club.bo, club.ann)
   Customer {
     people: [club.ann.client, club.bo.client, third.client, fourth.client],
     staff: [copy admin, copy leader],  // They may see every user's data.
@@ -306,9 +306,11 @@ fn finish_two_matches(club: Circle) {
   _ = ann.client.send(Server.reviews.reply(ended_id, [4, 5], 0, 1))
   _ = ann.client.send(Server.progress.history(ann.id))
   ann.client.send(Server.challenges.rematch(ended_id))
-  ann.client.send(Server.challenges.withdraw(club.challenge(ann, bo, :first)))
-  bo.client.send(Server.challenges.decline(ann.id, club.challenge(ann, bo, :second)))
-  bo.client.send(Server.challenges.accept(ann.id, club.challenge(ann, bo, :first)))
+  ann.client.send(Server.challenges.withdraw(send_challenge(club.listed, ann, bo)))
+  bo.client.send(
+    Server.challenges.decline(ann.id, send_challenge(club.listed, ann, bo, seat: :second))
+  )
+  start_by_challenge(club.listed, ann, bo)
   club.leader.send(Server.matches.call_off(ann.match_id()))
 }
 

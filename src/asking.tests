@@ -1,13 +1,13 @@
 // A leader and the students go through questions on the page.
-import calls { Seen }
 import test_tabs { BrowserTab, css }
 import server/scenarios { becomes_true, wait }
 import ../share/game { Game }
-import ./challenges
 import ./helpers/accounts { invited, joined, signed_in }
-import ./helpers/pebbles { Pebbles, answer, play_through, start_round }
+import ./helpers/pebbles { Pebbles }
 import ./helpers/screens { take_counters }
-import ./helpers/steps { add_game }
+import ./helpers/steps {
+  add_game, answer, play_moves, send_challenge, start_by_challenge, start_round,
+}
 import ./main { play }
 import ./matches
 import ./questions
@@ -90,7 +90,7 @@ test "taking the same number from equal heaps is one move" with test_tabs {
     (leader, ann, ben) = (signed_in("admin"), invited("ann"), invited("ben"))
     listed = add_game(leader, Game { name: "Twins", heaps: [2, 2, 1], takes: [1, 2] })
     id = start_round(leader, listed, [(ann, ben)])
-    play_through(ann, ben, [[0, 2, 1]])
+    play_moves(ann, ben, [(0, 2)])
     leader.send(Server.matches.call_off(ann.match_id()))
     front = leader.open_tab("/room/rounds/{id}")
     expect front.texts(css(".slips .rule")) == ["1 mistake in 1 move"]
@@ -170,7 +170,7 @@ test "a question leaves a player's screen until their match ends, and a round ta
     (cal, dee, idle) =
       (room.cal.client.open_tab("/"), room.dee.client.open_tab("/"), gus.client.open_tab("/"))
     _ = room.ask([1, 2])
-    _ = room.dee.client.send(Server.challenges.send(Seen.of(room.listed), room.cal.id, :first))
+    _ = send_challenge(room.listed, room.dee, room.cal)
     wait(4s)
     expect [cal, dee].all(tab => tab.is_visible("What would you play from (1, 2)?"))
     cal.click("Accept dee's challenge")
@@ -210,7 +210,7 @@ test "Back from the account screen doesn't bring a question into a match" with t
     tab = room.dee.client.open_tab("/question")
     tab.click("Your account")
     expect tab.is_visible("Go to the question")
-    room.challenge(room.dee, room.cal)
+    start_by_challenge(room.listed, room.dee, room.cal)
     wait(4s)
     expect not tab.is_visible("Go to the question")
     tab.set_network(:offline)

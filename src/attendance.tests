@@ -3,8 +3,7 @@ import test_tabs { BrowserTab, css }
 import server/scenarios { TestClient, move_clock, wait }
 import ./helpers/accounts { id_of, invited, joined, sign_in_by_form, signed_in }
 import ./helpers/circle { towers }
-import ./helpers/pebbles { resign }
-import ./helpers/steps { add_game }
+import ./helpers/steps { add_game, resign }
 import ./main { play }
 import ./people
 

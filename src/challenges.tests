@@ -6,7 +6,7 @@ import server/scenarios { becomes_true, wait }
 import ./account
 import ./helpers/accounts { Account, invited, joined }
 import ./helpers/circle { Circle, towers }
-import ./helpers/steps { edit_game }
+import ./helpers/steps { edit_game, send_challenge }
 import ./main { play }
 import ./pairing { Pair }
 import ./rounds
@@ -15,7 +15,7 @@ with scenarios
 
 // Returns the call that would accept the challenge. Its sender moves second.
 fn challenged(club: Circle, from: Account, to: Account) -> ExportCall<()> {
-  Server.challenges.accept(from.id, club.challenge(from, to, :second))
+  Server.challenges.accept(from.id, send_challenge(club.listed, from, to, seat: :second))
 }
 
 test "only the person who was challenged can accept" {
@@ -38,7 +38,7 @@ test "a challenge can't be accepted once it's replaced, withdrawn, declined or a
     wait(59m)
     id = club.bo.client.send(Server.challenges.mine()).received[0].id
     match each("replaced", "withdrawn", "declined", "old") {
-      "replaced" => _ = club.challenge(club.ann, club.bo, :first)
+      "replaced" => _ = send_challenge(club.listed, club.ann, club.bo)
       "withdrawn" => club.ann.client.send(Server.challenges.withdraw(id))
       "declined" => club.bo.client.send(Server.challenges.decline(club.ann.id, id))
       else => wait(1m)
@@ -69,7 +69,7 @@ test "of two crossed challenges and a round, just one starts a match" (_seed: si
   play(() => {
     (club, cy) = (Circle(), invited("cy"))
     (ann, bo) = (club.ann, club.bo)
-    (by_ann, by_bo) = (club.challenge(ann, bo, :first), club.challenge(bo, ann, :first))
+    (by_ann, by_bo) = (send_challenge(club.listed, ann, bo), send_challenge(club.listed, bo, ann))
     round = Server.rounds.start(Seen.of(club.listed), [Pair { first: cy.id, second: ann.id }])
     calls = [
       bo.client.new_call(Server.challenges.accept(ann.id, by_ann)),

@@ -5,9 +5,11 @@ import server/scenarios { kill, wait }
 import ../share/game { Game }
 import ./account { UserName }
 import ./helpers/accounts { Account, invited }
-import ./helpers/pebbles { Pebbles, answer, play_through, resign, start_round }
+import ./helpers/pebbles { Pebbles }
 import ./helpers/screens { column }
-import ./helpers/steps { add_game, remove_game }
+import ./helpers/steps {
+  add_game, answer, play_moves, remove_game, resign, start_by_challenge, start_round,
+}
 import ./main { play }
 import ./people
 import ./progress
@@ -75,7 +77,7 @@ test "a meeting's answers add up for each person, over all its rounds" with test
     // Taking 2 from the 2 won in Pebbles, and loses under this rule.
     other = add_game(leader, Game { name: "Shells", heaps: [2, 3], takes: [1, 2, 3] })
     other_round = start_round(leader, other, [(room.cal, room.dee)])
-    play_through(room.cal, room.dee, [[2, 0], [0, 0]])
+    play_moves(room.cal, room.dee, [(1, 3), (0, 2)])
     _ = talk_over(room, other_round, [(ann, 0, 2), (ben, 1, 1)])
     after_three = "ann 3 1, ben 3 2, cal 0 0, dee 0 0, eve 0 0, fay 0 0, gus 1 1"
     expect counts_on(front) == after_three
@@ -164,7 +166,7 @@ test "someone in their first match isn't told how their answer did until it ends
     (room, gus, hal) = (Pebbles(), invited("gus"), invited("hal"))
     id = room.ask([2, 3])
     answer(gus, id, 0, 2)
-    room.challenge(gus, hal)
+    start_by_challenge(room.listed, gus, hal)
     room.reveal_answers(id)
     expect gus.client.send(Server.progress.history(none)) fails e and e.code == "playing"
     expect hal.client.send(Server.progress.history(none)).totals.answers == 0

@@ -3,8 +3,8 @@ import test_tabs { BrowserTab, css }
 import server/scenarios { wait }
 import ../share/game { Game }
 import ./helpers/accounts { invited }
-import ./helpers/pebbles { Pebbles, answer }
-import ./helpers/steps { edit_game }
+import ./helpers/pebbles { Pebbles }
+import ./helpers/steps { answer, edit_game, start_by_challenge }
 import ./main { play }
 import ./matches
 import ./progress
@@ -173,7 +173,7 @@ test "a leader who is playing isn't asked, and nor is one who takes the question
     _ = room.ask([2, 3])
     give_answers(room, 3)
     if each(true, false) {
-      room.challenge(lee, room.fay)
+      start_by_challenge(room.listed, lee, room.fay)
       lee.client.open_tab("/room/round").click("Start 2 matches")
     } else {
       lee.client.open_tab("/question").click("Take it down")

@@ -109,7 +109,7 @@ test "a game isn't solved for a student, or for a leader who is playing" with sc
     solving = Server.games.solve([4, 5], [1, 2])
     expect lee.client.send(solving).winning_moves.size == 2
     expect club.bo.client.send(solving) fails e and e.kind is :forbidden
-    _ = club.pair(club.ann, lee)
+    _ = club.match_after([], between: (club.ann, lee))
     expect lee.client.send(solving) fails e and e.kind is :forbidden
     tab = lee.client.open_tab("/games/new")
     tab.click("Show who wins")

@@ -3,6 +3,7 @@ import test_tabs { css }
 import server/scenarios { wait }
 import ./helpers/accounts { invited }
 import ./helpers/circle { Circle }
+import ./helpers/steps { send_challenge }
 import ./main { play }
 import ./people
 import ./rounds
@@ -25,8 +26,8 @@ test "no screen offers a match with someone who has left, and other plans stay" 
   set_time_limit(2m)
   play(() => {
     (club, cyrus, di, _) = (Circle(), invited("cyrus"), invited("di"), invited("ed"))
-    _ = (club.challenge(cyrus, club.ann, :first), club.challenge(club.bo, cyrus, :first))
-    _ = club.challenge(di, club.ann, :first)
+    _ = (send_challenge(club.listed, cyrus, club.ann), send_challenge(club.listed, club.bo, cyrus))
+    _ = send_challenge(club.listed, di, club.ann)
     tabs = [
       club.leader.open_tab("/room/round"),
       club.ann.client.open_tab("/"),

@@ -1,12 +1,12 @@
 // Matches, challenges and questions reach a member wherever they are.
-import calls { Seen }
 import test_tabs { BrowserTab }
 import server/scenarios { wait }
 import ./challenges
 import ./helpers/accounts { id_of, invited, joined }
 import ./helpers/circle { Circle, seesaw }
-import ./helpers/pebbles { Pebbles, resign, start_round }
+import ./helpers/pebbles { Pebbles }
 import ./helpers/screens { open_every_screen }
+import ./helpers/steps { resign, send_challenge, start_by_challenge, start_round }
 import ./main { play }
 import ./people
 import ./questions
@@ -19,13 +19,13 @@ test "a student on the account screen hears of challenges, matches and questions
   play(() => {
     room = Pebbles()
     eve = room.eve.client.open_tab("/account")
-    _ = room.cal.client.send(Server.challenges.send(Seen.of(room.listed), room.eve.id, :first))
+    _ = send_challenge(room.listed, room.cal, room.eve)
     wait(4s)
     expect eve.is_visible("cal challenges you to Pebbles.")
     eve.click("Decline cal's challenge")
     expect room.cal.client.send(Server.challenges.mine()).sent?.is_declined == true
 
-    room.challenge(room.eve, room.ben)
+    start_by_challenge(room.listed, room.eve, room.ben)
     wait(4s)
     expect eve.address() == "/matches/{room.eve.match_id()}"
     eve.click("Your account")
@@ -50,7 +50,7 @@ test "Back to the account screen stays there, and a challenge can be accepted fr
     room = Pebbles()
     tab = room.eve.client.open_tab("/account")
     _ = room.ask([2, 3])
-    _ = room.cal.client.send(Server.challenges.send(Seen.of(room.listed), room.eve.id, :first))
+    _ = send_challenge(room.listed, room.cal, room.eve)
     wait(4s)
     expect tab.address() == "/question"
     tab.back()
@@ -70,14 +70,14 @@ test "every screen that links lead to tells a member of a challenge, a match and
   play(() => {
     role = each(Role.student, Role.leader)
     (club, lee) = (Circle(), invited("lee", role))
-    _ = Circle { ..club, bo: lee }.match_after(seesaw)
+    _ = club.match_after(seesaw, between: (club.ann, lee))
     round_id = club.leader.send(Server.rounds.list())[0].id
     talk = club.leader.send(Server.rounds.get(round_id)).talk else panic("the round is over")
     tabs = open_every_screen(lee.client)
     addresses = tabs.map(tab => tab.address())
     expect addresses.has("/account")
 
-    offer_id = club.challenge(club.ann, lee, :first)
+    offer_id = send_challenge(club.listed, club.ann, lee)
     wait(4s)
     expect screens_without(tabs, "Accept ann's challenge") == []
 
@@ -104,7 +104,7 @@ test "someone who is waiting uses the account screen, and hears nothing until th
     (room, newcomer) = (Pebbles(), joined("gus"))
     tab = newcomer.open_tab("/account")
     shown = tab.screen()
-    room.challenge(room.ann, room.ben)
+    start_by_challenge(room.listed, room.ann, room.ben)
     _ = room.ask([2, 3])
     wait(4s)
     expect tab.screen() == shown and not tab.received_text().contains(`"heaps":`)

@@ -16,13 +16,13 @@ test "Back shows a player no screen that the server would refuse them" with test
   set_time_limit(5m)
   play(() => {
     (club, lee) = (Circle(), invited("lee", :leader))
-    _ = Circle { ..club, bo: lee }.match_after(seesaw)
+    _ = club.match_after(seesaw, between: (club.ann, lee))
     tabs = open_every_screen(lee.client)
     for tab in tabs {
       tab.click(if tab.address() == "/" { "Room" } else { "Games" })
     }
 
-    _ = club.pair(club.ann, lee)
+    _ = club.match_after([], between: (club.ann, lee))
     wait(4s)
     for tab in tabs {
       expect tab.is_visible("ann to move")

@@ -3,6 +3,7 @@ import server/scenarios { wait }
 import ./helpers/accounts { invited }
 import ./helpers/circle { Circle, seesaw }
 import ./helpers/screens { column }
+import ./helpers/steps { resign }
 import ./main { play }
 import ./matches
 
@@ -38,7 +39,8 @@ test "a leader sees the totals of everyone who has played, and can open their ma
   play(() => {
     club = Circle()
     play_three_matches(club)
-    club.bo.client.send(Server.matches.resign(club.pair(club.bo, invited("cy"))))
+    _ = club.match_after([], between: (club.bo, invited("cy")))
+    resign(club.bo)
 
     // The mistake in this match mustn't be counted while it's on.
     _ = club.match_after(seesaw[..3])

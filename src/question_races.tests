@@ -3,7 +3,8 @@
 import concurrency_check
 import tasks
 import server/scenarios
-import ./helpers/pebbles { Pebbles, answer }
+import ./helpers/pebbles { Pebbles }
+import ./helpers/steps { answer }
 import ./main { play }
 import ./progress
 import ./questions

@@ -2,8 +2,8 @@
 import calls { Seen }
 import server/scenarios { kill }
 import ./helpers/accounts { Account, invited, joined }
-import ./helpers/pebbles { Pebbles, answer, resign, start_round }
-import ./helpers/steps { remove_game }
+import ./helpers/pebbles { Pebbles }
+import ./helpers/steps { answer, remove_game, resign, start_by_challenge, start_round }
 import ./main { play }
 import ./progress { Totals }
 import ./questions
@@ -96,8 +96,8 @@ test "someone who is playing or waiting gets nothing of a question" {
   play(() => {
     (room, newcomer, lee) = (Pebbles(), joined("hal"), invited("lee", :leader))
     id = room.ask([1, 2])
-    room.challenge(room.dee, room.cal)
-    room.challenge(lee, room.ann)
+    start_by_challenge(room.listed, room.dee, room.cal)
+    start_by_challenge(room.listed, lee, room.ann)
     for player in [room.cal, room.dee, room.ann] {
       expect question_of(player) is none
       expect answer(player, id, 0, 1) fails e and e.code == "playing"

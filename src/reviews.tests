@@ -38,7 +38,7 @@ test "an old review is closed to a player for as long as they're in a new match"
   play(() => {
     club = Circle()
     review = Server.reviews.get(club.match_after(seesaw))
-    new_id = club.pair(invited("cy"), club.ann)
+    new_id = club.match_after([], between: (invited("cy"), club.ann))
     expect club.ann.client.send(review) fails e and e.message.contains("while you're playing")
     _ = club.bo.client.send(review)
     club.leader.send(Server.matches.call_off(new_id))

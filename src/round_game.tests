@@ -4,8 +4,8 @@ import server/scenarios { TestClient, wait }
 import ../share/game { Game, Heap, StartingHeaps }
 import ./games
 import ./helpers/accounts { id_of, invited, joined, signed_in }
-import ./helpers/pebbles { Pebbles, answer }
-import ./helpers/steps { edit_game, game_named, remove_game }
+import ./helpers/pebbles { Pebbles }
+import ./helpers/steps { answer, edit_game, game_named, remove_game }
 import ./main { play }
 import ./people
 import ./rounds

@@ -6,8 +6,10 @@ import ../share/wording
 import ./challenges
 import ./helpers/accounts { invited }
 import ./helpers/circle { Circle }
-import ./helpers/pebbles { Pebbles, resign, start_round }
-import ./helpers/steps { edit_game, game_named, remove_game }
+import ./helpers/pebbles { Pebbles }
+import ./helpers/steps {
+  edit_game, game_named, remove_game, resign, start_by_challenge, start_round,
+}
 import ./main { play }
 
 with scenarios
@@ -50,11 +52,12 @@ test "an earlier meeting's matches don't count toward who sits out" {
   play(() => {
     (club, cy) = (Circle(), invited("cy"))
     for _ in 0..2 {
-      club.leader.send(Server.matches.call_off(club.pair(club.ann, cy)))
+      club.leader.send(Server.matches.call_off(club.match_after([], between: (club.ann, cy))))
     }
 
     wait(13h)
-    club.leader.send(Server.matches.call_off(club.pair(club.bo, invited("di"))))
+    todays_id = club.match_after([], between: (club.bo, invited("di")))
+    club.leader.send(Server.matches.call_off(todays_id))
     expect club.leader.send(Server.rounds.suggest([club.ann.id, club.bo.id, cy.id])).sitting_out
       == "bo"
   })
@@ -134,15 +137,13 @@ test "the room lists rounds newest first, each with the game as it was" with tes
 test "a challenge, a rematch, a refused start and an empty one make no round" {
   play(() => {
     (club, cy, di) = (Circle(), invited("cy"), invited("di"))
-    club.bo.client.send(
-      Server.challenges.accept(club.ann.id, club.challenge(club.ann, club.bo, :first))
-    )
+    start_by_challenge(club.listed, club.ann, club.bo)
     expect start_round(club.leader, club.listed, [(cy, di), (club.ann, club.bo)]) fails e
       and e.kind is :invalid
     club.leader.send(Server.rounds.start(Seen.of(club.listed), []))
     expect club.leader.send(Server.rounds.list()).is_empty()
 
-    id = club.pair(cy, di)
+    id = club.match_after([], between: (cy, di))
     resign(cy)
     cy.client.send(Server.challenges.rematch(id))
     di.client.send(

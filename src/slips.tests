@@ -3,9 +3,9 @@ import server/scenarios { becomes_true, kill }
 import ../share/game { Game, Take, any_number }
 import ./challenges
 import ./helpers/accounts { invited, signed_in }
-import ./helpers/pebbles { Pebbles, play_through, resign, start_round }
+import ./helpers/pebbles { Pebbles }
 import ./helpers/search { SmallHeap, SmallTake, can_force_a_win }
-import ./helpers/steps { add_game, edit_game }
+import ./helpers/steps { add_game, edit_game, play_moves, resign, start_by_challenge, start_round }
 import ./main { play }
 import ./rounds
 
@@ -104,7 +104,7 @@ test "a rematch, a change to the game and a restart leave the list as it was"
     room.ann.client.send(Server.challenges.rematch(played.id))
     offer = room.ben.client.send(Server.challenges.mine()).received[0]
     room.ben.client.send(Server.challenges.accept(room.ann.id, offer.id))
-    play_through(room.ben, room.ann, [[2, 4], [2, 3], [2, 1], [1, 1], [0, 1], [0, 0]])
+    play_moves(room.ben, room.ann, [(0, 1), (1, 1), (1, 2), (0, 1), (0, 1), (1, 1)])
     edit_game(room.leader, room.listed, Game { ..room.listed.game, takes: [1] })
     kill()
     scenarios.start([])
@@ -121,7 +121,7 @@ test "a round with no mistakes says so" with scenarios, test_tabs {
     (leader, ann, ben) = (signed_in("admin"), invited("ann"), invited("ben"))
     listed = add_game(leader, Game { name: "Pebbles", heaps: [3, 4], takes: [1, 2] })
     id = start_round(leader, listed, [(ann, ben)])
-    play_through(ann, ben, [[3, 3]])
+    play_moves(ann, ben, [(1, 1)])
     resign(ben)
     tab = leader.open_tab("/room/rounds/{id}")
     expect tab.is_visible("This round had no mistakes.")
@@ -135,7 +135,7 @@ test "ten positions are shown, and the rest on request" with scenarios, test_tab
     (leader, ann, ben, size) = (signed_in("admin"), invited("ann"), invited("ben"), each(11, 12))
     listed = add_game(leader, Game { name: "Nim", heaps: [Heap(size)], takes: any_number })
     id = start_round(leader, listed, [(ann, ben)])
-    play_through(ann, ben, List.filled_by(size, made => [size - 1 - made]))
+    play_moves(ann, ben, List.filled(size, (0, 1)))
     tab = leader.open_tab("/room/rounds/{id}")
     expect tab.texts(css(".slips h3")) == List.filled_by(10, i => "({i + 2})")
     if size == 11 {
@@ -150,7 +150,7 @@ test "ten positions are shown, and the rest on request" with scenarios, test_tab
 test "a leader who is playing gets a round's matches, but not its list" with scenarios, test_tabs {
   play(() => {
     (room, lee) = (Pebbles(), invited("lee", :leader))
-    room.challenge(lee, room.ann)
+    start_by_challenge(room.listed, lee, room.ann)
     expect lee.client.send(Server.rounds.get(room.round_id)).talk is none
     tab = lee.client.open_tab(room.address())
     expect tab.is_visible("No peeking") and tab.count(css(".round-matches li")) == 3
