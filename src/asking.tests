@@ -220,3 +220,18 @@ test "Back from the account screen doesn't bring a question into a match" with t
     expect not tab.screen().contains("(1, 2)")
   })
 }
+
+test "a leader who is playing may send Reveal, and learns nothing from it" with test_tabs {
+  play(() => {
+    (room, lee) = (Pebbles(), invited("lee", :leader))
+    id = room.ask([2, 3])
+    ann = room.ann.client.open_tab("/question")
+    take_counters(ann, "2 from heap A")
+    start_by_challenge(room.listed, lee, room.ben)
+    reply = lee.client.post_call(Server.questions.reveal_answers(id))
+    expect reply.status() == 200 and reply.body == "null"
+    expect becomes_true(3s, () => ann.is_visible("Your move wins"))
+    expect lee.client.send(Server.questions.current()) is none
+    expect lee.client.open_tab("/question").is_visible("No peeking")
+  })
+}

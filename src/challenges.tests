@@ -6,7 +6,7 @@ import server/scenarios { becomes_true, wait }
 import ./account
 import ./helpers/accounts { Account, invited, joined }
 import ./helpers/circle { Circle, towers }
-import ./helpers/steps { edit_game, send_challenge }
+import ./helpers/steps { edit_game, game_named, remove_game, resign, send_challenge }
 import ./main { play }
 import ./pairing { Pair }
 import ./rounds
@@ -121,6 +121,25 @@ test "someone who is waiting to be let in can't challenge or be challenged" {
   })
 }
 
+test "another student can't ask for a rematch, or tell from that whether a match exists" {
+  play(() => {
+    (club, cy) = (Circle(), invited("cy").client)
+    id = club.match_after([])
+    while_on = cy.post_call(Server.challenges.rematch(id))
+    resign(club.bo)
+    once_ended = cy.post_call(Server.challenges.rematch(id))
+    for reply in [once_ended, cy.post_call(Server.challenges.rematch("no-such-match"))] {
+      expect reply.status() == while_on.status() and reply.body == while_on.body
+    }
+
+    expect while_on.status() == 404
+    expect while_on.contains("There's no such match, or it isn't one of yours.")
+    for player in [club.ann, club.bo] {
+      expect player.client.send(Server.challenges.mine()) == Offers { sent: none, received: [] }
+    }
+  })
+}
+
 // ## Through the page
 
 test "a challenge shows its terms, and accepting takes both students to the board" with test_tabs {
@@ -181,6 +200,25 @@ test "a rematch swaps the seats, and its sender is told if it's declined" with t
     wait(4s)
     ann.click("Accept bo's challenge")
     expect becomes_true(3s, () => bo.is_visible("Your turn") and ann.is_visible("bo to move"))
+  })
+}
+
+test "a rematch is of the old match's game, even once that's been changed and removed"
+    with test_tabs {
+  play(() => {
+    club = Circle()
+    id = club.match_after([(0, 1)])
+    resign(club.bo)
+    edit_game(club.leader, club.listed, Game { name: "Spires", heaps: [9], takes: [3] })
+    remove_game(club.leader, game_named(club.leader, "Spires"))
+    (ann, bo) = (club.ann.client.open_tab("/matches/{id}"), club.bo.client.open_tab("/"))
+    ann.click("Rematch")
+    wait(4s)
+    expect bo.texts(css(".notice p"))
+      == ["ann challenges you to Towers. Heaps of 4 and 5. Take 1 or 2. You move first."]
+    bo.click("Accept ann's challenge")
+    expect bo.is_visible("Your turn") and bo.texts(css(".heap-size")) == ["4", "5"]
+    expect club.leader.send(Server.rounds.list()).size == 1
   })
 }
 

@@ -6,7 +6,7 @@ import ../share/game { Game }
 import ./account { UserName }
 import ./helpers/accounts { Account, invited }
 import ./helpers/pebbles { Pebbles }
-import ./helpers/screens { column }
+import ./helpers/screens { column, totals_on }
 import ./helpers/steps {
   add_game, answer, play_moves, remove_game, resign, start_by_challenge, start_round,
 }
@@ -28,8 +28,6 @@ fn counts_on(tab: BrowserTab) -> Text {
 fn row_on(tab: BrowserTab, number: Int) -> List<Text> {
   tab.texts(css("tbody tr:nth-child({number}) > *"))
 }
-
-fn totals_on(tab: BrowserTab) -> Text { tab.texts(css(".stats div > *")).join(" ") }
 
 // Asks (2, 3) of this round and reveals it. Each answer has a heap's index and a count.
 fn talk_over(room: Pebbles, round_id: Str, answers: [(Account, Int, Int)]) -> Text {

@@ -3,8 +3,10 @@ import test_tabs { css }
 import server/scenarios { wait }
 import ./helpers/accounts { invited }
 import ./helpers/circle { Circle }
+import ./helpers/screens { totals_on }
 import ./helpers/steps { send_challenge }
 import ./main { play }
+import ./matches
 import ./people
 import ./rounds
 
@@ -47,5 +49,27 @@ test "no screen offers a match with someone who has left, and other plans stay" 
     expect tabs.map(tab => tab.screen().contains("cyrus")) == [false, false, false, false]
     expect tabs[0].texts(css(".pairs li div")) == ["bo vs. di"]  // Ann sits out.
     expect tabs[1].is_visible("Accept di's challenge")
+  })
+}
+
+test "a disabled player's match goes on until it's called off, and can't be played again"
+    with test_tabs {
+  play(() => {
+    (club, cy) = (Circle(), invited("cy"))
+    id = club.match_after([(0, 1)])
+    tab = club.ann.client.open_tab("/matches/{id}")
+    club.leader.send(Server.people.set_disabled(club.bo.id, true))
+    wait(4s)
+    expect tab.is_visible("bo to move")
+    expect send_challenge(club.listed, club.ann, cy) fails e
+      and e.message == "Finish the match that you're in first."
+
+    club.leader.send(Server.matches.call_off(id))
+    wait(4s)
+    expect tab.is_visible("Called off")
+    tab.click("Rematch")
+    expect tab.has_text(test_tabs.role(:alert), "That person isn't in the circle.")
+    tab.click("Matches")
+    expect totals_on(tab).starts_with("Matches 1 Won 0 Mistakes 1 Kept the win 0% ")
   })
 }

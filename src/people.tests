@@ -2,7 +2,10 @@ import test_tabs { css, open_tab }
 import server/scenarios { anonymous, becomes_true, checkpoint, wait }
 import ./account
 import ./games
-import ./helpers/accounts { id_of, invited, join_by_form, joined, mailed_code, signed_in }
+import ./helpers/accounts {
+  id_of, invited, join_by_form, joined, mailed_code, sign_in_by_form, signed_in,
+}
+import ./helpers/screens { column }
 import ./main { play }
 import ./people
 import ./reset
@@ -60,6 +63,27 @@ test "a newcomer sees the games once a leader lets them in" with scenarios, test
     expect newcomer.is_visible("You're nearly in") and not newcomer.is_visible("Nim")
     leader.client.open_tab("/people").click("Let ann@example.com in")
     expect becomes_true(15s, () => newcomer.is_visible("Nim"))
+  })
+}
+
+test "someone who was turned away can be enabled, and is then waiting again"
+    with scenarios, test_tabs {
+  play(() => {
+    _ = joined("gus")
+    office = signed_in("admin").open_tab("/people")
+    office.click("Turn gus@example.com away")
+    expect column(office, 1) == ["Admin", "gus"] and column(office, 3)[1] == "waiting, disabled"
+    expect not office.is_visible("Waiting to be let in")
+    office.click("Change gus@example.com")
+    office.click("Enable")
+    expect office.is_visible("Waiting to be let in") and column(office, 1) == ["Admin"]
+
+    gus = open_tab("/", browser: "phone")
+    sign_in_by_form(gus, "gus", "a-password")
+    expect gus.is_visible("You're nearly in")
+    wait(1s)
+    office.click("Let gus@example.com in")
+    expect becomes_true(15s, () => gus.texts(css("h1")) == ["Games"])
   })
 }
 

@@ -1,8 +1,10 @@
 import test_tabs { BrowserTab, css }
 import server/scenarios { becomes_true, wait }
-import ./helpers/accounts { invited }
+import ../share/game { Game }
+import ./helpers/accounts { invited, signed_in }
 import ./helpers/circle { Circle, seesaw }
-import ./helpers/screens { counters, take_counters }
+import ./helpers/screens { counters, take_counters, totals_on }
+import ./helpers/steps { add_game, resign }
 import ./main { play }
 
 with scenarios
@@ -191,6 +193,32 @@ test "a student tries a slip again, and the match stays as it was" with test_tab
 
     tab.visit("/matches/{id}/retry/2")
     expect tab.is_visible("There was no win to keep on that move.")
+  })
+}
+
+test "a win by resignation still shows its slip, and a retry changes no totals" with test_tabs {
+  play(() => {
+    (leader, ann, bo) = (signed_in("admin"), invited("ann"), invited("bo"))
+    listed = add_game(leader, Game { name: "Last Counter", heaps: [13], takes: [1, 2, 3] })
+    id = Circle { leader, ann, bo, listed }.match_after([(0, 1), (0, 3), (0, 2)])
+    resign(bo)
+    tab = ann.client.open_tab("/matches/{id}/review")
+    expect tab.is_visible("Move 3: You took 2 from heap A")
+    expect tab.is_visible("Winning instead: take 1 from heap A")
+    expect tab.texts(css(".summary p"))
+      == ["Let the win slip on move 3, but won by resignation.", "Resigned in a winning position."]
+    tab.click("Move 1")
+    expect tab.is_visible("The only way to win")
+    tab.click("Next move")
+    expect tab.is_visible("Nothing would have helped")
+
+    tab.click("Next move")
+    tab.click("Try it again")
+    take_counters(tab, "1 from heap A")
+    expect tab.is_visible("Still winning")
+    tab.click("Matches")
+    expect totals_on(tab)
+      .starts_with("Matches 1 Won 1 Mistakes 1 Kept the win 50% in 1 of 2 winning positions ")
   })
 }
 

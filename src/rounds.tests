@@ -7,9 +7,7 @@ import ./challenges
 import ./helpers/accounts { invited }
 import ./helpers/circle { Circle }
 import ./helpers/pebbles { Pebbles }
-import ./helpers/steps {
-  edit_game, game_named, remove_game, resign, start_by_challenge, start_round,
-}
+import ./helpers/steps { edit_game, game_named, remove_game, resign, start_by_challenge, start_round }
 import ./main { play }
 
 with scenarios

@@ -19,6 +19,9 @@ pub fn column(tab: BrowserTab, number: Int) -> List<Text> {
   tab.texts(css("tbody tr > :nth-child({number})"))
 }
 
+// The totals above a person's matches, each after its label.
+pub fn totals_on(tab: BrowserTab) -> Text { tab.texts(css(".stats div > *")).join(" ") }
+
 // Opens every screen that links lead to, so one that's added later is tried too.
 pub fn open_every_screen(client: TestClient) -> List<BrowserTab> {
   var addresses: List<Text> = ["/"], tabs = List<BrowserTab>()
