@@ -2,6 +2,7 @@
 import test_tabs { BrowserTab, css }
 import server/scenarios { TestClient, wait }
 import ../share/game { Game, Heap, StartingHeaps }
+import ../share/wording
 import ./games
 import ./helpers/accounts { id_of, invited, joined, signed_in }
 import ./helpers/pebbles { Pebbles }
@@ -166,7 +167,11 @@ fn Desk.press_start(self) {
   wait(1s)
 }
 
-fn Desk.shown_game(self) -> Game { @other.send(Server.games.to_edit(@tab.value("Game"))).game }
+fn Desk.shown_game(self) -> Game {
+  game = @other.send(Server.games.to_edit(@tab.value("Game"))).game
+  expect @tab.is_visible(wording.setup(game))
+  game
+}
 
 fn Desk.has_started(self, game: Game) -> Bool {
   started = @games_in_play()
@@ -180,7 +185,11 @@ test "a round starts only in the game that its leader chose, or was told has cha
     name = each("Last Counter", "Nim")  // The screen opens at Last Counter.
     (change, distraction) = (each(GameChange.all), each(Distraction.all))
     if name == "Nim" { desk.tab.type("Game", name) }
-    desk.change(name, change)
+
+    // It makes no difference if the leader changes the game themselves, on another screen.
+    is_own_change = distraction is :nothing and each(false, true)
+    editor = if is_own_change { signed_in("admin") } else { desk.other }
+    Desk { ..desk, other: editor }.change(name, change)
     desk.distract(distraction)
 
     // A screen that's opened again with no game chosen starts from the one that it shows.

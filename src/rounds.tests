@@ -2,12 +2,13 @@ import calls { Seen }
 import test_tabs { css }
 import server/scenarios { becomes_true, kill, wait }
 import ../share/game { Game }
-import ../share/wording
 import ./challenges
 import ./helpers/accounts { invited }
 import ./helpers/circle { Circle }
 import ./helpers/pebbles { Pebbles }
-import ./helpers/steps { edit_game, game_named, remove_game, resign, start_by_challenge, start_round }
+import ./helpers/steps {
+  edit_game, game_named, remove_game, resign, start_by_challenge, start_round,
+}
 import ./main { play }
 
 with scenarios
@@ -58,32 +59,6 @@ test "an earlier meeting's matches don't count toward who sits out" {
     club.leader.send(Server.matches.call_off(todays_id))
     expect club.leader.send(Server.rounds.suggest([club.ann.id, club.bo.id, cy.id])).sitting_out
       == "bo"
-  })
-}
-
-test "if a round's game changes unasked, the leader is stopped once" with test_tabs {
-  play(() => {
-    club = Circle()
-    club.leader.send(Server.games.add_classics())
-    tab = club.leader.open_tab("/room/round")
-    name = each("Towers", "Nim")  // The screen opens at Towers.
-    if name != "Towers" { tab.type("Game", name) }
-    listed = game_named(club.leader, name)
-    if each("edited", "removed") == "edited" {
-      edit_game(club.leader, listed, Game { ..listed.game, heaps: [9] })
-    } else {
-      remove_game(club.leader, listed)
-    }
-
-    wait(2s)
-    tab.click("Start 1 match")
-    expect club.leader.send(Server.rounds.in_play()).is_empty()
-
-    wait(1s)
-    shown = tab.screen()
-    tab.click("Start 1 match")
-    started = club.leader.send(Server.rounds.in_play())
-    expect started.size == 1 and shown.contains(wording.setup(started[0].game))
   })
 }
 
