@@ -1,6 +1,7 @@
-// What the server saves, and the rules that it follows. Rows are held in memory, and each change is
-// synced to a log on disk before the reply is sent.
+// What the server saves. Rows are held in memory, and each change is synced to a log on disk before
+// the reply is sent.
 part access
+part state_rules
 
 import calls
 import server/backend { Staff, User }
@@ -107,179 +108,6 @@ pub const store_options: saved_state.Options = saved_state.Options {
     // the rest, so say that in your README.
     top_role: Role.admin.rank(),
   },
-}
-
-pub State is saved_state.Stored {
-  keeps_members = true
-  keeps_jobs = true
-  staff_role = Role.leader.rank()  // The lowest rank for an export that takes `Staff`.
-
-  // This runs after every change, whichever mutation, job or sign-up made it. If a rule is broken,
-  // nothing is saved. Those that say `keeps_rule` are also proved for every mutation.
-  fn rules(before: State, after: State, edit tx: saved_state.Tx) {
-    State { names, games, matches, challenges, rounds, questions, question_up, invited_by } = after
-    is_leader = tx.role >= Role.leader.rank()
-
-    only_own_first_name = names.all_changes(
-      before.names,
-      (member_id, was, _) => member_id == tx.user_id and was is none,
-    )
-    kept_names = tx.keeps_rule(
-      "only a leader can change a name, or set someone else's",
-      only_own_first_name or is_leader,
-    )
-    proved require kept_names
-
-    nothing_is_played = matches.all_changes(before.matches, (_, _, _) => false)
-      and challenges.all_changes(before.challenges, (_, _, _) => false)
-    kept_out = tx.keeps_rule(
-      "someone who is waiting can't play",
-      nothing_is_played or tx.role >= Role.student.rank(),
-    )
-    proved require kept_out
-
-    games_are_untouched = games.all_changes(before.games, (_, _, _) => false)
-    kept_games = tx.keeps_rule(
-      "only a leader can add, change or remove a game",
-      games_are_untouched or is_leader,
-    )
-    proved require kept_games
-
-    setups_stay =
-      matches.all_changes(before.matches, (_, was, now) => match_rules.keeps_its_setup(was, now))
-    kept_setups = tx.keeps_rule("a match keeps its game and its players", setups_stay)
-    proved require kept_setups
-
-    results_stay =
-      matches.all_changes(before.matches, (_, was, now) => match_rules.stays_ended(was, now))
-    kept_results = tx.keeps_rule("a match that has ended never changes", results_stay)
-    proved require kept_results
-
-    moves_are_fair = matches.all_changes(
-      before.matches,
-      (_, was, now) => match_rules.moves_fairly(was, now, tx.user_id),
-    )
-    kept_moves =
-      tx.keeps_rule("players take turns making legal moves, and take none back", moves_are_fair)
-    proved require kept_moves
-
-    // An illegal move has been refused above, and leaves no board to judge.
-    endings_are_fair = not moves_are_fair
-      or matches.all_changes(
-        before.matches,
-        (_, was, now) => match_rules.ends_fairly(was, now, tx.user_id, is_leader),
-      )
-    kept_endings = tx.keeps_rule(
-      "whoever can't move loses, and nobody else does unless they resign",
-      endings_are_fair,
-    )
-    proved require kept_endings
-
-    // Only a new match can break this, since the others keep their players and stay ended.
-    one_match_each = matches.all_changes(before.matches, (_, was, now) => {
-      started = now else return true
-      was is not none
-        or (matches.count_by(it => it.playing, started.first) <= 1
-          and matches.count_by(it => it.playing, started.second) <= 1)
-    })
-
-    kept_one_each = tx.keeps_rule("nobody is in two matches at once", one_match_each)
-    proved require kept_one_each
-
-    all_were_agreed = matches.all_changes(before.matches, (_, was, now) => {
-      started = now else return true
-      sender = if started.first == tx.user_id { started.second } else { started.first }
-      was is not none
-        or (before.challenges.get(sender) is some(sent)
-          and sent.to == tx.user_id
-          and sent.is_open(tx.now)
-          and match_rules.is_as_offered(started, sender, sent))
-    })
-
-    kept_agreed = tx.keeps_rule(
-      "a match is started by a leader, or by accepting a challenge",
-      is_leader or all_were_agreed,
-    )
-    proved require kept_agreed
-
-    only_own_challenges = challenges.all_changes(before.challenges, (sender, was, now) => {
-      saved = now else return true
-      sender == tx.user_id
-        or (was is some(sent)
-          and sent.to == tx.user_id
-          and saved == Challenge { ..sent, is_declined: true })
-    })
-
-    kept_challenges =
-      tx.keeps_rule("nobody can send a challenge in someone else's name", only_own_challenges)
-    proved require kept_challenges
-
-    rounds_stay = rounds.all_changes(before.rounds, (_, was, _) => was is none and is_leader)
-    kept_rounds = tx.keeps_rule("only a leader adds a round, and it never changes", rounds_stay)
-    proved require kept_rounds
-
-    only_answers_change = question_up == before.question_up
-      and questions.all_changes(
-        before.questions,
-        (_, was, now) => was?.is_revealed == now?.is_revealed,
-      )
-    kept_leading = tx.keeps_rule(
-      "only a leader asks, reveals or takes down a question",
-      only_answers_change or is_leader,
-    )
-    proved require kept_leading
-
-    positions_stay = questions.all_changes(
-      before.questions,
-      (_, was, now) => question_rules.keeps_its_position(was, now),
-    )
-    kept_positions = tx.keeps_rule("a question keeps its round and its position", positions_stay)
-    proved require kept_positions
-
-    is_free_student =
-      tx.role >= Role.student.rank() and not is_leader and not before.is_playing(tx.user_id)
-    answers_are_fair = questions.all_changes(before.questions, (id, was, now) => {
-      may_answer = is_free_student and before.question_up == id
-      question_rules.is_answered_fairly(was, now, tx.user_id, may_answer)
-    })
-
-    kept_answers = tx.keeps_rule(
-      "a free student answers the question that's up, with one legal move that never changes",
-      answers_are_fair,
-    )
-    proved require kept_answers
-
-    reveals_stay = questions.all_old_rows(before.questions, was => not was.is_revealed)
-    kept_reveals = tx.keeps_rule("a question that has been revealed never changes", reveals_stay)
-    proved require kept_reveals
-
-    none_is_left_open = questions.all_changes(
-      before.questions,
-      (id, _, now) => now is none or question_up == id,
-    )
-      and (before.question_up == question_up
-        or not (before.question_up is some(last) and questions.get(last)?.is_revealed == false))
-    kept_dropping = tx.keeps_rule(
-      "a question that comes down is dropped, unless it was revealed",
-      none_is_left_open,
-    )
-    proved require kept_dropping
-
-    no_round_starts = rounds.all_changes(before.rounds, (_, _, _) => false)
-    kept_quiet =
-      tx.keeps_rule("a round starts with no question up", no_round_starts or question_up is none)
-    proved require kept_quiet
-
-    only_own_invitations = invited_by.all_changes(
-      before.invited_by,
-      (_, _, sender) => is_leader and (sender is none or sender == tx.user_id),
-    )
-    kept_invitations = tx.keeps_rule(
-      "only a leader sends or withdraws an invitation, and none in someone else's name",
-      only_own_invitations,
-    )
-    proved require kept_invitations
-  }
 }
 
 pub fn State.put_match(edit self, id: Str, take saved: Match) { @matches.put(id, saved) }
