@@ -1,7 +1,8 @@
 // Someone is taken out of the circle while others still have plans with them.
 import test_tabs { css }
 import server/scenarios { wait }
-import ./helpers/accounts { invited }
+import ./challenges
+import ./helpers/accounts { invited, signed_in }
 import ./helpers/circle { Circle }
 import ./helpers/screens { totals_on }
 import ./helpers/steps { send_challenge }
@@ -49,6 +50,17 @@ test "no screen offers a match with someone who has left, and other plans stay" 
     expect tabs.map(tab => tab.screen().contains("cyrus")) == [false, false, false, false]
     expect tabs[0].texts(css(".pairs li div")) == ["bo vs. di"]  // Ann sits out.
     expect tabs[1].is_visible("Accept di's challenge")
+  })
+}
+
+test "a leader who is made a student keeps the challenges from them and to them" {
+  play(() => {
+    (club, lee) = (Circle(), invited("lee", :leader))
+    _ = (send_challenge(club.listed, lee, club.ann), send_challenge(club.listed, club.bo, lee))
+    offers = lee.client.send(Server.challenges.mine())
+    expect offers.sent is not none and offers.received.size == 1
+    club.leader.send(Server.people.set_role(lee.id, :student))
+    expect signed_in("lee").send(Server.challenges.mine()) == offers
   })
 }
 

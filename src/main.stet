@@ -36,7 +36,7 @@ claim never uses state.State.take_question_down except [
   rounds.start,
 ]
 
-// These two also withdraw the person's invitations, so no route may go around them.
+// These two also withdraw the person's invitations and challenges, so no route may go around them.
 claim never uses members.set_role except [people.give_role]
 claim never uses members.disable except [people.disable]
 

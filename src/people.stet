@@ -131,7 +131,6 @@ export mutation turn_away(staff: Staff, edit db: State, edit tx: Tx, id: Text) {
 export mutation set_role(staff: Staff, edit db: State, edit tx: Tx, id: Text, role: Role) {
   roles.check_at_least(staff.role, :admin)
   give_role(staff, edit db, edit tx, id, role)
-  if role is :waiting { db.remove_challenges_with(id) }
 }
 
 // For someone who has left. They're signed out and can't sign in, and their matches stay.
@@ -144,24 +143,30 @@ export mutation set_disabled(
 ) {
   if is_disabled {
     disable(staff, edit db, edit tx, id)
-    db.remove_challenges_with(id)
   } else {
     members.enable(edit tx, id, members.as_staff(staff), database)
   }
 }
 
 // ## Losing access
-// An unused invitation is a way back in for whoever sent it, since they chose its address.
+// These two do the whole job, and main.stet keeps any route from going around them.
+//
+// - Someone who loses any rank loses their unused invitations. Each is a way back in for its
+//   sender, who chose its address.
+// - Someone who can no longer play also loses the challenges from them and to them, since nobody
+//   could accept those. A leader who becomes a student keeps theirs.
 
 pub fn give_role(staff: Staff, edit db: State, edit tx: Tx, id: Str, role: Role) {
   is_lower = tx.members.get(id) is some(member) and role.rank() < member.role
   members.set_role(edit tx, id, role.rank(), members.as_staff(staff), database)
   if is_lower { withdraw_invitations_from(staff, edit db, edit tx, id) }
+  if role is :waiting { db.remove_challenges_with(id) }
 }
 
 pub fn disable(staff: Staff, edit db: State, edit tx: Tx, id: Str) {
   members.disable(edit tx, id, members.as_staff(staff), database)
   withdraw_invitations_from(staff, edit db, edit tx, id)
+  db.remove_challenges_with(id)
 }
 
 fn withdraw_invitations_from(staff: Staff, edit db: State, edit tx: Tx, sender: Str) {
