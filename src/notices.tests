@@ -61,6 +61,19 @@ test "Back to the account screen stays there, and a challenge can be accepted fr
   })
 }
 
+test "a screen's notices come with it, and don't push it down afterward" {
+  play(() => {
+    club = Circle()
+    _ = send_challenge(club.listed, club.ann, club.bo)
+    tab = club.bo.client.open_tab("/no-such-screen")
+    always(
+      () => not tab.is_visible("Towers") or tab.is_visible("Accept ann's challenge"),
+      () => tab.click("Go to the games"),
+    )
+    expect tab.is_visible("Towers")
+  })
+}
+
 fn screens_without(tabs: [BrowserTab], text: Str) -> List<Text> {
   tabs.filter(tab => not tab.is_visible(text)).map(tab => tab.address())
 }

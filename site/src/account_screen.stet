@@ -1,8 +1,5 @@
 // A user's own account.
 import ../../src/account
-import ../../src/challenges
-import ../../src/matches
-import ../../src/questions
 import ./layout { Field }
 import ./notices { Notices }
 import ./shell { Frame }
@@ -11,7 +8,8 @@ view AccountScreen() at "/account" in Frame {
   live me = await Server.account.me()
   var is_changed = false
 
-  if not @me.is_waiting { <NoticesForMembers/> }
+  // This screen is outside Shell, since a newcomer can use it too.
+  if not @me.is_waiting { <Notices/> }
   <title>"Your account"</title>
   <h1>"Your account"</h1>
   <form
@@ -42,15 +40,4 @@ view AccountScreen() at "/account" in Frame {
       if @is_changed { "Your password has been changed." }
     </p>
   </form>
-}
-
-// Shell does this on the other screens. This one is outside it, since a newcomer can use it too.
-view NoticesForMembers() {
-  live current = Server.matches.current()
-  live offers = Server.challenges.mine()
-  live question = Server.questions.current()
-
-  if @current is some(current) and @offers is some(offers) and @question is some(question) {
-    <Notices current={current} offers={offers} question={question}/>
-  }
 }

@@ -3,19 +3,26 @@ import router
 import ../../share/shown_match { ShownMatch }
 import ../../share/wording
 import ../../src/challenges { Offer, Offers }
+import ../../src/matches
 import ../../src/questions { ShownQuestion }
 import ./match_words
 
-// What's there when this appears isn't news, and only gets a notice. So draw it once all three have
-// come.
-pub view Notices(current: ShownMatch?, offers: Offers, question: ShownQuestion?) {
-  <div class="notices">
-    <MatchNotice key={1} current={current}/>
-    if current is none {
-      <QuestionNotice key={1} question={question}/>
-      <ChallengeNotices offers={offers}/>
-    }
-  </div>
+// Only for a member, since the server refuses anyone else.
+pub view Notices() {
+  live current = Server.matches.current()
+  live offers = Server.challenges.mine()
+  live question = Server.questions.current()
+
+  // What's there when a notice is first drawn isn't news, so none is until all three have come.
+  if @current is some(current) and @offers is some(offers) and @question is some(question) {
+    <div class="notices">
+      <MatchNotice key={1} current={current}/>
+      if current is none {
+        <QuestionNotice key={1} question={question}/>
+        <ChallengeNotices offers={offers}/>
+      }
+    </div>
+  }
 }
 
 // Takes a player to their match as it starts, and leads them back if they wander off.

@@ -55,11 +55,13 @@ pub view Frame(children: view()) in Layout {
 
 // Goes around the screens for members of the circle.
 pub view Shell(children: view()) in Frame {
-  live current = await Server.matches.current()
-  live offers = await Server.challenges.mine()
-  live question = await Server.questions.current()
+  // Notices makes these calls, but only a layout can wait for them. So they come with the screen
+  // and don't push it down afterward, and their refusal sends a newcomer to the waiting room.
+  live _current = await Server.matches.current()
+  live _offers = await Server.challenges.mine()
+  live _question = await Server.questions.current()
 
-  <Notices current={@current} offers={@offers} question={@question}/>
+  <Notices/>
   children()
 }
 
