@@ -6,6 +6,11 @@ import ../../share/wording { heap_name }
 // The color of the counters that a board marks.
 pub type Tone = picked | winning | mistake | neutral
 
+// Says what a move may take, above a board.
+pub view TakeRule(takes: [Take], ending: Str = "Whoever can't move loses.") {
+  <p>"Take " <strong class="rule">{wording.amounts(takes)}</strong> " from one heap. {ending}"</p>
+}
+
 // A small picture of some heaps, for a card.
 pub view Thumbnail(heaps: [Heap]) {
   <div class="board thumbnail" style.--tallest="{max(1, heaps.max() else 1)}">

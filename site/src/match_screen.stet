@@ -5,7 +5,8 @@ import ../../share/outcome { Seat, turn_after }
 import ../../share/shown_match { ShownMatch }
 import ../../share/wording
 import ../../src/matches
-import ./board { MovePicker }
+import ./board { MovePicker, TakeRule }
+import ./calling_off { CallOffButton }
 import ./challenging { RematchButton }
 import ./match_words
 import ./shell { Shell }
@@ -16,11 +17,7 @@ view MatchScreen(id: Text) at "/matches/{id}" in Shell {
   <title>"{match_words.standing(@shown)} · {@shown.game.name}"</title>
   <hgroup>
     <h1>{@shown.game.name}</h1>
-    <p>
-      "Take "
-      <strong class="rule">{wording.amounts(@shown.game.takes)}</strong>
-      " from one heap. Whoever can't move loses."
-    </p>
+    <TakeRule takes={@shown.game.takes}/>
   </hgroup>
   <div class="with-sidebar">
     <div tabindex="-1"><Tabletop shown={@shown}/></div>
@@ -79,19 +76,6 @@ view ResignButton(id: Text) {
   }
 
   <button class="ghost small" on.click={await resign()}>"Resign"</button>
-}
-
-pub view CallOffButton(shown: ShownMatch) {
-  live label = "Call off {match_words.players(shown)}"
-
-  fn call_off() {
-    detail = "The match ends with no winner, and its players can review it."
-    if await dialog.confirm("{@label}?", detail, accept: "Call it off", is_destructive: true) {
-      await Server.matches.call_off(shown.id)
-    }
-  }
-
-  <button class="ghost small" aria-label={@label} on.click={await call_off()}>"Call off"</button>
 }
 
 view MoveList(shown: ShownMatch) {

@@ -7,7 +7,7 @@ import widgets/relative_time { RelativeTime }
 import ../../share/shown_match { ShownMatch }
 import ../../src/rounds { ListedRound }
 import ./board { Thumbnail }
-import ./match_screen { CallOffButton }
+import ./calling_off { CallOffButton }
 import ./match_words
 import ./shell { Shell }
 

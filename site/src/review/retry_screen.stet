@@ -4,7 +4,7 @@ import /share/review { Review }
 import /share/wording
 import /src/reviews
 import ../analysis_layout { AnalysisLayout }
-import ../board { MovePicker }
+import ../board { MovePicker, TakeRule }
 
 view RetryScreen(id: Text, number: u16) at "/matches/{id}/retry/{number}" in AnalysisLayout {
   live review = await Server.reviews.get(id)
@@ -14,11 +14,7 @@ view RetryScreen(id: Text, number: u16) at "/matches/{id}/retry/{number}" in Ana
   <header>
     <hgroup>
       <h1>"Try move {number} again"</h1>
-      <p>
-        "Take "
-        <strong class="rule">{wording.amounts(@takes)}</strong>
-        " from one heap. Can you hold the win to the end?"
-      </p>
+      <TakeRule takes={@takes} ending="Can you hold the win to the end?"/>
     </hgroup>
     <a class="button" href="/matches/{id}/review?move={number}">"Back to the review"</a>
   </header>

@@ -4,7 +4,7 @@ import /share/position { Position }
 import /share/wording
 import /src/questions { ForLeaders, Results, ShownQuestion }
 import ../analysis_layout { AnalysisLayout }
-import ../board { Board, MovePicker }
+import ../board { Board, MovePicker, TakeRule }
 import ./result_list { ResultList }
 
 view QuestionScreen() at "/question" in AnalysisLayout {
@@ -28,11 +28,7 @@ view QuestionView(shown: ShownQuestion) {
 
   <hgroup>
     <h1>"What would you play from {wording.position(shown.heaps)}?"</h1>
-    <p>
-      "Take "
-      <strong class="rule">{wording.amounts(shown.takes)}</strong>
-      " from one heap. Whoever can't move loses."
-    </p>
+    <TakeRule takes={shown.takes}/>
   </hgroup>
   <div
     class="with-sidebar"
