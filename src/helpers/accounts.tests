@@ -6,7 +6,6 @@ import test_tabs { BrowserTab }
 import server/scenarios {
   Checkpoint, Reply, TestClient, anonymous, as_user, becomes_true, checkpoint, last_as_reply,
 }
-import /share/joining { anyone_may_join }
 import ../account
 import ../matches
 import ../people
@@ -29,7 +28,6 @@ pub fn invited(name: Str, role: Role = :student) -> Account {
 
 // Returns someone who has signed up, and is waiting to be let in.
 pub fn joined(name: Str) -> TestClient {
-  if not anyone_may_join { return invited(name).client }
   since = checkpoint()
   _ = post_join(name, none)
   as_user(name).with_login(post_join(name, mailed_code(name, since)))
@@ -60,11 +58,6 @@ pub fn id_of(staff: TestClient, name: Str) -> Text {
 }
 
 pub fn join_by_form(tab: BrowserTab, name: Str) {
-  if not anyone_may_join {
-    _ = invited(name)
-    return sign_in_by_form(tab, name, "a-password")
-  }
-
   tab.click("Create an account")
   tab.type("Email", "{name}@example.com")
   tab.type("Name", name)
