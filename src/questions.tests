@@ -1,4 +1,5 @@
-// These scenes call the server directly, as anyone could.
+// These scenes ask and answer questions by calling the server directly, as anyone could. Those that
+// go through the page are in questions_on_the_page.tests.
 import calls { Seen }
 import server/scenarios { kill }
 import ./helpers/accounts { Account, invited, joined }
