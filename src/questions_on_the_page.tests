@@ -235,3 +235,16 @@ test "a leader who is playing may send Reveal, and learns nothing from it" with 
     expect lee.client.open_tab("/question").is_visible("No peeking")
   })
 }
+
+test "a question's rule is larger than a screen's usual subtitle, to be read across the room"
+    with test_tabs {
+  play(() => {
+    room = Pebbles()
+    _ = room.ask([2, 3])
+    heights = ["/", "/question"].map(address => {
+      room.leader.open_tab(address).bounding_box(css("hgroup p")).height
+    })
+
+    expect heights[0] < heights[1]
+  })
+}

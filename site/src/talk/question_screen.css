@@ -4,7 +4,7 @@
   .projected :global(.board) { --room: calc(100dvh - 21rem); --thickest: 6rem; --thinnest: .9rem; --widest: 13rem; --seam: 5px }
   .projected :global(.label) { font-size: 2rem }
   .projected :global(.results) { font-size: 1.15rem }
-  hgroup p { font-size: 1.25rem }
+  hgroup :global(p) { font-size: 1.25rem }
   .projected .headline { font-size: 2.5rem }
 }
 
