@@ -1,12 +1,12 @@
 import calls { Edit }
 import server/access_test { Customer }
 import server/request_search
-import server/scenarios { Reply, anonymous }
+import server/scenarios { Reply, TestClient, anonymous, checkpoint }
 import server/two_worlds
 import ./account { UserName }
 import ./challenges
 import ./games
-import ./helpers/accounts { Account, invited, joined, signed_in }
+import ./helpers/accounts { Account, invited, joined, mailed_code, signed_in }
 import ./helpers/circle { Circle, seesaw, towers }
 import ./helpers/pebbles { Pebbles }
 import ./helpers/steps { add_game, answer, send_challenge, start_by_challenge }
@@ -15,6 +15,7 @@ import ./matches
 import ./people
 import ./progress
 import ./questions
+import ./reset
 import ./reviews
 import ./rounds
 
@@ -280,6 +281,7 @@ fn set_up_users(name: Str) -> Customer {
   admin.send(Server.people.set_disabled(spare_id, true))
   late_id = admin.send(Server.people.invite("late-{name}", "late-{name}@example.com", :student))
   admin.send(Server.people.withdraw(late_id))
+  leave_a_link_unused(admin, "guest-{name}")
   finish_two_matches(club)
   round_id = admin.send(Server.rounds.list())[0].id
   _ = club.match_after([], between: (third, fourth))
@@ -296,6 +298,13 @@ fn set_up_users(name: Str) -> Customer {
     ],
     leavers: [(leaver.client, admin.new_call(Server.people.set_disabled(leaver.id, true)))],
   }
+}
+
+// The search can't read mail, so this shows it a code that still works.
+fn leave_a_link_unused(admin: TestClient, name: Str) {
+  since = checkpoint()
+  _ = admin.send(Server.people.invite(name, "{name}@example.com", :student))
+  expect anonymous().send(Server.reset.set_password(mailed_code(name, since), "short")) fails _
 }
 
 // Ann and Bo end up free, so that the search can have them do all this again.
